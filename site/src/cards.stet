@@ -1,0 +1,36 @@
+// The speed cards. The whole deck is dealt each night, so the five speeds always have the same
+// total, and claims that add up to anything else show that someone is lying.
+import random { Rng }
+import ./mice { mouse_count }
+
+pub const slowest = 2
+pub const swiftest = 6
+pub const total_speed = 20
+
+pub type Card = Int where 1 <= it <= 3
+pub type Speed = Int where slowest <= it <= swiftest
+pub data Hand { first: Card, second: Card }
+
+const deck: [Card; 10] = [1, 1, 1, 2, 2, 2, 2, 3, 3, 3]
+
+pub fn Hand.speed(self) -> Speed { @first + @second }
+
+pub fn deal(edit rng: Rng) -> [Hand; mouse_count] {
+  var shuffled = copy deck
+  rng.shuffle(edit shuffled)
+
+  var hands = [Hand { first: 1, second: 1 }; mouse_count]
+  for seat in 0..mouse_count {
+    hands[seat] = Hand { first: shuffled[2 * seat], second: shuffled[2 * seat + 1] }
+  }
+
+  hands
+}
+
+test "every deal uses the whole deck, so its speeds add up to 20" (seed: Int) {
+  var rng = random.new(seed)
+  hands = deal(edit rng)
+  dealt = hands.map(hand => hand.first) + hands.map(hand => hand.second)
+  expect dealt.sorted() == [1, 1, 1, 2, 2, 2, 2, 3, 3, 3]
+  expect hands.sum(hand => hand.speed()) == total_speed
+}
