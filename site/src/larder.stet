@@ -1,0 +1,118 @@
+// Everyone's cheese, the pledges that are made from it, and how a run settles them.
+import ./mice { Mouse, mouse_count }
+
+pub const starting_cheese = 6
+
+// While the cat wears the bell, each mouse who stayed home raids the pantry for this much.
+pub const raid = 2
+
+// A failed run costs each mouse who stayed home the first of these, and the runner the second.
+pub const home_loss = 1
+pub const runner_loss = 3
+
+pub data Pledge { to: Mouse, amount: Int }
+
+// Pledged cheese still counts as its owner's, until a run settles it.
+pub type Larder {
+  cheese: [Int; mouse_count] = [starting_cheese; mouse_count],
+  pledges: [Pledge?; mouse_count] = [none; mouse_count],
+}
+  // Nobody is in debt, or has pledged more than they hold.
+  claim every mouse: Mouse { @cheese[mouse.seat()] >= 0 }
+  claim every mouse: Mouse {
+    if @pledges[mouse.seat()] is some(pledge) {
+      1 <= pledge.amount <= @cheese[mouse.seat()] and pledge.to != mouse
+    }
+  }
+
+pub fn Larder.new() -> Larder { Larder {} }
+
+pub fn Larder.held(self, mouse: Mouse) -> Int { @cheese[mouse.seat()] }
+
+pub fn Larder.pledge_by(self, mouse: Mouse) -> Pledge? { @pledges[mouse.seat()] }
+
+// What `from` has pledged to `to`.
+pub fn Larder.promised(self, from: Mouse, to: Mouse) -> Int {
+  if @pledge_by(from) is some(pledge) and pledge.to == to { pledge.amount } else { 0 }
+}
+
+// All that has been pledged to a candidate.
+pub fn Larder.purse(self, candidate: Mouse) -> Int {
+  Mouse.all.sum(mouse => @promised(mouse, candidate))
+}
+
+// Returns false, and changes nothing, if the pledge isn't allowed.
+pub fn Larder.pledge(edit self, from: Mouse, pledge: Pledge) -> Bool {
+  spec is_affordable = 1 <= pledge.amount <= old @held(from)
+  claim result == (is_affordable and pledge.to != from and old @pledge_by(from) is none)
+  claim if result { @pledge_by(from) == pledge } else { identical(self, old self) }
+  claim every mouse: Mouse { @held(mouse) == (old self).held(mouse) }
+  claim every mouse: Mouse {
+    mouse == from or @pledge_by(mouse) == (old self).pledge_by(mouse)
+  }
+
+  if pledge.to == from or @pledge_by(from) is not none { return false }
+  if pledge.amount < 1 or pledge.amount > @held(from) { return false }
+  @pledges[from.seat()] = pledge
+  true
+}
+
+// The larder once `runner` has belled the cat.
+pub fn Larder.after_success(self, runner: Mouse) -> Larder {
+  claim every mouse: Mouse { result.pledge_by(mouse) is none }
+
+  // Each pledge to the runner is paid in full, and every other is returned.
+  claim result.held(runner) == @held(runner) + @purse(runner)
+  claim every mouse: Mouse {
+    if mouse != runner {
+      if @pledge_by(mouse) is some(pledge) and pledge.to == runner {
+        result.held(mouse) == @held(mouse) + raid - pledge.amount
+      } else {
+        result.held(mouse) == @held(mouse) + raid
+      }
+    }
+  }
+
+  // No cheese is lost or made on its way to the runner.
+  claim Mouse.all.sum(mouse => result.held(mouse) - @held(mouse)) == 4 * raid
+
+  var cheese = @cheese
+  for seat, mouse in Mouse.all {
+    cheese[seat] += if mouse == runner { @purse(runner) } else { raid - @promised(mouse, runner) }
+  }
+
+  Larder { cheese }
+}
+
+// The larder once `runner` has woken the cat.
+pub fn Larder.after_failure(self, runner: Mouse) -> Larder {
+  claim every mouse: Mouse { result.pledge_by(mouse) is none }
+
+  // Every pledge is returned, so what a mouse loses doesn't depend on what it pledged.
+  claim result.held(runner) == max(@held(runner) - runner_loss, 0)
+  claim every mouse: Mouse {
+    mouse == runner or result.held(mouse) == max(@held(mouse) - home_loss, 0)
+  }
+
+  // Nobody who has any cheese gets away for free.
+  claim every mouse: Mouse {
+    if @held(mouse) > 0 { result.held(mouse) < @held(mouse) }
+  }
+
+  var cheese = @cheese
+  for seat, mouse in Mouse.all {
+    loss = if mouse == runner { runner_loss } else { home_loss }
+    cheese[seat] = max(cheese[seat] - loss, 0)
+  }
+
+  Larder { cheese }
+}
+
+// The mice who have the most cheese.
+pub fn Larder.best_fed(self) -> List<Mouse> {
+  claim every mouse: Mouse {
+    result.has(mouse) == (every other: Mouse { @held(other) <= @held(mouse) })
+  }
+
+  Mouse.all.filter(mouse => Mouse.all.all(other => @held(other) <= @held(mouse)))
+}
