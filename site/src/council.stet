@@ -1,0 +1,117 @@
+// One night's meeting, which goes round three times: for claims, for pledges and for ballots. All
+// of it is said aloud, so there are no cards here.
+import ./cards { Speed }
+import ./larder { Larder, Pledge }
+import ./mice { Mouse, mouse_count }
+import ./nights { Night }
+
+// A ballot is worth this many votes, and each piece of pledged cheese buys one more.
+pub const ballot_weight = 2
+
+const turns_a_night = 3 * mouse_count
+
+pub type Round = claims | pledges | ballots
+pub type Statement = declare(Speed) | pledge(Pledge) | pass | vote(Mouse)
+
+pub type Council {
+  pub readonly night: Night,
+  pub readonly larder: Larder,
+  claims: [Speed?; mouse_count] = [none; mouse_count],
+  ballots: [Mouse?; mouse_count] = [none; mouse_count],
+  turns_taken: Size = 0,
+}
+
+pub fn Council.new(night: Night, take larder: Larder) -> Council { Council { night, larder } }
+
+pub fn Council.distance(self) -> Int { nights.distance(@night) }
+
+pub fn Council.claim_of(self, mouse: Mouse) -> Speed? { @claims[mouse.seat()] }
+
+pub fn Council.ballot_of(self, mouse: Mouse) -> Mouse? { @ballots[mouse.seat()] }
+
+pub fn Council.total_claimed(self) -> Int { @claims.sum(speed => speed else 0) }
+
+// Whether the last ballot has been cast.
+pub fn Council.is_closed(self) -> Bool { @turns_taken >= turns_a_night }
+
+pub fn Council.round(self) -> Round {
+  match @turns_taken / mouse_count {
+    0 => :claims
+    1 => :pledges
+    else => :ballots
+  }
+}
+
+// Whose turn it is, unless the council is closed.
+pub fn Council.speaker(self) -> Mouse? {
+  if @is_closed() { none } else { nights.speaker(@night, @turns_taken) }
+}
+
+pub fn Council.has_spoken(self, mouse: Mouse, round: Round) -> Bool {
+  @turns_taken > Int(round) * mouse_count + nights.turn_of(@night, mouse)
+}
+
+// Hears the mouse whose turn it is. Returns false if what it says is out of order.
+pub fn Council.hear(edit self, statement: Statement) -> Bool {
+  claim result or identical(self, old self)
+  claim if old @is_closed() { not result }
+  claim @night == old @night
+  claim every mouse: Mouse { @larder.held(mouse) == (old self).larder.held(mouse) }
+
+  // A pledge can't be taken back, and nobody can speak for another mouse.
+  claim every mouse: Mouse {
+    if (old self).larder.pledge_by(mouse) is some(pledge) { @larder.pledge_by(mouse) == pledge }
+  }
+
+  claim every mouse: Mouse {
+    if old @speaker() != mouse {
+      @claim_of(mouse) == (old self).claim_of(mouse)
+        and @larder.pledge_by(mouse) == (old self).larder.pledge_by(mouse)
+        and @ballot_of(mouse) == (old self).ballot_of(mouse)
+    }
+  }
+
+  speaker = @speaker() else return false
+  match (@round(), statement) {
+    (:claims, :declare(speed)) => @claims[speaker.seat()] = speed
+    (:pledges, :pledge(pledge)) => if not @larder.pledge(speaker, pledge) { return false }
+    (:pledges, :pass) => {}
+    (:ballots, :vote(candidate)) => @ballots[speaker.seat()] = candidate
+    else => return false
+  }
+
+  @turns_taken += 1
+  true
+}
+
+pub fn Council.voters_for(self, candidate: Mouse) -> List<Mouse> {
+  Mouse.all.filter(mouse => @ballot_of(mouse) == candidate)
+}
+
+pub fn Council.votes(self, candidate: Mouse) -> Int {
+  ballot_weight * @ballots.count(ballot => ballot == candidate) + @larder.purse(candidate)
+}
+
+// A tie goes to the swifter claim, and then to whoever spoke first.
+fn Council.beats(self, a: Mouse, b: Mouse) -> Bool {
+  if @votes(a) != @votes(b) { return @votes(a) > @votes(b) }
+  if @claim_of(a) != @claim_of(b) { return (@claim_of(a) else 0) > (@claim_of(b) else 0) }
+  nights.turn_of(@night, a) < nights.turn_of(@night, b)
+}
+
+// The mouse who's ahead, and who's elected if the council is closed.
+pub fn Council.leader(self) -> Mouse {
+  claim every mouse: Mouse { @votes(mouse) <= @votes(result) }
+
+  // However the votes fall, there's just one winner.
+  claim every mouse: Mouse {
+    mouse == result or (@beats(result, mouse) and not @beats(mouse, result))
+  }
+
+  var best = Mouse.bramble
+  for mouse in Mouse.all {
+    if @beats(mouse, best) { best = mouse }
+  }
+
+  best
+}
