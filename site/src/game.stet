@@ -1,0 +1,150 @@
+// A whole game. The seed fixes every deal and every die, so its moves are enough to replay it.
+import random
+import ./cards { Hand }
+import ./council { Council, Statement }
+import ./dice { Face }
+import ./larder { Larder }
+import ./mice { Mouse, mouse_count }
+import ./nights { Night, last_night }
+import ./report { Report }
+
+// Each failed run puts out a candle, and the colony falls with the last of them.
+pub const candles = 3
+
+pub type Stage = meeting | running | dawn | over
+pub type Move = say(Statement) | roll | rest
+
+pub type Game {
+  seed: Int,
+  hands: [Hand; mouse_count],
+  pub readonly stage: Stage = :meeting,
+  pub readonly council: Council,
+  pub readonly rolled: List<Face> = [],
+  pub readonly reports: List<Report> = [],
+}
+  claim @council.is_closed() == (@stage != :meeting)
+  // Each night has exactly one run, by the mouse that its council elected.
+  claim @reports.size == if @stage is :dawn | :over { @council.night } else { @council.night - 1 }
+  claim every at, report in @reports {
+    report.council.night == at + 1 and report.runner == report.council.leader()
+  }
+  claim if @stage == :meeting { @rolled.is_empty() }
+  claim if @stage == :running { @rolled.size < @hands[@council.leader().seat()].speed() }
+  // The runner rolls its true speed, whatever it claimed.
+  claim if @stage is :dawn | :over { @rolled.size == @hands[@council.leader().seat()].speed() }
+
+pub fn Game.new(seed: Int) -> Game {
+  Game { seed, hands: deal(seed, 1), council: Council(1, Larder()) }
+}
+
+// Each deal and each die has its own stream of the seed, so that no move can change them.
+fn deal(seed: Int, night: Night) -> [Hand; mouse_count] {
+  var rng = random.stream(seed, 10 * night)
+  cards.deal(edit rng)
+}
+
+fn throw(seed: Int, night: Night, die: Int) -> Face {
+  var rng = random.stream(seed, 10 * night + 1 + die)
+  dice.roll(edit rng)
+}
+
+pub fn Game.hand(self, mouse: Mouse) -> Hand { @hands[mouse.seat()] }
+
+// A mouse's cards on a night that has ended, if the player may know them. Once the game is over,
+// nothing is secret.
+pub fn Game.known_hand(self, report: Report, mouse: Mouse) -> Hand? {
+  if mouse == :you or @stage == :over { return deal(@seed, report.council.night)[mouse.seat()] }
+  report.shown_by(mouse)
+}
+
+pub fn Game.runner(self) -> Mouse? {
+  if @stage == :meeting { none } else { @council.leader() }
+}
+
+// Tonight's report, once the run is over.
+pub fn Game.outcome(self) -> Report? {
+  if @stage is :dawn | :over { @reports.last() } else { none }
+}
+
+pub fn Game.larder(self) -> Larder {
+  if @outcome() is some(report) { report.larder_after() } else { @council.larder }
+}
+
+pub fn candles_left(reports: [Report]) -> Int {
+  candles - reports.count(report => not report.is_belled)
+}
+
+pub fn Game.has_fallen(self) -> Bool { candles_left(@reports) <= 0 }
+
+pub fn Game.is_decided(self) -> Bool { @has_fallen() or @reports.size == last_night }
+
+// The best-fed mice share the win, but only if the colony has lasted all seven nights.
+pub fn Game.winners(self) -> List<Mouse> {
+  spec has_survived = @reports.size == 7 and @reports.count(report => not report.is_belled) < 3
+  claim result == if has_survived { @larder().best_fed() } else { [] }
+
+  if @is_decided() and not @has_fallen() { @larder().best_fed() } else { [] }
+}
+
+// Returns false if the move isn't allowed now.
+pub fn Game.play(edit self, move: Move) -> Bool {
+  spec before = (old self).larder()
+  claim result or identical(self, old self)
+
+  // Cheese moves only as a run ends, and then by that night's pledges and dice.
+  claim if old @stage == :running and @stage == :dawn {
+    @larder()
+      == if @rolled.sum() >= @council.distance() {
+        before.after_success(@council.leader())
+      } else {
+        before.after_failure(@council.leader())
+      }
+  } else {
+    every mouse: Mouse { @larder().held(mouse) == before.held(mouse) }
+  }
+
+  match (@stage, move) {
+    (:meeting, :say(statement)) => {
+      if not @council.hear(statement) { return false }
+      if @council.is_closed() { @stage = :running }
+    }
+    (:running, :roll) => @roll()
+    (:dawn, :rest) => @rest()
+    else => return false
+  }
+
+  true
+}
+
+fn Game.roll(edit self) {
+  require @stage == :running
+  claim identical(@council, old @council) and @stage is :running | :dawn
+  claim if @stage == :dawn {
+    @reports.last() is some(report)
+      and identical(report.council, @council)
+      and report.runner == @council.leader()
+      and report.is_belled == (@rolled.sum() >= @council.distance())
+  }
+
+  runner = @council.leader()
+  speed = @hand(runner).speed()
+  @rolled.push(throw(@seed, @council.night, @rolled.size))
+  if @rolled.size == speed {
+    @reports.push(Report(@council, runner, @rolled, @hands))
+    @stage = :dawn
+  }
+}
+
+fn Game.rest(edit self) {
+  require @stage == :dawn
+
+  if @is_decided() {
+    @stage = :over
+    return
+  }
+
+  @council = Council(@council.night + 1, @larder())
+  @hands = deal(@seed, @council.night)
+  @rolled = []
+  @stage = :meeting
+}

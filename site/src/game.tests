@@ -1,0 +1,60 @@
+import ./helpers { offer }
+
+// Plays a night to its dawn. Everyone claims 4, pledges 1 to the runner if they can, and elects it.
+fn send(edit game: Game, runner: Mouse) {
+  for _ in 0..5 { expect game.play(:say(:declare(4))) }
+  for _ in 0..5 {
+    expect game.play(:say(offer(runner, 1))) or game.play(:say(:pass))
+  }
+
+  for _ in 0..5 { expect game.play(:say(:vote(runner))) }
+  while game.stage == :running { expect game.play(:roll) }
+}
+
+fn by_speed(game: Game) -> List<Mouse> { Mouse.all.sorted_by(mouse => game.hand(mouse).speed()) }
+
+test "a run rolls the true speed, settles the cheese and exposes the right cards" {
+  var game = Game(each(0..40))
+  send(edit game, :pip)
+  report = game.reports[0]
+  held = Mouse.all.map(mouse => game.larder().held(mouse))
+  known = Mouse.all.filter(mouse => game.known_hand(report, mouse) is not none)
+  expect report.rolled.size == game.hand(:pip).speed()
+  expect report.exaggeration(:pip) == 4 - game.hand(:pip).speed()
+  expect known.all(mouse => game.known_hand(report, mouse) == game.hand(mouse))
+  if report.rolled.sum() >= 4 {
+    expect held == [7, 10, 7, 7, 7] and known == [:pip, :you]
+  } else {
+    expect held == [5, 3, 5, 5, 5] and known.size == 5
+  }
+}
+
+test "the third failure ends the game, and nobody wins" {
+  var game = Game(1)
+  while game.stage != :over {
+    send(edit game, by_speed(game)[0])
+    expect game.play(:rest)
+  }
+
+  expect game.reports.count(report => not report.is_belled) == 3 and game.reports.size < 7
+  expect game.has_fallen() and game.winners().is_empty()
+}
+
+test "after seven nights the best-fed mouse wins, and no more moves are taken" {
+  var game = Game(1)
+  for _ in 0..7 {
+    expect game.winners().is_empty()
+    send(edit game, by_speed(game)[4])
+    expect game.play(:rest)
+  }
+
+  most = Mouse.all.map(mouse => game.larder().held(mouse)).max()
+  expect game.stage == :over and game.larder().held(game.winners()[0]) == most
+  expect not game.play(each(:roll, :rest, :say(:declare(4))))
+}
+
+test "nobody can roll or rest during the meeting" {
+  var game = Game(1)
+  expect not game.play(:roll) and not game.play(:rest)
+  expect game == Game(1)
+}

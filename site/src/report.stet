@@ -1,0 +1,61 @@
+// What everyone knows about a night once its run is over.
+import ./cards { Hand }
+import ./council { Council }
+import ./dice { Face }
+import ./larder { Larder }
+import ./mice { Mouse, mouse_count }
+
+pub type Report {
+  pub readonly council: Council,
+  pub readonly runner: Mouse,
+  pub readonly rolled: List<Face>,
+  pub readonly is_belled: Bool,
+  shown: [Hand?; mouse_count],
+}
+
+// The run exposes the runner's cards. If it fails, the colony demands to see everyone's.
+pub fn Report.new(
+  take council: Council,
+  runner: Mouse,
+  take rolled: List<Face>,
+  hands: [Hand; mouse_count],
+) -> Report {
+  claim result.is_belled == (rolled.sum() >= council.distance())
+  claim every mouse: Mouse {
+    if mouse == runner or not result.is_belled {
+      result.shown_by(mouse) == hands[mouse.seat()]
+    } else {
+      result.shown_by(mouse) is none
+    }
+  }
+
+  is_belled = rolled.sum() >= council.distance()
+  var shown: [Hand?; mouse_count] = [none; mouse_count]
+  for seat, mouse in Mouse.all {
+    if mouse == runner or not is_belled { shown[seat] = hands[seat] }
+  }
+
+  Report { council, runner, rolled, is_belled, shown }
+}
+
+pub fn Report.shown_by(self, mouse: Mouse) -> Hand? { @shown[mouse.seat()] }
+
+// How much swifter a mouse claimed to be than it was, if its cards were shown. That's 0 for the
+// truth, and negative for a mouse who played slow.
+pub fn Report.exaggeration(self, mouse: Mouse) -> Int? {
+  claimed = try @council.claim_of(mouse)
+  hand = try @shown_by(mouse)
+  claimed - hand.speed()
+}
+
+pub fn Report.larder_after(self) -> Larder {
+  if @is_belled {
+    @council.larder.after_success(@runner)
+  } else {
+    @council.larder.after_failure(@runner)
+  }
+}
+
+pub fn Report.gain(self, mouse: Mouse) -> Int {
+  @larder_after().held(mouse) - @council.larder.held(mouse)
+}
