@@ -1,9 +1,10 @@
 // Ways to set up a game, which several files of tests share.
-import ./cards { Speed }
+import ./cards { Hand, Speed }
 import ./council { Council, Statement }
 import ./larder { Larder, Pledge }
 import ./mice { Mouse }
 import ./nights { Night }
+import ./report { Report }
 
 pub fn offer(to: Mouse, amount: Int) -> Statement { :pledge(Pledge { to, amount }) }
 
@@ -21,4 +22,15 @@ pub fn meeting(
   for pledge in pledges { expect heard.hear(pledge) }
   for candidate in ballots { expect heard.hear(:vote(candidate)) }
   heard
+}
+
+// A first night on which every mouse had a speed of 4, and the runner got to the cat or didn't.
+pub fn past_night(claims: [Speed], runner: Mouse, is_belled: Bool = true) -> Report {
+  closed = meeting(claims, no_pledges, [runner; 5])
+  Report(
+    closed,
+    runner,
+    [1, 1, 1, if is_belled { 1 } else { 0 }],
+    [Hand { first: 1, second: 3 }; 5],
+  )
 }

@@ -1,0 +1,41 @@
+// All that one mouse knows, and what it can work out from that. The only speed here is its own.
+import ./cards { Speed, slowest, swiftest, total_speed }
+import ./council { Council }
+import ./dice
+import ./mice { Mouse }
+import ./report { Report }
+import ./reputation { Reputation }
+
+pub data Outlook { me: Mouse, speed: Speed, council: Council, reports: List<Report> }
+
+pub fn Outlook.others(self) -> List<Mouse> { Mouse.all.filter(mouse => mouse != @me) }
+
+pub fn Outlook.reputation(self, mouse: Mouse) -> Reputation { Reputation(@reports, mouse) }
+
+// Another mouse's claim, less its usual exaggeration. The less it's trusted, the nearer that's
+// drawn to the average.
+fn Outlook.discounted_claim(self, mouse: Mouse) -> F64 {
+  average = F64(total_speed - @speed) / 4.0
+  claimed = @council.claim_of(mouse) else return average
+  known = @reputation(mouse)
+  average + (F64(claimed) - known.habit() - average) * (1.0 - known.suspicion())
+}
+
+// The speeds have a known total, so any that's missing is pinned on the least trusted mice.
+pub fn Outlook.guessed_speed(self, mouse: Mouse) -> F64 {
+  if mouse == @me { return F64(@speed) }
+
+  missing = F64(total_speed - @speed) - @others().sum(other => @discounted_claim(other))
+  all_suspicion = @others().sum(other => @reputation(other).suspicion())
+  blame = @reputation(mouse).suspicion() / all_suspicion
+  (@discounted_claim(mouse) + missing * blame).clamp(F64(slowest), F64(swiftest))
+}
+
+// The chance that a mouse would bell the cat tonight.
+pub fn Outlook.guessed_chance(self, mouse: Mouse) -> F64 {
+  guess = @guessed_speed(mouse)
+  whole = guess.floor().to_int_clamped(slowest, swiftest)
+  low = dice.chance(whole, @council.distance())
+  high = dice.chance(whole + 1, @council.distance())
+  low + (high - low) * (guess - F64(whole))
+}

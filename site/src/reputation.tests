@@ -1,0 +1,27 @@
+import ./helpers { past_night }
+
+fn labels(reports: [Report]) -> List<Text> {
+  Mouse.all.map(mouse => "{Reputation(reports, mouse).label()}")
+}
+
+test "a success exposes only the runner's lie" {
+  report = past_night([6, 2, 4, 4, 5], :bramble)
+  expect labels([report]) == ["Boaster", "Untested", "Untested", "Untested", "Untested"]
+}
+
+test "a failure exposes every lie" {
+  report = past_night([6, 2, 4, 4, 5], :bramble, is_belled: false)
+  expect labels([report]) == ["Boaster", "Shirker", "Honest", "Honest", "Boaster"]
+}
+
+test "a lie is still remembered after five truths, though it counts for less" {
+  (lie, truth) = (past_night([4, 2, 4, 4, 4], :pip), past_night([4; 5], :pip))
+  later = Reputation([lie, truth, truth, truth, truth, truth], :pip)
+  expect later == Reputation { truths: 5, lies: [Lie { night: 1, claimed: 2, had: 4 }] }
+  expect 0.0 < later.grudge() < Reputation([lie], :pip).grudge()
+}
+
+test "a mouse who has lied both ways is two-faced" {
+  both = [past_night([4, 2, 4, 4, 4], :pip), past_night([4, 5, 4, 4, 4], :pip)]
+  expect Reputation(both, :pip).label() == "Two-faced"
+}
