@@ -37,18 +37,37 @@ pub fn Game.new(seed: Int) -> Game {
   Game { seed, hands: deal(seed, 1), council: Council(1, Larder()) }
 }
 
-// Each deal and each die has its own stream of the seed, so that no move can change them.
+type Luck = deal | die | whim | nerves
+
+// Each piece of luck has its own stream of the seed, so that no move can change it.
+fn luck(seed: Int, night: Night, kind: Luck, index: Int = 0) -> random.Rng {
+  random.stream(seed, 100 * night + 10 * Int(kind) + index)
+}
+
 fn deal(seed: Int, night: Night) -> [Hand; mouse_count] {
-  var rng = random.stream(seed, 10 * night)
+  var rng = luck(seed, night, :deal)
   cards.deal(edit rng)
 }
 
 fn throw(seed: Int, night: Night, die: Int) -> Face {
-  var rng = random.stream(seed, 10 * night + 1 + die)
+  var rng = luck(seed, night, :die, index: die)
   dice.roll(edit rng)
 }
 
 pub fn Game.hand(self, mouse: Mouse) -> Hand { @hands[mouse.seat()] }
+
+// A number from 0 to 1 that decides whether a rival feels like lying tonight.
+pub fn Game.whim(self, mouse: Mouse) -> F64 {
+  var rng = luck(@seed, @council.night, :whim, index: mouse.seat())
+  rng.float()
+}
+
+// A rival who has lied usually sweats, and an honest one sometimes does. Only the player notices.
+pub fn Game.is_sweating(self, mouse: Mouse) -> Bool {
+  claimed = @council.claim_of(mouse) else return false
+  var rng = luck(@seed, @council.night, :nerves, index: mouse.seat())
+  mouse != :you and rng.chance(if claimed == @hand(mouse).speed() { 0.15 } else { 0.6 })
+}
 
 // A mouse's cards on a night that has ended, if the player may know them. Once the game is over,
 // nothing is secret.

@@ -22,7 +22,7 @@ test "a run rolls the true speed, settles the cheese and exposes the right cards
   expect report.rolled.size == game.hand(:pip).speed()
   expect report.exaggeration(:pip) == 4 - game.hand(:pip).speed()
   expect known.all(mouse => game.known_hand(report, mouse) == game.hand(mouse))
-  if report.rolled.sum() >= 4 {
+  if report.rolled.sum() >= 5 {
     expect held == [7, 10, 7, 7, 7] and known == [:pip, :you]
   } else {
     expect held == [5, 3, 5, 5, 5] and known.size == 5
@@ -30,13 +30,14 @@ test "a run rolls the true speed, settles the cheese and exposes the right cards
 }
 
 test "the third failure ends the game, and nobody wins" {
-  var game = Game(1)
+  var game = Game(each(0..10))
   while game.stage != :over {
     send(edit game, by_speed(game)[0])
     expect game.play(:rest)
   }
 
-  expect game.reports.count(report => not report.is_belled) == 3 and game.reports.size < 7
+  expect game.reports.count(report => not report.is_belled) == 3
+  expect game.reports.last()?.is_belled == false
   expect game.has_fallen() and game.winners().is_empty()
 }
 
@@ -57,4 +58,19 @@ test "nobody can roll or rest during the meeting" {
   var game = Game(1)
   expect not game.play(:roll) and not game.play(:rest)
   expect game == Game(1)
+}
+
+test "most liars sweat, and few honest mice do" {
+  var lying = 0, honest = 0
+  for seed in 0..500 {
+    var liar = Game(seed), truthful = Game(seed)
+    speed = liar.hand(:bramble).speed()
+    expect not liar.is_sweating(:bramble)
+    expect liar.play(:say(:declare(if speed == 6 { 2 } else { 6 })))
+    expect truthful.play(:say(:declare(speed)))
+    if liar.is_sweating(:bramble) { lying += 1 }
+    if truthful.is_sweating(:bramble) { honest += 1 }
+  }
+
+  expect 260 <= lying <= 340 and 45 <= honest <= 105
 }

@@ -30,7 +30,7 @@ pub fn past_night(claims: [Speed], runner: Mouse, is_belled: Bool = true) -> Rep
   Report(
     closed,
     runner,
-    [1, 1, 1, if is_belled { 1 } else { 0 }],
+    [2, 1, 1, if is_belled { 1 } else { 0 }],
     [Hand { first: 1, second: 3 }; 5],
   )
 }

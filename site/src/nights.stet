@@ -7,9 +7,9 @@ pub type Night = Int where 1 <= it <= last_night
 
 // How many steps it is from the mouse hole to the cat.
 pub table distance(night: Night) -> Int {
-  1 or 2      => 4
-  3 or 4 or 6 => 5
-  else        => 6
+  1 or 2      => 5
+  3 or 4 or 6 => 6
+  else        => 7
 }
 
 // The mice speak from left to right, and each night begins one seat further along.

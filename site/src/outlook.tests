@@ -8,7 +8,7 @@ test "a claim is partly believed" {
   outlook = nettle_hears([6, 2, 4, 4, 4])
   expect 5.0 < outlook.guessed_speed(:bramble) < 6.0
   expect 2.0 < outlook.guessed_speed(:pip) < 3.0
-  expect outlook.guessed_chance(:nettle) == dice.chance(4, 4)
+  expect outlook.guessed_chance(:nettle) == dice.chance(4, 5)
 }
 
 test "a known boaster is thought slower, and a known shirker swifter" {

@@ -1,4 +1,4 @@
-// What the colony remembers of a mouse, from the nights when its cards were shown.
+// What the colony remembers of a mouse from earlier nights.
 import ./cards { Speed }
 import ./mice { Mouse }
 import ./nights { Night }
@@ -8,11 +8,15 @@ pub data Lie { night: Night, claimed: Speed, had: Speed }
 
 pub fn Lie.is_boast(self) -> Bool { @claimed > @had }
 
-pub data Reputation { truths: Int, lies: List<Lie> }
+// `stingy_nights` counts the nights since the mouse last pledged anything or ran.
+pub data Reputation { truths: Int, lies: List<Lie>, stingy_nights: Int = 0 }
 
 pub fn Reputation.new(reports: [Report], mouse: Mouse) -> Reputation {
-  var truths = 0, lies = List<Lie>()
+  var truths = 0, lies = List<Lie>(), stingy_nights = 0
   for report in reports {
+    has_helped = report.runner == mouse or report.council.larder.pledge_by(mouse) is not none
+    stingy_nights = if has_helped { 0 } else { stingy_nights + 1 }
+
     hand = report.shown_by(mouse) else continue
     claimed = report.council.claim_of(mouse) else continue
     if claimed == hand.speed() {
@@ -22,10 +26,10 @@ pub fn Reputation.new(reports: [Report], mouse: Mouse) -> Reputation {
     }
   }
 
-  Reputation { truths, lies }
+  Reputation { truths, lies, stingy_nights }
 }
 
-// How little the mouse's word is worth, from 0 to 1. It takes two truths to make up for a lie.
+// How little the mouse's word is worth, from 0 to 1. A stranger starts at a third.
 pub fn Reputation.suspicion(self) -> F64 {
   doubts = 1.0 + F64(@lies.size)
   doubts / (doubts + 2.0 + F64(@truths))
@@ -36,9 +40,11 @@ pub fn Reputation.habit(self) -> F64 {
   F64(@lies.sum(lie => lie.claimed - lie.had)) / F64(@truths + @lies.size + 1)
 }
 
-// How much the others would enjoy sending this mouse. Bigger lies rankle more.
+// How much the others would enjoy sending this mouse. Bigger lies rankle more, and so does a
+// longer spell of letting them pay.
 pub fn Reputation.grudge(self) -> F64 {
-  F64(@lies.sum(lie => (lie.claimed - lie.had).abs())) * @suspicion()
+  deceit = F64(@lies.sum(lie => (lie.claimed - lie.had).abs()))
+  2.0 * deceit * @suspicion() + F64(@stingy_nights)
 }
 
 pub fn Reputation.label(self) -> Str {

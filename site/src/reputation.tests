@@ -1,4 +1,5 @@
-import ./helpers { past_night }
+import ./cards { Hand }
+import ./helpers { meeting, offer, past_night }
 
 fn labels(reports: [Report]) -> List<Text> {
   Mouse.all.map(mouse => "{Reputation(reports, mouse).label()}")
@@ -24,4 +25,13 @@ test "a lie is still remembered after five truths, though it counts for less" {
 test "a mouse who has lied both ways is two-faced" {
   both = [past_night([4, 2, 4, 4, 4], :pip), past_night([4, 5, 4, 4, 4], :pip)]
   expect Reputation(both, :pip).label() == "Two-faced"
+}
+
+test "stinginess is resented until the mouse pledges or runs" {
+  free_ride = past_night([4; 5], :pip)
+  closed = meeting([4; 5], [:pass, :pass, offer(:pip, 1), :pass, :pass], [:sloe; 5])
+  paid = Report(closed, :sloe, [3, 3, 3, 3], [Hand { first: 2, second: 2 }; 5])
+  nights = Mouse.all.map(mouse => Reputation([free_ride, free_ride, paid], mouse).stingy_nights)
+  expect nights == [3, 1, 0, 3, 0]
+  expect Reputation([free_ride, free_ride], :you).grudge() == 2.0
 }

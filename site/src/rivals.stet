@@ -1,0 +1,124 @@
+// How a rival claims, pledges and votes. Each choice is made from its Outlook, and never the Game.
+import ./cards { Speed, slowest, swiftest }
+import ./council { Statement, ballot_weight }
+import ./dice
+import ./game { Game, candles_left }
+import ./larder { Pledge, home_loss, raid, runner_loss }
+import ./mice { Mouse }
+import ./outlook { Outlook }
+
+// `deceit` is how often a mouse tries a lie, and `generosity` is its usual pledge. `spite` weighs
+// its grudges, and `envy` the cheese by which another mouse would lead it.
+table Temper | deceit: F64 | generosity: Int | spite: F64 | envy: F64 {
+  vain       | 0.65        | 2               | 0.6        | 0.15
+  timid      | 0.65        | 1               | 0.4        | 0.1
+  stern      | 0.1         | 2               | 1.2        | 0.15
+  sly        | 0.55        | 2               | 0.6        | 0.3
+}
+
+table temper_of(mouse: Mouse) -> Temper {
+  :bramble => :vain
+  :pip     => :timid
+  :sloe    => :sly
+  else     => :stern
+}
+
+// How much cheese a mouse would give to keep a candle alight.
+table dread(candles: Int) -> F64 {
+  3    => 4.0
+  2    => 8.0
+  else => 20.0
+}
+
+// A purse of this size looks full enough to the next mouse who's asked to add to it.
+const ample_purse = 5
+
+// What the speaker says next, if that's a rival.
+pub fn next_statement(game: Game) -> Statement? {
+  me = try game.council.speaker()
+  if me == :you { return none }
+
+  speed = game.hand(me).speed()
+  decide(Outlook { me, speed, council: game.council, reports: game.reports }, game.whim(me))
+}
+
+// Two games that look the same to a rival get the same pledge or ballot from it, whatever the other
+// mice hold and whatever the dice will be. They get the same claim too, if its whim is the same.
+pub proof fn rivals_never_peek(a: Game, b: Game, rival: Mouse) {
+  require a.council.speaker() == rival and a.hand(rival) == b.hand(rival)
+  require identical(a.council, b.council) and identical(a.reports, b.reports)
+  require a.council.round() != :claims or identical(a.whim(rival), b.whim(rival))
+  claim next_statement(a) == next_statement(b)
+}
+
+fn decide(outlook: Outlook, whim: F64) -> Statement {
+  match outlook.council.round() {
+    :claims => :declare(choose_claim(outlook, whim))
+    :pledges => if choose_pledge(outlook) is some(pledge) { :pledge(pledge) } else { :pass }
+    :ballots => :vote(choose_ballot(outlook))
+  }
+}
+
+fn choose_claim(outlook: Outlook, whim: F64) -> Speed {
+  temper = temper_of(outlook.me)
+  nerve = if candles_left(outlook.reports) == 1 { 0.3 } else { 1.0 }
+  if whim >= temper.deceit * nerve { return outlook.speed }
+
+  wants_to_boast = match temper {
+    :vain => true
+    :timid | :stern => false
+    :sly => dice.chance(outlook.speed, outlook.council.distance()) >= 0.5
+      and outlook.council.larder.best_fed() != [outlook.me]
+  }
+
+  if wants_to_boast { min(outlook.speed + 2, swiftest) } else { max(outlook.speed - 2, slowest) }
+}
+
+// What it's worth to this mouse, in cheese, for `runner` to go.
+fn worth(outlook: Outlook, runner: Mouse) -> F64 {
+  (me, larder) = (outlook.me, outlook.council.larder)
+  gain = if runner == me { larder.purse(me) } else { raid }
+  loss = if runner == me { runner_loss } else { home_loss }
+  chance = outlook.guessed_chance(runner)
+  chance * F64(gain) - (1.0 - chance) * (F64(loss) + dread(candles_left(outlook.reports)))
+}
+
+// How much this mouse holds against another, for its lies, its stinginess and its wealth.
+fn resentment(outlook: Outlook, mouse: Mouse) -> F64 {
+  if mouse == outlook.me { return 0.0 }
+
+  (temper, larder) = (temper_of(outlook.me), outlook.council.larder)
+  lead = max(larder.held(mouse) - larder.held(outlook.me), 0)
+  temper.spite * outlook.reputation(mouse).grudge() + temper.envy * F64(lead)
+}
+
+// A rival pays for a runner that it likes. One that it resents can be sent for nothing.
+fn choose_pledge(outlook: Outlook) -> Pledge? {
+  (me, larder) = (outlook.me, outlook.council.larder)
+  favorite =
+    try outlook.others().max_by(mouse => worth(outlook, mouse) - resentment(outlook, mouse))
+  is_in_the_lead = larder.purse(me) > 0 and outlook.council.leader() == me
+  if is_in_the_lead and worth(outlook, me) > worth(outlook, favorite) { return none }
+
+  var amount = temper_of(me).generosity
+  if is_in_the_lead { amount += 1 }
+  if larder.purse(favorite) >= ample_purse { amount -= 1 }
+  if resentment(outlook, favorite) >= 1.0 { amount -= 1 }
+  amount = min(amount, larder.held(me))
+  if amount > 0 { Pledge { to: favorite, amount } } else { none }
+}
+
+// A rival doesn't waste its ballot on a mouse who can no longer catch up.
+fn choose_ballot(outlook: Outlook) -> Mouse {
+  council = outlook.council
+  uncast = ballot_weight * Mouse.all.count(mouse => council.ballot_of(mouse) is none)
+  needed = council.votes(council.leader()) - uncast
+  contenders = Mouse.all.filter(mouse => council.votes(mouse) >= needed)
+  contenders.max_by(mouse => appeal(outlook, mouse)) else council.leader()
+}
+
+// A voter likes to send a mouse that it resents, and stands by one that it has paid for.
+fn appeal(outlook: Outlook, candidate: Mouse) -> F64 {
+  loyalty = 0.5 * F64(outlook.council.larder.promised(outlook.me, candidate))
+  worth(outlook, candidate) + resentment(outlook, candidate) + loyalty
+}
