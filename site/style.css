@@ -26,6 +26,24 @@ body { background: var(--night) }
 .mouse-nettle { --fur: #aaa5a6; --belly: #e4e0dd; --cloth: #8552a3 }
 .mouse-sloe { --fur: #6f6e85; --belly: #b4b2c4; --cloth: #a5620c }
 
+/* A prompt is whatever the panel is asking, with its main button at the bottom. */
+.prompt { display: flex; flex: 1; flex-direction: column; align-items: stretch; gap: 0.7rem }
+.prompt > * { margin: 0 }
+.prompt h2 { font-size: 1.5rem; line-height: 1.15; letter-spacing: 0 }
+.prompt p { line-height: 1.35 }
+.prompt .aside { color: var(--faded-ink); font-size: 0.92rem }
+
+.prompt > .primary {
+  position: sticky;
+  bottom: 0;
+  flex: none;
+  width: 100%;
+  min-height: 3rem;
+  margin-top: auto;
+  font-size: 1.1rem;
+  font-weight: bold;
+}
+
 @media (prefers-reduced-motion: reduce) {
   *, ::before, ::after { animation: none !important; transition: none !important }
 }

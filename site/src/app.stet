@@ -1,13 +1,15 @@
-import ./mice { Mouse }
-import ./portrait { Portrait }
+import widgets/tooltips
+import ./burrow { Burrow }
+import ./panel { Panel }
+import ./session
 
 view Page() {
   <main class="dark">
-    <h1>"Who Bells the Cat"</h1>
-    <div class="row">
-      for mouse in Mouse.all {
-        <figure style.width="12rem"><Portrait mouse={mouse}/><h2>{mouse.title}</h2></figure>
-      }
+    <div class="scene">
+      <h1>"Who Bells the Cat"</h1>
+      <Burrow game={session.current} has_begun={session.has_begun}/>
     </div>
+    <Panel/>
+    <tooltips.Tooltips/>
   </main>
 }

@@ -1,5 +1,6 @@
 // One night's meeting, which goes round three times: for claims, for pledges and for ballots. All
 // of it is said aloud, so there are no cards here.
+import json { Json }
 import ./cards { Speed }
 import ./larder { Larder, Pledge }
 import ./mice { Mouse, mouse_count }
@@ -12,6 +13,7 @@ const turns_a_night = 3 * mouse_count
 
 pub type Round = claims | pledges | ballots
 pub type Statement = declare(Speed) | pledge(Pledge) | pass | vote(Mouse)
+pub Statement is Json
 
 pub type Council {
   pub readonly night: Night,

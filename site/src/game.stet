@@ -1,4 +1,5 @@
 // A whole game. The seed fixes every deal and every die, so its moves are enough to replay it.
+import json { Json }
 import random
 import ./cards { Hand }
 import ./council { Council, Statement }
@@ -13,6 +14,7 @@ pub const candles = 3
 
 pub type Stage = meeting | running | dawn | over
 pub type Move = say(Statement) | roll | rest
+pub Move is Json
 
 pub type Game {
   seed: Int,

@@ -1,4 +1,5 @@
 // Everyone's cheese, the pledges that are made from it, and how a run settles them.
+import json { Json }
 import ./mice { Mouse, mouse_count }
 
 pub const starting_cheese = 6
@@ -11,6 +12,7 @@ pub const home_loss = 1
 pub const runner_loss = 3
 
 pub data Pledge { to: Mouse, amount: Int }
+pub Pledge is Json
 
 // Pledged cheese still counts as its owner's, until a run settles it.
 pub type Larder {

@@ -1,4 +1,5 @@
 // The five mice, in the order that they sit.
+import json { Json }
 
 pub const mouse_count = 5
 
@@ -9,6 +10,8 @@ pub table Mouse | title: Str {
   nettle        | "Nettle"
   sloe          | "Sloe"
 }
+
+pub Mouse is Json
 
 // The mouse's position in any array that has an item for each mouse.
 pub fn Mouse.seat(self) -> Int { Int(self) }

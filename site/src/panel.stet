@@ -1,0 +1,27 @@
+// The sheet of paper beside the scene, which asks the player for whatever comes next.
+import ./session
+
+pub view Panel() {
+  <section class="panel light" aria-label="Your move" tabindex="-1">
+    if not session.has_begun { <Welcome/> }
+  </section>
+}
+
+view Welcome() {
+  <div class="prompt">
+    <h2>"Someone has to go. Preferably someone else."</h2>
+    <p>
+      "Every morning the cat slips its bell, and every night five mice elect one to put it back."
+    </p>
+    <ol>
+      <li><b>"Claim"</b>" a speed. Your cards are secret, so you may lie."</li>
+      <li><b>"Pledge"</b>" cheese to buy votes for a candidate."</li>
+      <li>
+        <b>"Vote."</b>
+        " The winner rolls its true speed, and collects its pledges if it bells the cat."
+      </li>
+    </ol>
+    <p>"Three failures end the colony. Last seven nights, and the best-fed mouse wins."</p>
+    <button class="primary" on.click={session.begin()}>"Take your seat"</button>
+  </div>
+}

@@ -1,0 +1,36 @@
+// A game as the browser keeps it. Only the seed and the moves are saved, so whatever a save holds,
+// it can only lead to a game that the rules allow.
+import json { Json }
+import ./game { Game, Move }
+
+// There's no seed until the first game begins.
+pub data Save { seed: Int? = none, moves: List<Move> = [] }
+pub Save is Json
+
+pub fn Save.replay(self) -> Game {
+  var replayed = Game(@seed else 0)
+  for move in @moves { _ = replayed.play(move) }
+  replayed
+}
+
+// Adds a move that was chosen while the save was `seen`. It's dropped if the rules refuse it, or if
+// another tab has moved since.
+pub fn Save.add(edit self, move: Move, seen: Save) {
+  var current = @replay()
+  if self == seen and current.play(move) { @moves.push(move) }
+}
+
+test "a move that two tabs both make is only added once" {
+  seen = Save { seed: 1 }
+  var save = Save { seed: 1 }
+  save.add(:say(:declare(4)), seen)
+  save.add(:say(:declare(4)), seen)
+  expect save.moves == [:say(:declare(4))]
+}
+
+test "a save with moves that break the rules can still be played on" {
+  seen = Save { seed: 1, moves: [:roll, :say(:declare(4)), :rest] }
+  var save = copy seen
+  save.add(:say(:declare(3)), seen)
+  expect save.replay().council.total_claimed() == 7
+}

@@ -1,0 +1,29 @@
+// The game that's being played, and the clock that moves it along between the player's turns.
+import storage
+import ./game { Move }
+import ./rivals
+import ./save { Save }
+
+const speaking_time = 900ms
+
+live saved = storage.slot("who-bells-the-cat", Save {})
+
+pub live has_begun = @saved.value.seed is not none
+pub live current = @saved.value.replay()
+
+pub fn begin() { @saved.set(Save { seed: Random.below(1_000_000_000) }) }
+
+pub fn play(move: Move) {
+  seen = copy @saved.value
+  @saved.change(it => it.add(move, seen))
+}
+
+task move_along {
+  run while @has_begun
+  restart on @saved.value
+
+  if rivals.next_statement(@current) is some(statement) {
+    await sleep(speaking_time)
+    play(:say(statement))
+  }
+}
