@@ -12,3 +12,18 @@
 
 .prompt ol { display: grid; gap: 0.6rem; margin: 0; padding-left: 1.3rem }
 .prompt li::marker { color: var(--bad); font-weight: bold }
+
+.agenda { display: grid; grid-template-columns: repeat(4, 1fr); gap: 4px; margin: 0; padding: 0; list-style: none }
+
+.agenda li {
+  margin: 0;
+  border-bottom: 3px solid #d5bf94;
+  color: var(--faded-ink);
+  font-size: 0.75rem;
+  letter-spacing: 0.1em;
+  text-align: center;
+  text-transform: uppercase;
+}
+
+.agenda .done { border-color: var(--faded-ink) }
+.agenda [aria-current="true"] { border-color: var(--bad); color: var(--bad); font-weight: bold }

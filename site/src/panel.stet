@@ -1,10 +1,29 @@
 // The sheet of paper beside the scene, which asks the player for whatever comes next.
+import ./game { Game }
+import ./meeting_prompts { Meeting }
 import ./session
 
 pub view Panel() {
   <section class="panel light" aria-label="Your move" tabindex="-1">
-    if not session.has_begun { <Welcome/> }
+    if not session.has_begun {
+      <Welcome/>
+    } else {
+      <Agenda game={session.current}/>
+      if session.current.stage == :meeting {
+        <Meeting game={session.current} on.say={session.play(:say(value))}/>
+      }
+    }
   </section>
+}
+
+view Agenda(game: Game) {
+  live reached = if game.stage == :meeting { Int(game.council.round()) } else { 3 }
+
+  <ol class="agenda" aria-label="Tonight's steps">
+    for at, step in ["Claim", "Pledge", "Vote", "Run"] key at {
+      <li class.done={at < @reached} aria-current={at == @reached}>{step}</li>
+    }
+  </ol>
 }
 
 view Welcome() {

@@ -1,0 +1,27 @@
+.hand {
+  display: grid;
+  grid-template-columns: clamp(5rem, 15vh, 8rem) 1fr;
+  align-items: center;
+  gap: 0.7rem;
+  padding-bottom: 0.7rem;
+  border-bottom: 1px solid #b99f73;
+}
+
+.hand p { margin: 0; font-size: 0.92rem; line-height: 1.25 }
+.hand strong { display: block }
+.waiting { padding: 2rem 0; color: var(--faded-ink); font-size: 1.2rem; font-style: italic; text-align: center }
+.check { font-size: 0.95rem }
+
+.speeds { display: grid; grid-template-columns: repeat(5, 1fr); gap: 0.35rem; text-align: center }
+.speeds b { display: block; padding-top: 0.4rem; font-size: 1.9rem; line-height: 1.1 }
+.speeds small { display: block; padding-bottom: 0.4rem; color: var(--faded-ink); font-size: 0.85rem; font-style: italic }
+
+.candidates { display: grid; gap: 0.3rem }
+.candidate { display: grid; grid-template-columns: 1fr auto 3.4rem; align-items: baseline; gap: 0.3rem; padding: 0.3rem 0.6rem }
+.odds { color: var(--faded-ink); font-size: 0.85rem }
+.tally { font-size: 0.9rem; text-align: right; white-space: nowrap }
+
+.stake { display: flex; align-items: center; gap: 0.3rem }
+.stake button { border-color: #b99f73; background: #fffaf0b0; font-size: 0.95rem }
+.stake output { min-width: 3.2rem; font-size: 1.3rem; font-weight: bold; text-align: center }
+.stake .decline { margin-left: auto }

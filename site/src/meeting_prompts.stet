@@ -1,0 +1,148 @@
+// What the panel shows during the meeting: the player's cards, and their three choices.
+import ./cards { Speed, slowest, swiftest, total_speed }
+import ./controls { Choice, Proceed }
+import ./council { Council, Statement, ballot_weight }
+import ./dice
+import ./game { Game }
+import ./larder { Pledge }
+import ./mice { Mouse }
+import ./pieces { Cards, Cheese, Name }
+
+pub view Meeting(game: Game, on.say: Statement) {
+  live speed = game.hand(:you).speed()
+
+  <div class="hand">
+    <Cards hand={game.hand(:you)}/>
+    <p>
+      <strong>"Your secret speed is {@speed}."</strong>
+      " With {@speed} dice, you'd reach the cat "
+      "{dice.percent(@speed, game.council.distance())}% of the time."
+    </p>
+  </div>
+  <div class="prompt">
+    if game.council.speaker() is some(speaker) and speaker != :you {
+      <p class="waiting">"{speaker.title} has the floor…"</p>
+    } else {
+      match game.council.round() {
+        :claims => <ClaimPrompt council={game.council} speed={@speed} on.say={on.say(value)}/>
+        :pledges => <PledgePrompt council={game.council} on.say={on.say(value)}/>
+        :ballots => <BallotPrompt council={game.council} on.say={on.say(value)}/>
+      }
+    }
+  </div>
+}
+
+view ClaimPrompt(council: Council, speed: Speed, on.say: Statement) {
+  var chosen: Speed? = none
+
+  <h2>"How swift do you say you are?"</h2>
+  <div class="speeds" role="radiogroup" aria-label="Your claim">
+    for option in slowest..=swiftest {
+      <Choice label="Speed {option}" is_chosen={@chosen == option} on.choose={@chosen = option}>
+        <b>"{option}"</b>
+        <small>
+          if option == speed { "truth" } else if option < speed { "shirk" } else { "boast" }
+        </small>
+      </Choice>
+    }
+  </div>
+  <p class="aside advice">{claim_advice(@chosen, speed)}</p>
+  <Proceed disabled={@chosen is none} on.press={on.say(:declare(@chosen else return))}>
+    if @chosen is some(chosen) { "Claim speed {chosen}" } else { "Choose a speed" }
+  </Proceed>
+}
+
+fn claim_advice(chosen: Speed?, speed: Speed) -> Text {
+  claimed =
+    chosen else return "Sound swift, and they may pay you to go. Sound slow, and you may stay home."
+  if claimed > speed {
+    "A boast draws pledges. But if you're sent, you roll only {speed} dice, and they'll all see it."
+  } else if claimed < speed {
+    "Playing slow may keep you home. But if the run fails, everyone's cards are turned over."
+  } else {
+    "The truth earns their trust, if they get to see your cards."
+  }
+}
+
+view PledgePrompt(council: Council, on.say: Statement) {
+  var chosen: Mouse? = none
+  var amount = 1
+  live held = council.larder.held(:you)
+
+  fn pledge() {
+    on.say(:pledge(Pledge { to: @chosen else return, amount: @amount }))
+  }
+
+  <h2>"Whose purse will you fill?"</h2>
+  <ClaimsCheck total={council.total_claimed()}/>
+  if @held == 0 {
+    <p>"You haven't a crumb to pledge."</p>
+    <Proceed on.press={on.say(:pass)}>"Pledge nothing"</Proceed>
+  } else {
+    <Candidates
+      council={council}
+      offered={Mouse.all.filter(mouse => mouse != :you)}
+      chosen={edit @chosen}
+    />
+    <div class="stake">
+      <button aria-label="Less cheese" disabled={@amount <= 1} on.click={@amount -= 1}>"−"</button>
+      <output><Cheese/>" {@amount}"</output>
+      <button aria-label="More cheese" disabled={@amount >= @held} on.click={@amount += 1}>
+        "+"
+      </button>
+      <button class="decline" on.click={on.say(:pass)}>"Pledge nothing"</button>
+    </div>
+    <p class="aside">"Each piece buys a vote. You pay only if your candidate bells the cat."</p>
+    <Proceed disabled={@chosen is none} on.press={pledge()}>
+      if @chosen is some(chosen) {
+        "Pledge {@amount} to {chosen.title}"
+      } else {
+        "Choose a candidate"
+      }
+    </Proceed>
+  }
+}
+
+view BallotPrompt(council: Council, on.say: Statement) {
+  var chosen: Mouse? = none
+
+  <h2>"Who bells the cat?"</h2>
+  <ClaimsCheck total={council.total_claimed()}/>
+  <Candidates council={council} offered={Mouse.all} chosen={edit @chosen}/>
+  <p class="aside">"Your ballot adds {ballot_weight} votes. A tie goes to the swifter claim."</p>
+  <Proceed disabled={@chosen is none} on.press={on.say(:vote(@chosen else return))}>
+    match @chosen {
+      some(:you) => "Volunteer"
+      some(rival) => "Vote for {rival.title}"
+      none => "Choose a candidate"
+    }
+  </Proceed>
+}
+
+view ClaimsCheck(total: Int) {
+  <p class="check">
+    "Speeds total {total_speed}, and the claims total " <b>"{total}"</b>
+    if total > total_speed {
+      ". Someone is boasting."
+    } else if total < total_speed {
+      ". Someone is shirking."
+    } else {
+      ". Any lies cancel out."
+    }
+  </p>
+}
+
+view Candidates(council: Council, offered: [Mouse], edit chosen: Mouse?) {
+  <div class="candidates" role="radiogroup" aria-label="Candidates">
+    for mouse in offered {
+      claimed = council.claim_of(mouse) else continue
+      <Choice label={mouse.title} is_chosen={@chosen == mouse} on.choose={@chosen = mouse}>
+        <span class="candidate">
+          <b><Name mouse={mouse}/></b>
+          <span class="odds">"{dice.percent(claimed, council.distance())}% if honest"</span>
+          <span class="tally">{council.votes(mouse).with_noun("vote", "votes")}</span>
+        </span>
+      </Choice>
+    }
+  </div>
+}

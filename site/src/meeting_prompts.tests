@@ -1,0 +1,76 @@
+// On the first night of seed 1, the speeds are 4, 4, 5, 2 and 5, from left to right.
+import test_tabs { css, wait }
+import ./helpers { no_pledges, offer }
+import ./playing { choose, open_game, proceed, said }
+
+with test_tabs
+
+test "the player sees their own cards and odds, and makes a claim" {
+  tab = open_game(1, said([6, 2]))
+  expect tab.attribute(css(".cards"), "aria-label") == "Cards 2 and 3"
+  expect tab.has_text(css(".hand"), "Your secret speed is 5.")
+  expect tab.has_text(css(".hand"), "With 5 dice, you'd reach the cat 92% of the time.")
+  expect tab.texts(css(".speeds small")) == ["shirk", "shirk", "shirk", "truth", "boast"]
+  expect tab.is_disabled("Choose a speed")
+  choose(tab, "Speed 6")
+  choose(tab, "Speed 3")
+  tab.click("Claim speed 3")
+  expect tab.texts(css(".claimed")) == ["6", "2", "3", "–", "–"]
+  expect tab.is_visible("Nettle has the floor…")
+}
+
+test "the claims are added up and compared with the deck" {
+  (last, verdict) = each(
+    (3, "19. Someone is shirking."),
+    (4, "20. Any lies cancel out."),
+    (5, "21. Someone is boasting."),
+  )
+  tab = open_game(1, said([6, 2, 3, 5, last], [:pass, :pass]))
+  expect tab.texts(css(".check")) == ["Speeds total 20, and the claims total {verdict}"]
+}
+
+test "a pledge buys votes, and can't be more than the player holds" {
+  tab = open_game(1, said([6, 2, 3, 5, 4], [offer(:sloe, 2), offer(:you, 1)]))
+  expect tab.texts(css(".candidate .name")) == ["Bramble", "Pip", "Nettle", "Sloe"]
+  expect tab.texts(css(".odds")) == [97, 14, 92, 78].map(odds => "{odds}% if honest")
+  expect tab.is_disabled("Less cheese") and tab.is_disabled("Choose a candidate")
+  for _ in 0..5 { tab.click("More cheese") }
+  expect tab.is_disabled("More cheese")
+  tab.click("Less cheese")
+  choose(tab, "Sloe")
+  tab.click("Pledge 5 to Sloe")
+  expect tab.texts(css(".purse")) == ["0", "0", "1", "0", "7"]
+  expect tab.texts(css(".votes")) == ["0", "0", "1", "0", "7"]
+  expect tab.texts(css(".seat.mouse-sloe .pledge")) == ["B2", "Y5"]
+  expect tab.texts(css(".held")) == ["6"; 5]
+}
+
+test "a half-made pledge is dropped by pledging nothing, and doesn't become a ballot" {
+  tab = open_game(1, said([6, 2, 3, 5, 4], [:pass, :pass]))
+  choose(tab, "Pip")
+  tab.click("Pledge nothing")
+  expect tab.texts(css(".purse")) == ["0"; 5]
+  wait(10s)
+  expect tab.is_visible("Who bells the cat?") and tab.is_disabled("Choose a candidate")
+}
+
+test "a player with no cheese can only pledge nothing" {
+  spent = said([4; 5], [:pass, :pass, offer(:nettle, 6), :pass, :pass], [:nettle; 5])
+  mauled = said([4; 5], no_pledges, [:you; 5])
+  tab = open_game(1, spent + [:roll, :roll, :rest] + mauled + [:roll, :roll, :rest] + said([4; 5]))
+  expect tab.texts(css(".held")) == ["7", "7", "0", "11", "7"]
+  expect tab.texts(css(".panel button")) == ["Pledge nothing"]
+  proceed(tab)
+  expect tab.is_visible("Who bells the cat?")
+}
+
+test "a ballot adds two votes, and can change who leads" {
+  tab = open_game(1, said([4; 5], [offer(:sloe, 1), :pass, :pass, :pass, :pass], [:sloe, :you]))
+  expect tab.texts(css(".tally")) == ["0 votes", "0 votes", "2 votes", "0 votes", "3 votes"]
+  expect tab.texts(css(".leading h2")) == ["Sloe"]
+  choose(tab, "You")
+  tab.click("Volunteer")
+  expect tab.texts(css(".votes")) == ["0", "0", "4", "0", "3"]
+  expect tab.texts(css(".leading h2")) == ["You"]
+  expect tab.texts(css(".leading .ballot")) == ["P", "Y"]
+}

@@ -1,0 +1,30 @@
+// Steps that several files of page tests share.
+import json
+import test_tabs { BrowserTab, css, open_tab, wait }
+import ./cards { Speed }
+import ./council { Statement }
+import ./game { Move }
+import ./mice { Mouse }
+import ./save { Save }
+
+pub fn open_game(seed: Int, take moves: List<Move> = []) -> BrowserTab {
+  tab = open_tab("/")
+  tab.store(:local, "who-bells-the-cat", json.encode(Save { seed, moves }))
+  tab.reload()
+  tab
+}
+
+// The moves of a meeting, or of its first part. Each list is in the order that the mice speak.
+pub fn said(claims: [Speed], pledges: [Statement] = [], ballots: [Mouse] = []) -> List<Move> {
+  claims.map(speed => Move.say(:declare(speed)))
+    + pledges.map(pledge => Move.say(pledge))
+    + ballots.map(candidate => Move.say(:vote(candidate)))
+}
+
+// Presses the main button, and waits until the game needs the player again.
+pub fn proceed(tab: BrowserTab) {
+  tab.click(css(".panel .primary"))
+  wait(15s)
+}
+
+pub fn choose(tab: BrowserTab, choice: Str) { tab.click(css("input[aria-label='{choice}']")) }
