@@ -82,6 +82,8 @@ pub fn Game.runner(self) -> Mouse? {
   if @stage == :meeting { none } else { @council.leader() }
 }
 
+pub fn Game.has_reached_cat(self) -> Bool { @rolled.sum() >= @council.distance() }
+
 // Tonight's report, once the run is over.
 pub fn Game.outcome(self) -> Report? {
   if @stage is :dawn | :over { @reports.last() } else { none }

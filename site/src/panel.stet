@@ -1,16 +1,23 @@
 // The sheet of paper beside the scene, which asks the player for whatever comes next.
 import ./game { Game }
 import ./meeting_prompts { Meeting }
+import ./run_prompts { Dawn, Ending, Run }
 import ./session
 
 pub view Panel() {
   <section class="panel light" aria-label="Your move" tabindex="-1">
     if not session.has_begun {
       <Welcome/>
+    } else if session.current.stage == :over {
+      <Ending game={session.current} on.again={session.begin()}/>
     } else {
       <Agenda game={session.current}/>
       if session.current.stage == :meeting {
         <Meeting game={session.current} on.say={session.play(:say(value))}/>
+      } else if session.current.outcome() is some(report) {
+        <Dawn game={session.current} report={report} on.rest={session.play(:rest)}/>
+      } else {
+        <Run game={session.current} on.roll={session.play(:roll)}/>
       }
     }
   </section>

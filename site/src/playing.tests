@@ -28,3 +28,15 @@ pub fn proceed(tab: BrowserTab) {
 }
 
 pub fn choose(tab: BrowserTab, choice: Str) { tab.click(css("input[aria-label='{choice}']")) }
+
+// The moves of whole nights, on which everyone claims 4 and sends these runners for nothing.
+pub fn nights_of(seed: Int, runners: [Mouse]) -> List<Move> {
+  var save = Save { seed }
+  for runner in runners {
+    save.moves += said([4; 5], [:pass; 5], [runner; 5])
+    while save.replay().stage == :running { save.moves.push(:roll) }
+    save.moves.push(:rest)
+  }
+
+  save.moves
+}

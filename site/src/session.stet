@@ -5,6 +5,10 @@ import ./rivals
 import ./save { Save }
 
 const speaking_time = 900ms
+const rolling_time = 1200ms
+
+// There's no suspense in the dice that are left once the runner has reached the cat.
+const spare_die_time = 450ms
 
 live saved = storage.slot("who-bells-the-cat", Save {})
 
@@ -25,5 +29,8 @@ task move_along {
   if rivals.next_statement(@current) is some(statement) {
     await sleep(speaking_time)
     play(:say(statement))
+  } else if @current.stage == :running and not @current.rolled.is_empty() {
+    await sleep(if @current.has_reached_cat() { spare_die_time } else { rolling_time })
+    play(:roll)
   }
 }

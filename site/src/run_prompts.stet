@@ -1,0 +1,113 @@
+// What the panel shows once the ballots are in: the run, the reckoning at dawn, and the end.
+import ./controls { Proceed }
+import ./game { Game, candles_left }
+import ./larder { home_loss, raid, runner_loss }
+import ./mice { Mouse }
+import ./pieces { Cards, Cheese, Name }
+import ./portrait { Portrait }
+import ./report { Report }
+import ./wording
+
+pub view Run(game: Game, on.roll) {
+  live runner = game.council.leader()
+
+  <div class="prompt">
+    <h2>
+      if @runner == :you { "They're sending you." } else { "{@runner.title} must go." }
+    </h2>
+    <p>{wording.election_result(game.council)}</p>
+    <div class="podium"><Portrait mouse={@runner} mood={:scared}/></div>
+    <p class="stakes">
+      <b class="good">"If the cat is belled,"</b>
+      " the runner takes a purse of {game.council.larder.purse(@runner)}, "
+      "and the rest raid the pantry for {raid} each."
+    </p>
+    <p class="stakes">
+      <b class="bad">"If it wakes,"</b>
+      " the runner loses {runner_loss}, the rest lose {home_loss}, and a candle goes out."
+    </p>
+    <Proceed disabled={not game.rolled.is_empty()} on.press={on.roll()}>
+      if not game.rolled.is_empty() {
+        "{min(game.rolled.sum(), game.council.distance())} of {game.council.distance()} steps…"
+      } else if @runner == :you {
+        "Take the bell and run"
+      } else {
+        "Hand {@runner.title} the bell"
+      }
+    </Proceed>
+  </div>
+}
+
+pub view Dawn(game: Game, report: Report, on.rest) {
+  <div class="prompt dawn">
+    if report.is_belled {
+      <h2 class="good">"The cat is belled!"</h2>
+    } else {
+      <h2 class="bad">"The cat wakes!"</h2>
+    }
+    <div class="revelation">
+      if report.shown_by(report.runner) is some(hand) { <Cards hand={hand}/> }
+      <p>
+        <b>{wording.revelation(report)}</b>
+        " The dice made {report.rolled.sum()}, and {report.council.distance()} were needed."
+      </p>
+    </div>
+    <ul class="accounts">
+      for mouse in Mouse.all {
+        gain = report.gain(mouse)
+        <li>
+          <Name mouse={mouse}/>
+          <small>{wording.receipt(report, mouse)}</small>
+          <b class.good={gain > 0} class.bad={gain < 0}>{wording.signed(gain)}</b>
+        </li>
+      }
+    </ul>
+    if not report.is_belled {
+      <Inquest report={report} candles={candles_left(game.reports)}/>
+    }
+    <Proceed on.press={on.rest()}>
+      if game.is_decided() { "See how it ends" } else { "On to night {report.council.night + 1}" }
+    </Proceed>
+  </div>
+}
+
+view Inquest(report: Report, candles: Int) {
+  live liars = Mouse.all.filter(mouse => report.exaggeration(mouse) != 0)
+
+  <p class="inquest">
+    "All cards are turned over. "
+    if @liars.is_empty() { "Nobody lied. " } else { "{wording.listed(@liars)} lied. " }
+    if candles == 0 { "The last candle goes out." } else { "A candle goes out, leaving {candles}." }
+  </p>
+}
+
+pub view Ending(game: Game, on.again) {
+  live ranked = Mouse.all.sorted_by(mouse => -game.larder().held(mouse))
+
+  <div class="prompt">
+    <h2>{wording.verdict(game)}</h2>
+    if game.has_fallen() {
+      <p>
+        "On night {game.council.night} it followed the runner home. No hoard of cheese is any use now."
+      </p>
+    } else {
+      <p>"The colony has lasted seven nights, and some have dined better than others."</p>
+      <div class="podium">
+        for winner in game.winners() { <Portrait mouse={winner} mood={:glad}/> }
+      </div>
+    }
+    <ol class="accounts">
+      for mouse in @ranked {
+        runs = game.reports.count(report => report.runner == mouse)
+        <li>
+          <Name mouse={mouse}/>
+          <small>
+            if runs == 0 { "never left home" } else { {runs.with_noun("run", "runs")} }
+          </small>
+          <b>"{game.larder().held(mouse)} " <Cheese/></b>
+        </li>
+      }
+    </ol>
+    <Proceed on.press={on.again()}>"Play again"</Proceed>
+  </div>
+}

@@ -1,0 +1,88 @@
+// On the first night of seed 1, the speeds are 4, 4, 5, 2 and 5, and the dice are 2, 3, 2, 1 and 2.
+// For seed 4, the speeds are 3, 4, 6, 4 and 3, and the dice are 1, 0, 0, 0, 2 and 3.
+import test_tabs { css, wait }
+import ./helpers { no_pledges, offer }
+import ./playing { nights_of, open_game, proceed, said }
+
+with test_tabs
+
+const pledges = [offer(:pip, 6), offer(:sloe, 2), offer(:pip, 2), offer(:sloe, 3), :pass]
+
+test "a success pays the runner's pledges in full and returns the rest" {
+  tab = open_game(1, said([4, 6, 4, 4, 4], pledges, [:pip; 5]))
+  wait(1m)
+  expect tab.is_visible("Pip must go.") and tab.is_visible("Elected with 18 votes.")
+  expect tab.has_text(css(".panel"), "a purse of 8,")
+  tab.click("Hand Pip the bell")
+  expect tab.is_disabled("2 of 5 steps…")
+  wait(15s)
+  expect tab.is_visible("The cat is belled!") and tab.is_visible("Pip claimed 6, but had 4. A lie!")
+  expect tab.has_text(css(".revelation"), "The dice made 8, and 5 were needed.")
+  expect tab.texts(css(".accounts small")) == [
+    "raided 2, paid 6",
+    "took the purse, 2 returned",
+    "raided 2, paid 2",
+    "raided 2, 3 returned",
+    "raided 2",
+  ]
+  expect tab.texts(css(".accounts b")) == ["−4", "+8", "0", "+2", "+2"]
+  expect tab.texts(css(".held")) == ["2", "14", "6", "8", "8"]
+  tab.click("On to night 2")
+  expect tab.texts(css(".held")) == ["2", "14", "6", "8", "8"]
+  expect tab.texts(css(".purse")) == ["0"; 5]
+}
+
+test "a failure returns every pledge, costs everyone and names the liars" {
+  tab = open_game(4, said([5, 4, 2, 4, 3], pledges, [:pip; 5]))
+  proceed(tab)
+  expect tab.is_visible("The cat wakes!") and tab.is_visible("Pip claimed 4, and it was true.")
+  expect tab.texts(css(".accounts small"))[..2] == ["went hungry, 6 returned", "mauled, 2 returned"]
+  expect tab.texts(css(".accounts b")) == ["−1", "−3", "−1", "−1", "−1"]
+  expect tab.texts(css(".held")) == ["5", "3", "5", "5", "5"]
+  expect tab.texts(css(".inquest"))
+    == ["All cards are turned over. Bramble and you lied. A candle goes out, leaving 2."]
+}
+
+test "a tied election says how it was settled" {
+  tab = open_game(1, said([4, 4, 5, 4, 4], no_pledges, Mouse.all))
+  expect tab.is_visible("They're sending you.")
+  expect tab.is_visible("Tied on 2 votes, so the swifter claim goes.")
+  level = open_game(1, said([4, 5, 5, 4, 4], no_pledges, Mouse.all))
+  expect level.is_visible("Pip must go.")
+  expect level.is_visible("Tied on 2 votes and on claims, so the earlier speaker goes.")
+}
+
+test "reloading during a run doesn't change the dice or pay twice" {
+  tab = open_game(1, said([4; 5], pledges, [:pip; 5]))
+  tab.click("Hand Pip the bell")
+  for _ in 0..2 {
+    tab.reload()
+    wait(15s)
+    expect tab.texts(css(".held")) == ["2", "14", "6", "8", "8"]
+  }
+}
+
+test "the best-fed mouse wins after seven nights, and can play again" {
+  tab = open_game(1, nights_of(1, [:sloe, :bramble, :pip, :nettle, :pip, :bramble, :pip]))
+  expect tab.is_visible("You win!")
+  expect tab.texts(css(".accounts .name")) == ["You", "Nettle", "Sloe", "Bramble", "Pip"]
+  expect tab.texts(css(".accounts b")) == ["20", "18", "18", "16", "14"]
+  expect tab.texts(css(".accounts small"))
+    == ["never left home", "1 run", "1 run", "2 runs", "3 runs"]
+  tab.click("Play again")
+  expect tab.texts(css(".held")) == ["6"; 5]
+}
+
+test "equally fed mice share the win" {
+  tab = open_game(1, nights_of(1, [:bramble, :bramble, :pip, :nettle, :pip, :bramble, :pip]))
+  expect tab.is_visible("You and Sloe share the win.")
+}
+
+test "the third failure ends the game, and a double click doesn't skip the ending" {
+  var moves = nights_of(4, [:pip, :pip, :bramble])
+  _ = moves.pop()
+  tab = open_game(4, moves)
+  expect tab.has_text(css(".inquest"), "The last candle goes out.")
+  tab.double_click("See how it ends")
+  expect tab.is_visible("The cat wins.")
+}

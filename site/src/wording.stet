@@ -1,0 +1,72 @@
+// The sentences that tell how an election, a run and a game came out.
+import ./council { Council }
+import ./game { Game }
+import ./larder { raid }
+import ./mice { Mouse }
+import ./report { Report }
+
+// Joins names as in "Pip, you and Sloe".
+pub fn listed(mice: [Mouse]) -> Text {
+  var text = ""
+  for at, mouse in mice {
+    if at > 0 {
+      text += if at == mice.size - 1 { " and " } else { ", " }
+    }
+
+    text += if at == 0 { mouse.title } else { mouse.mention() }
+  }
+
+  text
+}
+
+expect listed([:you]) == "You" and listed([:pip, :you, :sloe]) == "Pip, you and Sloe"
+
+pub fn election_result(council: Council) -> Text {
+  winner = council.leader()
+  votes = council.votes(winner)
+  tied = Mouse.all.filter(mouse => mouse != winner and council.votes(mouse) == votes)
+  if tied.is_empty() {
+    "Elected with {votes} votes."
+  } else if tied.any(mouse => council.claim_of(mouse) == council.claim_of(winner)) {
+    "Tied on {votes} votes and on claims, so the earlier speaker goes."
+  } else {
+    "Tied on {votes} votes, so the swifter claim goes."
+  }
+}
+
+pub fn revelation(report: Report) -> Text {
+  claimed = report.council.claim_of(report.runner) else panic("every runner has made a claim")
+  had = report.rolled.size
+  if claimed == had {
+    return "{report.runner.title} claimed {claimed}, and it was true."
+  }
+
+  "{report.runner.title} claimed {claimed}, but had {had}. A lie!"
+}
+
+// Why a mouse's cheese changed as it did, and what became of its pledge.
+pub fn receipt(report: Report, mouse: Mouse) -> Text {
+  main = match (report.is_belled, mouse == report.runner) {
+    (true, true) => "took the purse"
+    (true, false) => "raided {raid}"
+    (false, true) => "mauled"
+    (false, false) => "went hungry"
+  }
+
+  pledge = report.council.larder.pledge_by(mouse) else return main
+  is_paid = report.is_belled and pledge.to == report.runner
+  if is_paid { "{main}, paid {pledge.amount}" } else { "{main}, {pledge.amount} returned" }
+}
+
+pub fn signed(number: Int) -> Text {
+  if number > 0 { "+{number}" } else if number < 0 { "−{-number}" } else { "0" }
+}
+
+pub fn verdict(game: Game) -> Text {
+  match game.winners() {
+    [] => "The cat wins."
+    [:you] => "You win!"
+    [winner] => "{winner.title} wins."
+    else => "{listed(game.winners())} share the win."
+  }
+}
