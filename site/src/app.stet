@@ -1,5 +1,6 @@
 import widgets/tooltips
 import ./burrow { Burrow }
+import ./kitchen { Kitchen }
 import ./panel { Panel }
 import ./session
 
@@ -7,6 +8,7 @@ view Page() {
   <main class="dark">
     <div class="scene">
       <h1>"Who Bells the Cat"</h1>
+      <Kitchen game={session.current}/>
       <Burrow game={session.current} has_begun={session.has_begun}/>
     </div>
     <Panel/>

@@ -1,5 +1,6 @@
 // The small things that are drawn in several places.
 import ./cards { Card, Hand }
+import ./dice { Face }
 import ./mice { Mouse }
 
 pub view Cheese() {
@@ -44,7 +45,7 @@ view SpeedCard(card: Card) {
     <rect x="4" y="4" width="56" height="80" rx="4" fill="none" stroke="currentColor"/>
     <text x="32" y="39" font-size="36" font-weight="bold">"{card}"</text>
     for paw in 0..card {
-      <g transform="translate({40 + 16 * paw - 8 * card} 54) scale(0.7)"><Paw/></g>
+      <g transform="translate({40 + 16 * paw - 8 * card} 54) scale(0.62)"><Paw/></g>
     }
     <text x="32" y="77" font-size="13" font-style="italic">{pace(card)}</text>
   </g>
@@ -57,4 +58,34 @@ pub view Paw() {
   <circle cx="-3" cy="-6" r="2.5"/>
   <circle cx="3" cy="-6" r="2.5"/>
   <circle cx="7.5" cy="-1.5" r="2.3"/>
+}
+
+// A bell that hangs from the origin.
+pub view Bell() {
+  <g class="bell">
+    <circle cy="22" r="4" fill="#a8701a"/>
+    <path d="M0 0C-10 0-8 14-14 21H14C8 14 10 0 0 0Z" fill="#f6c445" stroke="#a8701a"/>
+    <path d="M-3 5q-3 5-4 11" stroke="#fff6d0" stroke-width="2" stroke-linecap="round"/>
+  </g>
+}
+
+table pips(face: Face) -> List<(Int, Int)> {
+  0    => []
+  1    => [(0, 0)]
+  2    => [(-10, 10), (10, -10)]
+  else => [(-12, 11), (0, -11), (12, 11)]
+}
+
+// A die that's 54 wide, centered on the origin.
+pub view Die(face: Face) {
+  <g class="die" fill="#33231a">
+    <rect x="-27" y="-24" width="54" height="55" rx="10" fill="#b39f7c"/>
+    <rect x="-27" y="-27" width="54" height="54" rx="10" fill="#fff6e2" stroke="#b39f7c"/>
+    for (x, y) in pips(face) key x { <g class="pip" transform="translate({x} {y})"><Paw/></g> }
+    if face == 0 {
+      <text y="5" fill="#a5301f" font-size="17" font-style="italic" text-anchor="middle">
+        "creak"
+      </text>
+    }
+  </g>
 }

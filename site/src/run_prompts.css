@@ -21,7 +21,7 @@
 
 .accounts li {
   display: grid;
-  grid-template-columns: 4.6rem 1fr auto;
+  grid-template-columns: 5.2rem 1fr auto;
   align-items: baseline;
   gap: 0.4rem;
   margin: 0;
