@@ -1,6 +1,6 @@
 // What the panel shows during the meeting: the player's cards, and their three choices.
 import ./cards { Speed, slowest, swiftest, total_speed }
-import ./controls { Choice, Proceed }
+import ./choice { Choice }
 import ./council { Council, Statement, ballot_weight }
 import ./dice
 import ./game { Game }
@@ -47,9 +47,13 @@ view ClaimPrompt(council: Council, speed: Speed, on.say: Statement) {
     }
   </div>
   <p class="aside advice">{claim_advice(@chosen, speed)}</p>
-  <Proceed disabled={@chosen is none} on.press={on.say(:declare(@chosen else return))}>
+  <button
+    class="primary"
+    disabled={@chosen is none}
+    on.click={on.say(:declare(@chosen else return))}
+  >
     if @chosen is some(chosen) { "Claim speed {chosen}" } else { "Choose a speed" }
-  </Proceed>
+  </button>
 }
 
 fn claim_advice(chosen: Speed?, speed: Speed) -> Text {
@@ -77,7 +81,7 @@ view PledgePrompt(council: Council, on.say: Statement) {
   <ClaimsCheck total={council.total_claimed()}/>
   if @held == 0 {
     <p>"You haven't a crumb to pledge."</p>
-    <Proceed on.press={on.say(:pass)}>"Pledge nothing"</Proceed>
+    <button class="primary" on.click={on.say(:pass)}>"Pledge nothing"</button>
   } else {
     <Candidates
       council={council}
@@ -93,13 +97,13 @@ view PledgePrompt(council: Council, on.say: Statement) {
       <button class="decline" on.click={on.say(:pass)}>"Pledge nothing"</button>
     </div>
     <p class="aside">"Each piece buys a vote. You pay only if your candidate bells the cat."</p>
-    <Proceed disabled={@chosen is none} on.press={pledge()}>
+    <button class="primary" disabled={@chosen is none} on.click={pledge()}>
       if @chosen is some(chosen) {
         "Pledge {@amount} to {chosen.title}"
       } else {
         "Choose a candidate"
       }
-    </Proceed>
+    </button>
   }
 }
 
@@ -110,13 +114,13 @@ view BallotPrompt(council: Council, on.say: Statement) {
   <ClaimsCheck total={council.total_claimed()}/>
   <Candidates council={council} offered={Mouse.all} chosen={edit @chosen}/>
   <p class="aside">"Your ballot adds {ballot_weight} votes. A tie goes to the swifter claim."</p>
-  <Proceed disabled={@chosen is none} on.press={on.say(:vote(@chosen else return))}>
+  <button class="primary" disabled={@chosen is none} on.click={on.say(:vote(@chosen else return))}>
     match @chosen {
       some(:you) => "Volunteer"
       some(rival) => "Vote for {rival.title}"
       none => "Choose a candidate"
     }
-  </Proceed>
+  </button>
 }
 
 view ClaimsCheck(total: Int) {

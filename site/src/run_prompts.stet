@@ -1,5 +1,4 @@
 // What the panel shows once the ballots are in: the run, the reckoning at dawn, and the end.
-import ./controls { Proceed }
 import ./game { Game, candles_left }
 import ./larder { home_loss, raid, runner_loss }
 import ./mice { Mouse }
@@ -26,7 +25,7 @@ pub view Run(game: Game, on.roll) {
       <b class="bad">"If it wakes,"</b>
       " the runner loses {runner_loss}, the rest lose {home_loss}, and a candle goes out."
     </p>
-    <Proceed disabled={not game.rolled.is_empty()} on.press={on.roll()}>
+    <button class="primary" disabled={not game.rolled.is_empty()} on.click={on.roll()}>
       if not game.rolled.is_empty() {
         "{min(game.rolled.sum(), game.council.distance())} of {game.council.distance()} steps…"
       } else if @runner == :you {
@@ -34,7 +33,7 @@ pub view Run(game: Game, on.roll) {
       } else {
         "Hand {@runner.title} the bell"
       }
-    </Proceed>
+    </button>
   </div>
 }
 
@@ -65,9 +64,9 @@ pub view Dawn(game: Game, report: Report, on.rest) {
     if not report.is_belled {
       <Inquest report={report} candles={candles_left(game.reports)}/>
     }
-    <Proceed on.press={on.rest()}>
+    <button class="primary" on.click={on.rest()}>
       if game.is_decided() { "See how it ends" } else { "On to night {report.council.night + 1}" }
-    </Proceed>
+    </button>
   </div>
 }
 
@@ -108,6 +107,6 @@ pub view Ending(game: Game, on.again) {
         </li>
       }
     </ol>
-    <Proceed on.press={on.again()}>"Play again"</Proceed>
+    <button class="primary" on.click={on.again()}>"Play again"</button>
   </div>
 }
