@@ -4,7 +4,7 @@
   grid-template-columns: repeat(5, minmax(0, 15rem));
   justify-content: center;
   gap: 0.5rem;
-  padding: 1.4rem 0.75rem 0.75rem;
+  padding: 1rem 0.75rem 0.75rem;
   color: var(--paper);
   background:
     repeating-linear-gradient(90deg, #5d4029 0 138px, #24160e 138px 141px) top / 100% 11px no-repeat,
@@ -16,38 +16,56 @@
 .likeness { position: relative; height: clamp(92px, 19vh, 220px); transition: filter 0.3s }
 .speaking .likeness { filter: drop-shadow(0 0 14px #ffd77ab0) }
 
-.plate {
-  padding: 0.35rem 0.5rem;
-  border-top: 4px solid var(--cloth);
-  border-radius: 4px 4px 10px 10px;
-  background: #1d120ce0;
-  transition: box-shadow 0.3s;
-}
+.air { display: flex; justify-content: center; align-items: end; height: 3.9rem; margin-bottom: 0.6rem }
 
-.plate.leading { box-shadow: 0 0 0 2px var(--cheese), 0 0 22px #f6c44555 }
-.leading .votes { color: var(--cheese) }
-
-header { display: flex; justify-content: space-between; align-items: center }
-h2 { margin: 0; font-size: 1.1rem; letter-spacing: 0 }
-.held { display: flex; align-items: center; gap: 0.25em; color: var(--cheese); font-size: 1.25rem; font-weight: bold }
-
-dl { display: block; margin: 0 }
-dl > div { display: flex; align-items: center; gap: 0 3px; border-top: 1px solid #fff2 }
-dt { margin-right: auto; color: #d3bd9b; font-size: 0.85rem; font-weight: normal }
-dd { margin: 0 }
-.figure { min-width: 1em; font-size: 1.1rem; font-weight: bold; line-height: 1.45; text-align: right }
-.tokens { display: flex; gap: 2px }
-
-.token {
-  border-radius: 3px;
-  padding: 0 3px;
-  background: var(--cloth);
-  color: white;
-  font: bold 11px/17px Arial, sans-serif;
+.speech {
+  position: relative;
+  margin: 0;
+  padding: 0.35rem 0.6rem;
+  border-radius: 12px;
+  background: var(--paper);
+  color: var(--ink);
+  font-size: 0.92rem;
+  line-height: 1.15;
   text-align: center;
-  animation: land 0.35s ease-out;
+  text-wrap: balance;
+  transform-origin: bottom;
+  animation: pop 0.25s ease-out;
 }
 
-.token.ballot { width: 17px; padding: 0; border-radius: 50% }
+.speech::after {
+  content: "";
+  position: absolute;
+  top: calc(100% - 1px);
+  left: calc(50% - 7px);
+  border: 7px solid transparent;
+  border-top-color: var(--paper);
+}
 
-@keyframes land { from { translate: 0 -30px; scale: 2.2; opacity: 0 } }
+.exposure {
+  position: absolute;
+  bottom: 0.6rem;
+  left: 50%;
+  width: min(4.8rem, 80%, 10vh);
+  translate: -50% 0;
+  animation: pop 0.3s 0.9s ease-out backwards;
+}
+
+.stamp {
+  position: absolute;
+  bottom: -0.3rem;
+  left: 50%;
+  padding: 0 0.45rem;
+  border-radius: 3px;
+  background: var(--good);
+  color: white;
+  font-size: 0.85rem;
+  font-weight: bold;
+  line-height: 1.3;
+  translate: -50% 0;
+  rotate: -6deg;
+}
+
+.stamp.lied { background: var(--bad) }
+
+@keyframes pop { from { scale: 0.4; opacity: 0 } 70% { scale: 1.06 } }

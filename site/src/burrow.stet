@@ -1,88 +1,71 @@
-// The council under the floorboards: each mouse, and all that's publicly known about it.
-import ./council { Council, ballot_weight }
+// The council under the floorboards: each mouse, how it looks and what it's saying.
 import ./game { Game }
 import ./mice { Mouse }
-import ./pieces { Cheese }
-import ./portrait { Portrait }
+import ./pieces { Cards }
+import ./plate { Plate }
+import ./portrait { Mood, Portrait }
+import ./report { Report }
+import ./talk
 
 pub view Burrow(game: Game, has_begun: Bool) {
   <section class="burrow" aria-label="The council">
     for mouse in Mouse.all {
+      speech = if has_begun { speech_of(game, mouse) } else { "{talk.greeting(mouse)}" }
       <article
         class="seat mouse-{mouse.name}"
         class.speaking={has_begun and game.council.speaker() == mouse}
       >
-        <div class="likeness">
-          <Portrait mouse={mouse} is_sweating={game.is_sweating(mouse)}/>
+        <div class="air">
+          if speech is some(line) { <p class="speech" key={line}>{line}</p> }
         </div>
+        <Likeness game={game} mouse={mouse}/>
         <Plate game={game} mouse={mouse}/>
       </article>
     }
   </section>
 }
 
-view Plate(game: Game, mouse: Mouse) {
-  live is_leading = game.council.leader() == mouse and game.council.votes(mouse) > 0
+view Likeness(game: Game, mouse: Mouse) {
+  live is_sweating = game.stage == :meeting and game.is_sweating(mouse)
 
-  <div class="plate" class.leading={@is_leading}>
-    <header>
-      <h2>{mouse.title}</h2>
-      <span class="held"><Cheese/>"{game.larder().held(mouse)}"</span>
-    </header>
-    <Standing council={game.council} mouse={mouse}/>
+  <div
+    class="likeness"
+    data-tip={if @is_sweating { "Liars often sweat. Honest mice sometimes do." } else { none }}
+  >
+    <Portrait mouse={mouse} mood={mood_of(game, mouse)} is_sweating={@is_sweating}/>
+    if @is_sweating { <span class="sr-only">"{mouse.title} is sweating."</span> }
+    if game.stage == :dawn and game.outcome() is some(report) {
+      <Exposure report={report} mouse={mouse}/>
+    }
   </div>
 }
 
-view Standing(council: Council, mouse: Mouse) {
-  <dl>
-    <div>
-      <dt>"Claims"</dt>
-      <dd class="figure claimed">
-        if council.claim_of(mouse) is some(speed) { "{speed}" } else { "–" }
-      </dd>
-    </div>
-    <div>
-      <dt>"Purse"</dt>
-      <dd class="tokens">
-        for backer in Mouse.all {
-          amount = council.larder.promised(backer, mouse)
-          if amount > 0 { <PledgeToken backer={backer} amount={amount}/> }
-        }
-      </dd>
-      <dd class="figure purse">"{council.larder.purse(mouse)}"</dd>
-    </div>
-    <div>
-      <dt>"Votes"</dt>
-      <dd class="tokens">
-        for voter in council.voters_for(mouse) { <BallotToken voter={voter}/> }
-      </dd>
-      <dd class="figure votes">"{council.votes(mouse)}"</dd>
-    </div>
-  </dl>
+view Exposure(report: Report, mouse: Mouse) {
+  hand = report.shown_by(mouse) else return
+  has_lied = report.exaggeration(mouse) != 0
+
+  <div class="exposure">
+    <Cards hand={hand}/>
+    <span class="stamp" class.lied={has_lied}>
+      if has_lied { "Lied" } else { "True" }
+    </span>
+  </div>
 }
 
-view PledgeToken(backer: Mouse, amount: Int) {
-  live meaning = "{amount} cheese from {backer.mention()}"
-
-  <span
-    class="token pledge mouse-{backer.name}"
-    role="img"
-    aria-label={@meaning}
-    data-tip={@meaning}
-  >
-    "{backer.title.first_bytes(1)}{amount}"
-  </span>
+fn speech_of(game: Game, mouse: Mouse) -> Text? {
+  match game.stage {
+    :meeting | :running => talk.remark(game.council, game.reports, mouse)
+    :dawn => talk.excuse(try game.outcome(), mouse)
+    :over => none
+  }
 }
 
-view BallotToken(voter: Mouse) {
-  live meaning = "{ballot_weight} votes from {voter.mention()}"
-
-  <span
-    class="token ballot mouse-{voter.name}"
-    role="img"
-    aria-label={@meaning}
-    data-tip={@meaning}
-  >
-    {voter.title.first_bytes(1)}
-  </span>
+fn mood_of(game: Game, mouse: Mouse) -> Mood {
+  match game.stage {
+    :running if game.runner() == mouse => :away
+    :dawn => if game.has_reached_cat() { :glad } else { :scared }
+    :over if game.has_fallen() => :away
+    :over if game.winners().has(mouse) => :glad
+    else => :calm
+  }
 }

@@ -4,6 +4,7 @@ import ./game { Game }
 import ./larder { raid }
 import ./mice { Mouse }
 import ./report { Report }
+import ./reputation { Reputation }
 
 // Joins names as in "Pip, you and Sloe".
 pub fn listed(mice: [Mouse]) -> Text {
@@ -56,6 +57,17 @@ pub fn receipt(report: Report, mouse: Mouse) -> Text {
   pledge = report.council.larder.pledge_by(mouse) else return main
   is_paid = report.is_belled and pledge.to == report.runner
   if is_paid { "{main}, paid {pledge.amount}" } else { "{main}, {pledge.amount} returned" }
+}
+
+// The evidence behind a reputation.
+pub fn record(known: Reputation) -> Text {
+  if not known.lies.is_empty() {
+    known.lies.map(lie => "Night {lie.night}: claimed {lie.claimed}, had {lie.had}.").join(" ")
+  } else if known.truths > 0 {
+    "Cards shown on {known.truths.with_noun("night", "nights")}, and no lie found."
+  } else {
+    "No cards shown yet."
+  }
 }
 
 pub fn signed(number: Int) -> Text {

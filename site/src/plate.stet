@@ -1,0 +1,85 @@
+// The name plate under a mouse, with its cheese and its standing in tonight's election.
+import ./council { Council, ballot_weight }
+import ./game { Game }
+import ./mice { Mouse }
+import ./pieces { Cheese }
+import ./reputation { Reputation }
+import ./wording
+
+pub view Plate(game: Game, mouse: Mouse) {
+  live is_leading = game.council.leader() == mouse and game.council.votes(mouse) > 0
+
+  <div class="plate" class.leading={@is_leading}>
+    <header>
+      <h2>{mouse.title}</h2>
+      <span class="held"><Cheese/>"{game.larder().held(mouse)}"</span>
+    </header>
+    <Repute known={Reputation(game.reports, mouse)}/>
+    <Standing council={game.council} mouse={mouse}/>
+  </div>
+}
+
+view Repute(known: Reputation) {
+  <p
+    class="repute"
+    class.trusted={known.truths > 0}
+    class.tarnished={not known.lies.is_empty()}
+    data-tip={wording.record(known)}
+  >
+    {known.label()}
+  </p>
+}
+
+view Standing(council: Council, mouse: Mouse) {
+  <dl>
+    <div>
+      <dt>"Claims"</dt>
+      <dd class="figure claimed">
+        if council.claim_of(mouse) is some(speed) { "{speed}" } else { "–" }
+      </dd>
+    </div>
+    <div>
+      <dt>"Purse"</dt>
+      <dd class="tokens">
+        for backer in Mouse.all {
+          amount = council.larder.promised(backer, mouse)
+          if amount > 0 { <PledgeToken backer={backer} amount={amount}/> }
+        }
+      </dd>
+      <dd class="figure purse">"{council.larder.purse(mouse)}"</dd>
+    </div>
+    <div>
+      <dt>"Votes"</dt>
+      <dd class="tokens">
+        for voter in council.voters_for(mouse) { <BallotToken voter={voter}/> }
+      </dd>
+      <dd class="figure votes">"{council.votes(mouse)}"</dd>
+    </div>
+  </dl>
+}
+
+view PledgeToken(backer: Mouse, amount: Int) {
+  live meaning = "{amount} cheese from {backer.mention()}"
+
+  <span
+    class="token pledge mouse-{backer.name}"
+    role="img"
+    aria-label={@meaning}
+    data-tip={@meaning}
+  >
+    "{backer.title.first_bytes(1)}{amount}"
+  </span>
+}
+
+view BallotToken(voter: Mouse) {
+  live meaning = "{ballot_weight} votes from {voter.mention()}"
+
+  <span
+    class="token ballot mouse-{voter.name}"
+    role="img"
+    aria-label={@meaning}
+    data-tip={@meaning}
+  >
+    {voter.title.first_bytes(1)}
+  </span>
+}

@@ -1,0 +1,27 @@
+import ./helpers { meeting, no_pledges, offer, past_night }
+
+test "a mouse is silent until its turn, and then says the speed that it claimed" {
+  (mouse, speed, night) = (each(Mouse.all), each(2..=6), each(1, 2))
+  expect remark(meeting([], night: night), [], mouse) is none
+  line = remark(meeting([speed; 5], night: night), [], mouse) else ""
+  expect line.contains("{speed}")
+}
+
+test "a rival who votes for a liar brings up the lie" {
+  lied = [past_night([4, 4, 2, 4, 4], :you)]
+  expect remark(meeting([4; 5], no_pledges, [:you]), lied, :bramble)
+    == "You said 2 on night 1, and had 4. Off you go!"
+}
+
+test "a rival who passes over a boaster says so" {
+  tonight = meeting([4, 4, 6, 5, 4], [offer(:nettle, 2)])
+  expect remark(tonight, [], :bramble) == "2 of my finest on Nettle!"
+  expect remark(tonight, [past_night([4, 4, 6, 4, 4], :you)], :bramble)
+    == "You fooled us before. 2 of my finest on Nettle!"
+}
+
+test "a liar whose cards stayed hidden doesn't confess" {
+  report = past_night([6, 2, 4, 4, 4], :bramble)
+  expect excuse(report, :bramble) == "I was rounding up!"
+  expect excuse(report, :pip) is none
+}
