@@ -3,11 +3,12 @@ import ./burrow { Burrow }
 import ./kitchen { Kitchen }
 import ./panel { Panel }
 import ./session
+import ./top_bar { TopBar }
 
 view Page() {
   <main class="dark">
     <div class="scene">
-      <h1>"Who Bells the Cat"</h1>
+      <TopBar/>
       <Kitchen game={session.current}/>
       <Burrow game={session.current} has_begun={session.has_begun}/>
     </div>

@@ -1,0 +1,57 @@
+// The rules in full. Their numbers come from the code that enforces them.
+import ./cards { slowest, swiftest, total_speed }
+import ./council { ballot_weight }
+import ./dice
+import ./game { candles }
+import ./larder { home_loss, raid, runner_loss, starting_cheese }
+import ./nights { distance, last_night }
+import ./pieces { Die }
+
+pub view Rulebook() {
+  <div class="rulebook">
+    <Rule title="The aim">
+      "Everyone starts with {starting_cheese} cheese. Have the most after {last_night} nights, and you "
+      "win. But if all {candles} candles go out, the colony falls and nobody does."
+    </Rule>
+    <Rule title="1. Claim">
+      "Each night you're dealt two secret cards, which add up to a speed from {slowest} to {swiftest}. "
+      "Claim any speed you like. The five true speeds always total {total_speed}."
+    </Rule>
+    <Rule title="2. Pledge">
+      "You may pledge to one other mouse's purse, up to all that you hold. Each piece buys that mouse "
+      "a vote. You pay in full if it's elected and bells the cat. Otherwise your pledge is returned."
+    </Rule>
+    <Rule title="3. Vote">
+      "Your ballot is worth {ballot_weight} votes, and you may vote for yourself. The mouse with the "
+      "most is sent. A tie goes to the swifter claim, and then to whoever spoke first."
+    </Rule>
+    <Rule title="4. Run">
+      "The runner rolls a die for each point of its true speed, and takes a step for each paw. The "
+      "cat is {distance(1)} steps away at first, and {distance(last_night)} by the end. A die's six faces are:"
+      <svg viewBox="-30 -30 380 64" role="img" aria-label="0, 1, 1, 2, 2 and 3 paws">
+        for at, face in dice.faces key at {
+          <g transform="translate({64 * at} 0)"><Die face={face}/></g>
+        }
+      </svg>
+    </Rule>
+    <Rule title="If the cat is belled">
+      "The runner shows its cards and takes its purse. The others raid the pantry for {raid} each."
+    </Rule>
+    <Rule title="If the cat wakes">
+      "The runner loses {runner_loss} cheese and the others lose {home_loss}, as far as they have any. "
+      "A candle goes out, and everyone must show their cards."
+    </Rule>
+    <Rule title="Your rivals">
+      "They never see your cards unless the rules expose them, and they never forget a lie that is "
+      "exposed. They like to send liars, misers and the rich, and to pay them little. Watch for "
+      "sweat: a lying rival often shows it, and an honest one only sometimes."
+    </Rule>
+  </div>
+}
+
+view Rule(title: Str, children: view()) {
+  <div class="rule">
+    <h3>{title}</h3>
+    <p>children()</p>
+  </div>
+}

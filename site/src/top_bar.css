@@ -1,0 +1,29 @@
+header {
+  display: flex;
+  flex-wrap: wrap;
+  justify-content: space-between;
+  align-items: center;
+  gap: 0 1rem;
+  padding: 0.4rem 0.5rem 0.4rem 1rem;
+  color: var(--paper);
+}
+
+h1 { margin: 0; color: var(--cheese); font-size: 1.6rem; font-style: italic; letter-spacing: 0 }
+.progress, .tools, .candles { display: flex; align-items: center }
+.night { margin: 0 0.8rem 0 0; font-size: 1.15rem; white-space: nowrap }
+.tools button { padding-inline: 0.6rem; font-size: 1rem }
+
+.candles svg { width: 1.1rem; margin-top: -0.3rem; overflow: visible }
+
+.flame {
+  fill: #ffc94d;
+  filter: drop-shadow(0 0 4px #ff9d2e);
+  transform-origin: 10px 17px;
+  animation: flicker 0.7s ease-in-out infinite alternate;
+}
+
+.leaflet { width: 50rem; max-width: calc(100vw - 1rem); background: var(--paper); color: var(--ink) }
+.heading { display: flex; justify-content: space-between; align-items: center }
+.heading h2 { margin: 0; font-size: 1.7rem; letter-spacing: 0 }
+
+@keyframes flicker { from { rotate: -5deg } to { rotate: 5deg; scale: 0.92 1.08 } }
