@@ -32,6 +32,8 @@ body { background: var(--night) }
 .prompt h2 { font-size: 1.5rem; line-height: 1.15; letter-spacing: 0 }
 .prompt p { line-height: 1.35 }
 .prompt .aside { color: var(--faded-ink); font-size: 0.92rem }
+.prompt button:not(.primary) { border: 1px solid #b99f73; background: #fffaf0b0; font-size: 1rem }
+.prompt button:not(.primary):hover { background: white }
 
 .prompt > .primary {
   position: sticky;

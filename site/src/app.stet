@@ -1,6 +1,7 @@
 import widgets/tooltips
 import ./burrow { Burrow }
 import ./kitchen { Kitchen }
+import ./leaflets { OpenLeaflet }
 import ./panel { Panel }
 import ./session
 import ./top_bar { TopBar }
@@ -13,6 +14,7 @@ view Page() {
       <Burrow game={session.current} has_begun={session.has_begun}/>
     </div>
     <Panel/>
+    <OpenLeaflet/>
     <tooltips.Tooltips/>
   </main>
 }

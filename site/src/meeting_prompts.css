@@ -22,6 +22,5 @@
 .tally { font-size: 0.9rem; text-align: right; white-space: nowrap }
 
 .stake { display: flex; align-items: center; gap: 0.3rem }
-.stake button { border-color: #b99f73; background: #fffaf0b0; font-size: 0.95rem }
 .stake output { min-width: 3.2rem; font-size: 1.3rem; font-weight: bold; text-align: center }
 .stake .decline { margin-left: auto }

@@ -1,6 +1,7 @@
 // What the panel shows once the ballots are in: the run, the reckoning at dawn, and the end.
 import ./game { Game, candles_left }
 import ./larder { home_loss, raid, runner_loss }
+import ./leaflets
 import ./mice { Mouse }
 import ./pieces { Cards, Cheese, Name }
 import ./portrait { Portrait }
@@ -107,6 +108,7 @@ pub view Ending(game: Game, on.again) {
         </li>
       }
     </ol>
+    <button on.click={leaflets.open(:ledger)}>"See who lied"</button>
     <button class="primary" on.click={on.again()}>"Play again"</button>
   </div>
 }

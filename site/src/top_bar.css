@@ -22,8 +22,4 @@ h1 { margin: 0; color: var(--cheese); font-size: 1.6rem; font-style: italic; let
   animation: flicker 0.7s ease-in-out infinite alternate;
 }
 
-.leaflet { width: 50rem; max-width: calc(100vw - 1rem); background: var(--paper); color: var(--ink) }
-.heading { display: flex; justify-content: space-between; align-items: center }
-.heading h2 { margin: 0; font-size: 1.7rem; letter-spacing: 0 }
-
 @keyframes flicker { from { rotate: -5deg } to { rotate: 5deg; scale: 0.92 1.08 } }

@@ -2,13 +2,11 @@
 import icons { Icon }
 import widgets/dialog
 import ./game { candles, candles_left }
+import ./leaflets
 import ./nights { last_night }
-import ./rulebook { Rulebook }
 import ./session
 
 pub view TopBar() {
-  var shows_rules = false
-
   <header>
     <h1>"Who Bells the Cat"</h1>
     <div class="progress">
@@ -16,7 +14,10 @@ pub view TopBar() {
       <Candles lit={candles_left(session.current.reports)}/>
     </div>
     <div class="tools">
-      <button class="ghost" aria-label="Rules" on.click={@shows_rules = true}>
+      <button class="ghost" aria-label="Ledger" on.click={leaflets.open(:ledger)}>
+        <Icon name={icons.scroll_text}/><span>"Ledger"</span>
+      </button>
+      <button class="ghost" aria-label="Rules" on.click={leaflets.open(:rules)}>
         <Icon name={icons.book_open}/><span>"Rules"</span>
       </button>
       <button
@@ -30,9 +31,6 @@ pub view TopBar() {
       </button>
     </div>
   </header>
-  if @shows_rules {
-    <Leaflet title="The rules" on.close={@shows_rules = false}><Rulebook/></Leaflet>
-  }
   <dialog.ConfirmDialog/>
 }
 
@@ -63,14 +61,4 @@ view Candles(lit: Int) {
       </svg>
     }
   </div>
-}
-
-view Leaflet(title: Str, children: view(), on.close) {
-  <dialog.Dialog class="leaflet light" aria-label={title} on.close={on.close()}>
-    <div class="heading">
-      <h2>{title}</h2>
-      <button class="ghost" aria-label="Close" on.click={on.close()}><Icon name={icons.x}/></button>
-    </div>
-    children()
-  </dialog.Dialog>
 }

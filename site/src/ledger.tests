@@ -1,0 +1,28 @@
+// With seed 4, the speeds are 3, 4, 6, 4 and 3 on night 1, and 6, 3, 5, 3 and 3 on night 2.
+import test_tabs { css, open_tab }
+import ./playing { nights_of, open_game }
+
+with test_tabs
+
+test "the ledger starts empty" {
+  tab = open_tab("/")
+  tab.click("Ledger")
+  expect tab.is_visible("Nobody has run yet.")
+}
+
+test "during the game, the ledger shows only the player's cards and those that were exposed" {
+  tab = open_game(4, nights_of(4, [:pip, :bramble]))
+  tab.click("Ledger")
+  expect tab.is_visible("Pip woke the cat") and tab.is_visible("Bramble belled it for 0")
+  truths = tab.texts(css(".testimony small"))
+  expect truths[..5] == ["had 3, caught", "true", "had 6, caught", "true", "had 3, caught"]
+  expect truths[5..] == ["had 6, caught", "hidden", "had 5, unseen", "hidden", "hidden"]
+  expect tab.texts(css(".testimony")).all(cell => cell.starts_with("Said 4"))
+}
+
+test "at the end, the ledger shows the lies that nobody caught" {
+  tab = open_game(4, nights_of(4, [:pip, :bramble, :bramble, :pip]))
+  tab.click("See who lied")
+  expect tab.texts(css(".testimony small"))[5..10]
+    == ["had 6, caught", "had 3, unseen", "had 5, unseen", "had 3, unseen", "had 3, unseen"]
+}
