@@ -4,10 +4,11 @@ import ./kitchen { Kitchen }
 import ./leaflets { OpenLeaflet }
 import ./panel { Panel }
 import ./session
+import ./sound
 import ./top_bar { TopBar }
 
 view Page() {
-  <main class="dark">
+  <main class="dark" on.click={sound.allow()}>
     <div class="scene">
       <TopBar/>
       <Kitchen game={session.current}/>

@@ -1,8 +1,10 @@
 // The game that's being played, and the clock that moves it along between the player's turns.
 import storage
+import ./cues
 import ./game { Move }
 import ./rivals
 import ./save { Save }
+import ./sound
 
 const speaking_time = 900ms
 const rolling_time = 1200ms
@@ -20,6 +22,7 @@ pub fn begin() { @saved.set(Save { seed: Random.below(1_000_000_000) }) }
 pub fn play(move: Move) {
   seen = copy @saved.value
   @saved.change(it => it.add(move, seen))
+  sound.play(cues.for_move(move, @current))
 }
 
 task move_along {

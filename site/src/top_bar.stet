@@ -5,6 +5,7 @@ import ./game { candles, candles_left }
 import ./leaflets
 import ./nights { last_night }
 import ./session
+import ./sound
 
 pub view TopBar() {
   <header>
@@ -19,6 +20,15 @@ pub view TopBar() {
       </button>
       <button class="ghost" aria-label="Rules" on.click={leaflets.open(:rules)}>
         <Icon name={icons.book_open}/><span>"Rules"</span>
+      </button>
+      <button
+        class="ghost"
+        aria-label="Mute"
+        data-tip="Mute"
+        aria-pressed={sound.is_muted}
+        on.click={sound.toggle()}
+      >
+        <Icon name={if sound.is_muted { icons.volume_x } else { icons.volume_2 }}/>
       </button>
       <button
         class="ghost"

@@ -34,3 +34,11 @@ test "a run that's abandoned leaves nothing behind in the new game" {
   expect tab.count(css(".die")) == 0 and tab.texts(css(".held")) == ["6"; 5]
   expect tab.is_visible("How swift do you say you are?")
 }
+
+test "muting lasts through a reload" {
+  tab = open_tab("/")
+  expect tab.attribute("Mute", "aria-pressed") == "false"
+  tab.click("Mute")
+  tab.reload()
+  expect tab.attribute("Mute", "aria-pressed") == "true"
+}
