@@ -5,7 +5,7 @@
 :root {
   --font-sans: "Iowan Old Style", "Palatino Linotype", Palatino, Georgia, "Liberation Serif", serif;
   --font-heading: var(--font-sans);
-  --font-size: 17px;
+  --font-size: 1.06rem;
   --radius: 10px;
   --night: #15121f;
   --paper: #f6ead0;
@@ -15,6 +15,9 @@
   --bad: #a5301f;
   --good: #2c6b3c;
   font-variant-numeric: lining-nums;
+
+  /* The whole table grows with a large window. */
+  font-size: clamp(100%, min(1.2vw, 2vh), 170%);
 }
 
 body { background: var(--night) }

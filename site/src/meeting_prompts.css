@@ -9,7 +9,8 @@
 
 .hand p { margin: 0; font-size: 0.92rem; line-height: 1.25 }
 .hand strong { display: block }
-.waiting { padding: 2rem 0; color: var(--faded-ink); font-size: 1.2rem; font-style: italic; text-align: center }
+.waiting { padding: 1rem 0; color: var(--faded-ink); font-size: 1.2rem; font-style: italic; text-align: center }
+.advice { min-height: 2.7em }
 .check { font-size: 0.95rem }
 
 .speeds { display: grid; grid-template-columns: repeat(5, 1fr); gap: 0.35rem; text-align: center }
@@ -17,7 +18,7 @@
 .speeds small { display: block; padding-bottom: 0.4rem; color: var(--faded-ink); font-size: 0.85rem; font-style: italic }
 
 .candidates { display: grid; gap: 0.3rem }
-.candidate { display: grid; grid-template-columns: 1fr auto 3.4rem; align-items: baseline; gap: 0.3rem; padding: 0.3rem 0.6rem }
+.candidate { display: grid; grid-template-columns: 1fr auto 3.4rem; align-items: baseline; gap: 0.3rem; padding: clamp(0.2rem, 5vh - 1.7rem, 0.9rem) 0.6rem }
 .odds { color: var(--faded-ink); font-size: 0.85rem }
 .tally { font-size: 0.9rem; text-align: right; white-space: nowrap }
 

@@ -7,6 +7,8 @@ import ./game { Game }
 import ./larder { Pledge }
 import ./mice { Mouse }
 import ./pieces { Cards, Cheese, Name }
+import ./podium { Podium }
+import ./portrait { Portrait }
 
 pub view Meeting(game: Game, on.say: Statement) {
   live speed = game.hand(:you).speed()
@@ -22,6 +24,7 @@ pub view Meeting(game: Game, on.say: Statement) {
   <div class="prompt">
     if game.council.speaker() is some(speaker) and speaker != :you {
       <p class="waiting">"{speaker.title} has the floor…"</p>
+      <Podium><Portrait mouse={speaker} is_sweating={game.is_sweating(speaker)}/></Podium>
     } else {
       match game.council.round() {
         :claims => <ClaimPrompt council={game.council} speed={@speed} on.say={on.say(value)}/>
@@ -47,6 +50,7 @@ view ClaimPrompt(council: Council, speed: Speed, on.say: Statement) {
     }
   </div>
   <p class="aside advice">{claim_advice(@chosen, speed)}</p>
+  <Podium><Portrait mouse={:you}/></Podium>
   <button
     class="primary"
     disabled={@chosen is none}

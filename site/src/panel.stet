@@ -1,6 +1,8 @@
 // The sheet of paper beside the scene, which asks the player for whatever comes next.
 import ./game { Game }
 import ./meeting_prompts { Meeting }
+import ./podium { Podium }
+import ./portrait { Portrait }
 import ./run_prompts { Dawn, Ending, Run }
 import ./session
 
@@ -36,6 +38,7 @@ view Agenda(game: Game) {
 view Welcome() {
   <div class="prompt">
     <h2>"Someone has to go. Preferably someone else."</h2>
+    <Podium><Portrait mouse={:you}/></Podium>
     <p>
       "Every morning the cat slips its bell, and every night five mice elect one to put it back."
     </p>

@@ -4,15 +4,6 @@
 /* The news waits for the last die to land. */
 .dawn { animation: break 0.4s 0.5s backwards }
 
-.podium {
-  display: flex;
-  justify-content: center;
-  height: clamp(6rem, 22vh, 13rem);
-  padding: 0.9rem 0.5rem 0.5rem;
-  border-radius: 12px;
-  background: radial-gradient(circle, #a5682f, #3b2416 85%);
-}
-
 .revelation { display: grid; grid-template-columns: 6rem 1fr; align-items: center; gap: 0.7rem }
 .revelation p { margin: 0; font-size: 0.95rem }
 .revelation b { display: block }

@@ -1,9 +1,11 @@
 // What the panel shows once the ballots are in: the run, the reckoning at dawn, and the end.
+import ./cat { Cat }
 import ./game { Game, candles_left }
 import ./larder { home_loss, raid, runner_loss }
 import ./leaflets
 import ./mice { Mouse }
 import ./pieces { Cards, Cheese, Name }
+import ./podium { Podium }
 import ./portrait { Portrait }
 import ./report { Report }
 import ./wording
@@ -16,7 +18,9 @@ pub view Run(game: Game, on.roll) {
       if @runner == :you { "They're sending you." } else { "{@runner.title} must go." }
     </h2>
     <p>{wording.election_result(game.council)}</p>
-    <div class="podium"><Portrait mouse={@runner} mood={:scared}/></div>
+    <Podium>
+      <Portrait mouse={@runner} mood={if game.has_reached_cat() { :glad } else { :scared }}/>
+    </Podium>
     <p class="stakes">
       <b class="good">"If the cat is belled,"</b>
       " the runner takes a purse of {game.council.larder.purse(@runner)}, "
@@ -45,6 +49,9 @@ pub view Dawn(game: Game, report: Report, on.rest) {
     } else {
       <h2 class="bad">"The cat wakes!"</h2>
     }
+    <Podium>
+      <Portrait mouse={report.runner} mood={if report.is_belled { :glad } else { :scared }}/>
+    </Podium>
     <div class="revelation">
       if report.shown_by(report.runner) is some(hand) { <Cards hand={hand}/> }
       <p>
@@ -90,11 +97,12 @@ pub view Ending(game: Game, on.again) {
       <p>
         "On night {game.council.night} it followed the runner home. No hoard of cheese is any use now."
       </p>
+      <Podium><svg viewBox="-210 -230 370 240"><Cat temper={:pouncing}/></svg></Podium>
     } else {
       <p>"The colony has lasted seven nights, and some have dined better than others."</p>
-      <div class="podium">
+      <Podium>
         for winner in game.winners() { <Portrait mouse={winner} mood={:glad}/> }
-      </div>
+      </Podium>
     }
     <ol class="accounts">
       for mouse in @ranked {

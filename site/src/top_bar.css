@@ -13,7 +13,7 @@ h1 { margin: 0; color: var(--cheese); font-size: 1.6rem; font-style: italic; let
 .night { margin: 0 0.8rem 0 0; font-size: 1.15rem; white-space: nowrap }
 .tools button { padding-inline: 0.6rem; font-size: 1rem }
 
-.candles svg { width: 1.1rem; margin-top: -0.3rem; overflow: visible }
+.candles svg { width: 1rem; overflow: visible }
 
 .flame {
   fill: #ffc94d;
