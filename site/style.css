@@ -39,14 +39,17 @@ body { background: var(--night) }
 .prompt button:not(.primary):hover { background: white }
 
 .prompt > .primary {
-  position: sticky;
-  bottom: 0;
   flex: none;
   width: 100%;
   min-height: 3rem;
   margin-top: auto;
   font-size: 1.1rem;
   font-weight: bold;
+}
+
+@media (max-width: 990px) {
+  .prompt { gap: 0.45rem }
+  .prompt h2 { font-size: 1.25rem }
 }
 
 @media (prefers-reduced-motion: reduce) {

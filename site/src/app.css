@@ -6,3 +6,7 @@ main {
 }
 
 .scene { display: flex; flex-direction: column; background: var(--night) }
+
+@media (max-width: 990px) {
+  main { grid-template: auto 1fr / minmax(0, 1fr); height: auto; min-height: 100dvh }
+}

@@ -12,7 +12,7 @@
     radial-gradient(ellipse 60% 55% at 50% 48%, #8a5527, #4a2c19 65%, #2a1a12);
 }
 
-.seat { display: flex; flex-direction: column; justify-content: end }
+.seat { display: flex; flex-direction: column }
 .likeness { position: relative; height: clamp(92px, 19vh, 220px); transition: filter 0.3s }
 .speaking .likeness { filter: drop-shadow(0 0 14px #ffd77ab0) }
 
@@ -46,7 +46,7 @@
   position: absolute;
   bottom: 0.6rem;
   left: 50%;
-  width: min(4.8rem, 80%, 10vh);
+  width: min(4.8rem, 62%, 10vh);
   translate: -50% 0;
   animation: pop 0.3s 0.9s ease-out backwards;
 }
@@ -69,3 +69,25 @@
 .stamp.lied { background: var(--bad) }
 
 @keyframes pop { from { scale: 0.4; opacity: 0 } 70% { scale: 1.06 } }
+
+/* Where there's room for speech bubbles, the commentary is only for screen readers. */
+@media (min-width: 701px) {
+  .commentary { position: absolute; clip-path: inset(50%) }
+}
+
+@media (max-width: 700px) {
+  .burrow { gap: 0 3px; padding: 0.8rem 4px 0.4rem }
+  .air { display: none }
+  .likeness { height: 21vw }
+
+  .commentary {
+    grid-column: 1 / -1;
+    align-content: center;
+    min-height: 2.4rem;
+    margin: 0;
+    font-size: 1rem;
+    font-style: italic;
+    line-height: 1.15;
+    text-align: center;
+  }
+}

@@ -6,9 +6,11 @@ import ./plate { Plate }
 import ./portrait { Mood, Portrait }
 import ./report { Report }
 import ./talk
+import ./wording
 
 pub view Burrow(game: Game, has_begun: Bool) {
   <section class="burrow" aria-label="The council">
+    <p class="commentary" role="status">{wording.commentary(game)}</p>
     for mouse in Mouse.all {
       speech = if has_begun { speech_of(game, mouse) } else { "{talk.greeting(mouse)}" }
       <article

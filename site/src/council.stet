@@ -49,6 +49,10 @@ pub fn Council.speaker(self) -> Mouse? {
   if @is_closed() { none } else { nights.speaker(@night, @turns_taken) }
 }
 
+pub fn Council.last_speaker(self) -> Mouse? {
+  if @turns_taken == 0 { none } else { nights.speaker(@night, @turns_taken - 1) }
+}
+
 pub fn Council.has_spoken(self, mouse: Mouse, round: Round) -> Bool {
   @turns_taken > Int(round) * mouse_count + nights.turn_of(@night, mouse)
 }

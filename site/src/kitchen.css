@@ -21,3 +21,7 @@
 
 @keyframes tumble { from { translate: -60px -110px; rotate: -300deg; opacity: 0 } 75% { translate: 0 6px } }
 @keyframes alarm { from { opacity: 0 } 15% { opacity: 0.4 } }
+
+@media (max-width: 990px) {
+  .kitchen { flex: none; max-height: 40vh }
+}

@@ -18,6 +18,7 @@ pub view Kitchen(game: Game) {
   live cat_x = if @temper == :pouncing { @runner_x + paw_reach } else { cushion_x }
 
   <svg
+    id="kitchen"
     class="kitchen"
     viewBox="0 -10 1000 300"
     preserveAspectRatio="xMidYMax meet"

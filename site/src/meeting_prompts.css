@@ -25,3 +25,8 @@
 .stake { display: flex; align-items: center; gap: 0.3rem }
 .stake output { min-width: 3.2rem; font-size: 1.3rem; font-weight: bold; text-align: center }
 .stake .decline { margin-left: auto }
+
+@media (max-width: 990px) {
+  .hand { grid-template-columns: 4.2rem 1fr; padding-bottom: 0.4rem }
+  .candidate { padding-block: 0.4rem }
+}

@@ -27,3 +27,7 @@
 
 .agenda .done { border-color: var(--faded-ink) }
 .agenda [aria-current="true"] { border-color: var(--bad); color: var(--bad); font-weight: bold }
+
+@media (max-width: 990px) {
+  .panel { gap: 0.5rem; padding: 0.6rem max(0.8rem, 50vw - 18rem); overflow: visible }
+}

@@ -19,10 +19,16 @@ pub view Panel() {
       } else if session.current.outcome() is some(report) {
         <Dawn game={session.current} report={report} on.rest={session.play(:rest)}/>
       } else {
-        <Run game={session.current} on.roll={session.play(:roll)}/>
+        <Run game={session.current} on.roll={start_run()}/>
       }
     }
   </section>
+}
+
+// On a phone, the kitchen may have been scrolled out of sight.
+fn start_run() {
+  session.play(:roll)
+  Window.scroll_into_view("kitchen")
 }
 
 view Agenda(game: Game) {

@@ -1,4 +1,5 @@
 .plate {
+  flex: 1;
   padding: 0.35rem 0.5rem;
   border-top: 4px solid var(--cloth);
   border-radius: 4px 4px 10px 10px;
@@ -22,7 +23,7 @@ dl > div { display: flex; align-items: center; gap: 0 3px; border-top: 1px solid
 dt { margin-right: auto; color: #d3bd9b; font-size: 0.85rem; font-weight: normal }
 dd { margin: 0 }
 .figure { min-width: 1em; font-size: 1.1rem; font-weight: bold; line-height: 1.45; text-align: right }
-.tokens { display: flex; gap: 2px }
+.tokens { display: flex; flex-wrap: wrap; gap: 2px }
 
 .token {
   border-radius: 3px;
@@ -37,3 +38,17 @@ dd { margin: 0 }
 .token.ballot { width: 1.05rem; padding: 0; border-radius: 50% }
 
 @keyframes land { from { translate: 0 -30px; scale: 2.2; opacity: 0 } }
+
+/* On a narrow plate, the tokens get a line of their own. */
+@media (max-width: 700px) {
+  .plate { padding: 0.2rem 0.25rem }
+  header { flex-direction: column }
+  h2, .figure { font-size: 0.95rem; line-height: 1.2 }
+  .held { font-size: 1.05rem; line-height: 1.4 }
+  dt, .repute { font-size: 0.75rem }
+  .repute { text-align: center }
+  dl > div { flex-wrap: wrap }
+  .tokens { order: 1; gap: 1px; width: 100%; min-height: 0.95rem; align-items: start }
+  .token { padding: 0 1px; font-size: 0.6rem; line-height: 0.85rem }
+  .token.ballot { width: 0.76rem }
+}

@@ -7,7 +7,11 @@ import ./reputation { Reputation }
 import ./wording
 
 pub view Plate(game: Game, mouse: Mouse) {
-  live is_leading = game.council.leader() == mouse and game.council.votes(mouse) > 0
+  live is_leading = if game.stage == :over {
+    game.winners().has(mouse)
+  } else {
+    game.council.leader() == mouse and game.council.votes(mouse) > 0
+  }
 
   <div class="plate" class.leading={@is_leading}>
     <header>

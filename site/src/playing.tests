@@ -40,3 +40,14 @@ pub fn nights_of(seed: Int, runners: [Mouse]) -> List<Move> {
 
   save.moves
 }
+
+// Plays the night's meeting, by boasting, pledging nothing and voting for Sloe.
+pub fn attend_meeting(tab: BrowserTab) {
+  wait(5s)
+  choose(tab, "Speed 6")
+  proceed(tab)
+  tab.click("Pledge nothing")
+  wait(5s)
+  choose(tab, "Sloe")
+  proceed(tab)
+}

@@ -24,3 +24,8 @@
 .accounts b { font-size: 1.15rem }
 
 @keyframes break { from { opacity: 0 } }
+
+@media (max-width: 990px) {
+  .revelation { grid-template-columns: 4.2rem 1fr }
+  .accounts li { padding: 0 }
+}

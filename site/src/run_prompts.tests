@@ -64,7 +64,7 @@ test "reloading during a run doesn't change the dice or pay twice" {
 
 test "the best-fed mouse wins after seven nights, and can play again" {
   tab = open_game(1, nights_of(1, [:sloe, :bramble, :pip, :nettle, :pip, :bramble, :pip]))
-  expect tab.is_visible("You win!")
+  expect tab.is_visible("You win!") and tab.texts(css(".leading h2")) == ["You"]
   expect tab.texts(css(".accounts .name")) == ["You", "Nettle", "Sloe", "Bramble", "Pip"]
   expect tab.texts(css(".accounts b")) == ["20", "18", "18", "16", "14"]
   expect tab.texts(css(".accounts small"))

@@ -23,3 +23,12 @@ h1 { margin: 0; color: var(--cheese); font-size: 1.6rem; font-style: italic; let
 }
 
 @keyframes flicker { from { rotate: -5deg } to { rotate: 5deg; scale: 0.92 1.08 } }
+
+@media (max-width: 700px) {
+  header { display: grid; grid-template-columns: 1fr auto; gap: 0; padding: 0.3rem 0.2rem 0.3rem 0.7rem }
+  h1 { font-size: 1.15rem }
+  .night { font-size: 0.95rem }
+  .candles svg { width: 0.7rem }
+  .tools { grid-area: 1 / 2 / 3 }
+  .tools span { display: none }
+}

@@ -5,6 +5,7 @@ import ./larder { raid }
 import ./mice { Mouse }
 import ./report { Report }
 import ./reputation { Reputation }
+import ./talk
 
 // Joins names as in "Pip, you and Sloe".
 pub fn listed(mice: [Mouse]) -> Text {
@@ -81,4 +82,17 @@ pub fn verdict(game: Game) -> Text {
     [winner] => "{winner.title} wins."
     else => "{listed(game.winners())} share the win."
   }
+}
+
+// The latest thing to have happened, in one line.
+pub fn commentary(game: Game) -> Text {
+  if game.stage == :over { return verdict(game) }
+  if game.outcome() is some(report) {
+    return "{if report.is_belled { "Belled!" } else { "The cat wakes!" }} {revelation(report)}"
+  }
+
+  if game.rolled.last() is some(face) { return "A {face}, which makes {game.rolled.sum()}." }
+
+  speaker = game.council.last_speaker() else return "Night {game.council.night} falls."
+  "{speaker.title}: “{talk.remark(game.council, game.reports, speaker) else ""}”"
 }
