@@ -56,6 +56,7 @@ view Exposure(report: Report, mouse: Mouse) {
 
 fn speech_of(game: Game, mouse: Mouse) -> Text? {
   match game.stage {
+    :running if game.runner() == mouse => none
     :meeting | :running => talk.remark(game.council, game.reports, mouse)
     :dawn => talk.excuse(try game.outcome(), mouse)
     :over => none

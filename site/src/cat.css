@@ -10,7 +10,7 @@
 .flank { transform-origin: 0 -20px }
 .cat-asleep .flank { animation: breathe 2s ease-in-out infinite alternate }
 .head { transition: transform 0.3s 0.3s }
-.cat-belled .head { transform: translateY(-24px) rotate(5deg) }
+.cat-belled .head { transform: translateY(-36px) rotate(5deg) }
 .cat-pouncing .head { transform: translate(-10px, -48px) scale(1.3) rotate(-8deg) }
 .ringing { animation: ring 0.25s ease-in-out 12 alternate }
 .swipe { transform-origin: -92px -36px; animation: ring 0.2s ease-in 8 alternate }

@@ -12,7 +12,7 @@ pub view Cat(temper: Temper) {
       <g class="head">
         <path d="M-42 34Q0 64 42 34" fill="none" stroke="#b4302a" stroke-width="10"/>
         if temper == :belled {
-          <g transform="translate(0 50) scale(1.35)"><g class="ringing"><Bell/></g></g>
+          <g transform="translate(0 50) scale(1.8)"><g class="ringing"><Bell/></g></g>
         }
         <Head/>
         <Face temper={temper}/>

@@ -1,6 +1,7 @@
 // With seed 4, the speeds are 3, 4, 6, 4 and 3 on night 1, and 6, 3, 5, 3 and 3 on night 2.
 import test_tabs { css, open_tab }
-import ./playing { nights_of, open_game }
+import ./helpers { offer }
+import ./playing { nights_of, open_game, said }
 
 with test_tabs
 
@@ -25,4 +26,18 @@ test "at the end, the ledger shows the lies that nobody caught" {
   tab.click("See who lied")
   expect tab.texts(css(".testimony small"))[5..10]
     == ["had 6, caught", "had 3, unseen", "had 5, unseen", "had 3, unseen", "had 3, unseen"]
+}
+
+test "the ledger gives each mouse's claim, and the purse that the runner took" {
+  pledges = [offer(:nettle, 3), offer(:sloe, 2), offer(:nettle, 1), :pass, :pass]
+  tab = open_game(1, said([6, 5, 4, 3, 2], pledges, [:nettle; 5]) + [:roll, :roll])
+  tab.click("Ledger")
+  expect tab.is_visible("Nettle belled it for 4")
+  expect tab.texts(css(".testimony")) == [
+    "Said 6 hidden",
+    "Said 5 hidden",
+    "Said 4 had 5, unseen",
+    "Said 3 had 2, caught",
+    "Said 2 hidden",
+  ]
 }

@@ -117,7 +117,9 @@ view BallotPrompt(council: Council, on.say: Statement) {
   <h2>"Who bells the cat?"</h2>
   <ClaimsCheck total={council.total_claimed()}/>
   <Candidates council={council} offered={Mouse.all} chosen={edit @chosen}/>
-  <p class="aside">"Your ballot adds {ballot_weight} votes. A tie goes to the swifter claim."</p>
+  <p class="aside">
+    "Your ballot adds {ballot_weight} votes. A mouse who's sweating may be lying."
+  </p>
   <button class="primary" disabled={@chosen is none} on.click={on.say(:vote(@chosen else return))}>
     match @chosen {
       some(:you) => "Volunteer"

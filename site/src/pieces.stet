@@ -64,7 +64,12 @@ pub view Paw() {
 pub view Bell() {
   <g class="bell">
     <circle cy="22" r="4" fill="#a8701a"/>
-    <path d="M0 0C-10 0-8 14-14 21H14C8 14 10 0 0 0Z" fill="#f6c445" stroke="#a8701a"/>
+    <path
+      d="M0 0C-10 0-8 14-14 21H14C8 14 10 0 0 0Z"
+      fill="#f6c445"
+      stroke="#5c3a0c"
+      stroke-linejoin="round"
+    />
     <path d="M-3 5q-3 5-4 11" stroke="#fff6d0" stroke-width="2" stroke-linecap="round"/>
   </g>
 }

@@ -39,6 +39,14 @@ dd { margin: 0 }
 
 @keyframes land { from { translate: 0 -30px; scale: 2.2; opacity: 0 } }
 
+@media (min-width: 701px) and (max-width: 1200px) {
+  .plate { padding-inline: 0.3rem }
+  h2, .held, .figure { font-size: 1rem }
+  .tokens { gap: 1px }
+  .token { padding: 0 1px; font-size: 0.6rem; line-height: 0.85rem }
+  .token.ballot { width: 0.85rem }
+}
+
 /* On a narrow plate, the tokens get a line of their own. */
 @media (max-width: 700px) {
   .plate { padding: 0.2rem 0.25rem }

@@ -20,9 +20,9 @@ test "a success pays the runner's pledges in full and returns the rest" {
   expect tab.has_text(css(".revelation"), "The dice made 8, and 5 were needed.")
   expect tab.texts(css(".accounts small")) == [
     "raided 2, paid 6",
-    "took the purse, 2 returned",
+    "took the purse, got 2 back",
     "raided 2, paid 2",
-    "raided 2, 3 returned",
+    "raided 2, got 3 back",
     "raided 2",
   ]
   expect tab.texts(css(".accounts b")) == ["−4", "+8", "0", "+2", "+2"]
@@ -36,7 +36,7 @@ test "a failure returns every pledge, costs everyone and names the liars" {
   tab = open_game(4, said([5, 4, 2, 4, 3], pledges, [:pip; 5]))
   proceed(tab)
   expect tab.is_visible("The cat wakes!") and tab.is_visible("Pip claimed 4, and it was true.")
-  expect tab.texts(css(".accounts small"))[..2] == ["went hungry, 6 returned", "mauled, 2 returned"]
+  expect tab.texts(css(".accounts small"))[..2] == ["went hungry, got 6 back", "mauled, got 2 back"]
   expect tab.texts(css(".accounts b")) == ["−1", "−3", "−1", "−1", "−1"]
   expect tab.texts(css(".held")) == ["5", "3", "5", "5", "5"]
   expect tab.texts(css(".inquest"))

@@ -3,7 +3,7 @@ import ./cards { Speed }
 import ./council { Council }
 import ./mice { Mouse }
 import ./report { Report }
-import ./reputation { Reputation }
+import ./reputation { Lie, Reputation }
 
 pub table greeting(mouse: Mouse) -> Str {
   :bramble => "Fastest paws in the house. I never exaggerate!"
@@ -80,14 +80,27 @@ fn doubt(council: Council, reports: [Report], mouse: Mouse, favorite: Mouse) -> 
 fn ballot_line(mouse: Mouse, candidate: Mouse, known: Reputation) -> Text {
   if candidate == mouse { return volunteer_line(mouse) }
 
-  name = candidate.title
   if mouse != :you and known.lies.last() is some(lie) {
-    "{name} said {lie.claimed} on night {lie.night}, and had {lie.had}. Off you go!"
+    liar_line(mouse, candidate.title, lie)
   } else if mouse != :you and known.stingy_nights >= 2 {
-    "{name} paid nothing for {known.stingy_nights} nights. Off you go!"
+    miser_line(mouse, candidate.mention(), known.stingy_nights)
   } else {
     vote_line(mouse, candidate.mention())
   }
+}
+
+table liar_line(rival: Mouse, name: Str, lie: Lie) -> Text {
+  :bramble | _ | _ => "{name} lied on night {lie.night}. To the front!"
+  :pip     | _ | _ => "{name} did fib on night {lie.night}. So, um, it's only fair."
+  :nettle  | _ | _ => "{name} said {lie.claimed} on night {lie.night}, and had {lie.had}. Off you go."
+  _        | _ | _ => "{name} sold us a {lie.had} as a {lie.claimed}. Time to settle up."
+}
+
+table miser_line(rival: Mouse, name: Str, nights: Int) -> Text {
+  :bramble | _ | _ => "{nights} nights without a pledge? I'm sending {name}!"
+  :pip     | _ | _ => "Maybe {name} could go, instead of pledging?"
+  :nettle  | _ | _ => "Not a crumb from {name} for {nights} nights. Off you go."
+  _        | _ | _ => "One pays or one runs. I choose {name}."
 }
 
 table vote_line(mouse: Mouse, name: Str) -> Text {
@@ -112,10 +125,10 @@ pub fn excuse(report: Report, mouse: Mouse) -> Text? {
 }
 
 table excuse_line(mouse: Mouse, has_lied: Bool, is_belled: Bool) -> Text {
-  :bramble | true  | _     => "I was rounding up!"
+  :bramble | true  | _     => "I was rounding!"
   :bramble | false | true  => "No statues, please. Well, one."
   :bramble | false | false => "I blame the floorboards."
-  :pip     | true  | _     => "Oh! My ankle got better."
+  :pip     | true  | _     => "Oh! Were those my cards?"
   :pip     | false | true  => "I had my eyes shut. Did I do it?"
   :pip     | false | false => "I knew this would happen!"
   :you     | true  | _     => "I can explain."

@@ -9,8 +9,15 @@ test "a mouse is silent until its turn, and then says the speed that it claimed"
 
 test "a rival who votes for a liar brings up the lie" {
   lied = [past_night([4, 4, 2, 4, 4], :you)]
-  expect remark(meeting([4; 5], no_pledges, [:you]), lied, :bramble)
-    == "You said 2 on night 1, and had 4. Off you go!"
+  closed = meeting([4; 5], no_pledges, [:you; 5])
+  expect remark(closed, lied, :nettle) == "You said 2 on night 1, and had 4. Off you go."
+  expect remark(closed, lied, :sloe) == "You sold us a 4 as a 2. Time to settle up."
+}
+
+test "a rival who votes for a miser brings up the nights" {
+  free_rides = List.filled(3, past_night([4; 5], :pip))
+  expect remark(meeting([4; 5], no_pledges, [:you]), free_rides, :bramble)
+    == "3 nights without a pledge? I'm sending you!"
 }
 
 test "a rival who passes over a boaster says so" {
@@ -22,6 +29,6 @@ test "a rival who passes over a boaster says so" {
 
 test "a liar whose cards stayed hidden doesn't confess" {
   report = past_night([6, 2, 4, 4, 4], :bramble)
-  expect excuse(report, :bramble) == "I was rounding up!"
+  expect excuse(report, :bramble) == "I was rounding!"
   expect excuse(report, :pip) is none
 }

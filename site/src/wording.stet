@@ -57,7 +57,7 @@ pub fn receipt(report: Report, mouse: Mouse) -> Text {
 
   pledge = report.council.larder.pledge_by(mouse) else return main
   is_paid = report.is_belled and pledge.to == report.runner
-  if is_paid { "{main}, paid {pledge.amount}" } else { "{main}, {pledge.amount} returned" }
+  if is_paid { "{main}, paid {pledge.amount}" } else { "{main}, got {pledge.amount} back" }
 }
 
 // The evidence behind a reputation.
