@@ -61,6 +61,19 @@ pub fn Council.has_spoken(self, mouse: Mouse, round: Round) -> Bool {
 pub fn Council.hear(edit self, statement: Statement) -> Bool {
   claim result or identical(self, old self)
   claim if old @is_closed() { not result }
+
+  // A statement is recorded just as it was said. Only a pledge can be refused in its own round.
+  claim if old @speaker() is some(mouse) {
+    match statement {
+      :declare(speed) =>
+        result == (old @round() == :claims) and (not result or @claim_of(mouse) == speed)
+      :pledge(pledge) => not result or @larder.pledge_by(mouse) == pledge
+      :pass => result == (old @round() == :pledges)
+      :vote(candidate) =>
+        result == (old @round() == :ballots) and (not result or @ballot_of(mouse) == candidate)
+    }
+  }
+
   claim @night == old @night
   claim every mouse: Mouse { @larder.held(mouse) == (old self).larder.held(mouse) }
 

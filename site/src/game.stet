@@ -113,6 +113,16 @@ pub fn Game.winners(self) -> List<Mouse> {
 pub fn Game.play(edit self, move: Move) -> Bool {
   spec before = (old self).larder()
   claim result or identical(self, old self)
+  claim if move == :roll {
+    result == (old @stage == :running) and identical(@council, old @council)
+  }
+
+  // Nothing but a run's end releases a pledge.
+  claim every mouse: Mouse {
+    if @stage != :dawn and before.pledge_by(mouse) is some(pledge) {
+      @larder().pledge_by(mouse) == pledge
+    }
+  }
 
   // Cheese moves only as a run ends, and then by that night's pledges and dice.
   claim if old @stage == :running and @stage == :dawn {
