@@ -4,11 +4,10 @@ import ./kitchen { Kitchen }
 import ./leaflets { OpenLeaflet }
 import ./panel { Panel }
 import ./session
-import ./sound
 import ./top_bar { TopBar }
 
 view Page() {
-  <main class="dark" on.click={sound.allow()}>
+  <main class="dark">
     <div class="scene">
       <TopBar/>
       <Kitchen game={session.current}/>

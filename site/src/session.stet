@@ -17,9 +17,18 @@ live saved = storage.slot("who-bells-the-cat", Save {})
 pub live has_begun = @saved.value.seed is not none
 pub live current = @saved.value.replay()
 
-pub fn begin() { @saved.set(Save { seed: Random.below(1_000_000_000) }) }
+pub fn begin() {
+  sound.allow()
+  @saved.set(Save { seed: Random.below(1_000_000_000) })
+}
 
+// Makes a move that the player has chosen.
 pub fn play(move: Move) {
+  sound.allow()
+  record(move)
+}
+
+fn record(move: Move) {
   seen = copy @saved.value
   @saved.change(it => it.add(move, seen))
   sound.play(cues.for_move(move, @current))
@@ -31,9 +40,9 @@ task move_along {
 
   if rivals.next_statement(@current) is some(statement) {
     await sleep(speaking_time)
-    play(:say(statement))
+    record(:say(statement))
   } else if @current.stage == :running and not @current.rolled.is_empty() {
     await sleep(if @current.has_reached_cat() { spare_die_time } else { rolling_time })
-    play(:roll)
+    record(:roll)
   }
 }

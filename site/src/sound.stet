@@ -8,7 +8,10 @@ pub live is_muted = @muted.value
 
 var audio: AudioContext? = none
 
-pub fn toggle() { @muted.set(not @is_muted) }
+pub fn toggle() {
+  allow()
+  @muted.set(not @is_muted)
+}
 
 // A browser allows sound only after a click, so the page is silent until one calls this.
 pub fn allow() {
