@@ -5,3 +5,7 @@
 .testimony .honest { color: var(--good) }
 .testimony .caught { color: var(--bad); font-weight: bold }
 .testimony .unseen { color: #6b3c8c; font-weight: bold }
+
+@media (max-width: 640px) {
+  .testimony small { display: inline }
+}

@@ -26,8 +26,10 @@ pub view Ledger(game: Game) {
       if Mouse.from_name(field) is some(mouse) {
         report = game.reports.get(entry.night - 1) else return
         <Testimony game={game} report={report} mouse={mouse}/>
+      } else if field == "night" {
+        "Night {entry.night}"
       } else {
-        "{@table.cell_text(entry, field)}"
+        {entry.outcome}
       }
     }
   </data_table.Table>
@@ -35,7 +37,7 @@ pub view Ledger(game: Game) {
 
 fn columns() -> List<data_table.Column> {
   [
-    data_table.column("night", "Night", sortable: false),
+    data_table.column("night", "When", sortable: false),
     data_table.column("outcome", "The run", sortable: false),
   ]
     + Mouse.all.map(
