@@ -1,7 +1,7 @@
 // On the first night of seed 1, the speeds are 4, 4, 5, 2 and 5, from left to right.
 import test_tabs { css, wait }
 import ./helpers { no_pledges, offer }
-import ./playing { choose, open_game, proceed, said }
+import ./playing { choose, nights_of, open_game, proceed, said }
 
 with test_tabs
 
@@ -73,4 +73,10 @@ test "a ballot adds two votes, and can change who leads" {
   expect tab.texts(css(".votes")) == ["0", "0", "4", "0", "3"]
   expect tab.texts(css(".leading h2")) == ["You"]
   expect tab.texts(css(".leading .ballot")) == ["P", "Y"]
+}
+
+test "the odds fall on the third night, when the cat is six steps away" {
+  tab = open_game(1, nights_of(1, [:pip, :bramble]) + said([6, 2, 3, 4, 5]))
+  expect tab.has_text(css(".hand"), "With 6 dice, you'd reach the cat 93% of the time.")
+  expect tab.texts(css(".odds")) == [60, 82, 3, 28].map(odds => "{odds}% if honest")
 }

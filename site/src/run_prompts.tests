@@ -76,6 +76,9 @@ test "the best-fed mouse wins after seven nights, and can play again" {
 test "equally fed mice share the win" {
   tab = open_game(1, nights_of(1, [:bramble, :bramble, :pip, :nettle, :pip, :bramble, :pip]))
   expect tab.is_visible("You and Sloe share the win.")
+
+  // Pip was ahead of Bramble until the last run.
+  expect tab.texts(css(".accounts .name")) == ["You", "Sloe", "Nettle", "Bramble", "Pip"]
 }
 
 test "the third failure ends the game, and a double click doesn't skip the ending" {
