@@ -33,13 +33,14 @@ These are proved, for every state of the game.
 | A pledge stands until the run ends, and cheese moves at no other time. | `Game.play` |
 | A failure costs every mouse who has any cheese. | `Larder.after_failure` |
 | Each election has exactly one winner, and nobody has more votes. Each finished night has one run, by that mouse, with as many dice as its true speed. | `Council.leader`, `Game` |
-| A rival's pledge and ballot depend only on its own cards, what has been said tonight, everyone's cheese, and the reports of earlier nights. Its claim also depends on a random whim. Changing anyone else's cards changes none of them. | `rivals_never_peek` |
+| A rival's pledge and ballot depend only on its own cards, what has been said tonight, everyone's cheese, and the reports of earlier nights. Changing anyone else's cards changes neither. Its claim depends on the same things, and on one random number. | `rivals_never_peek` |
 | A night's report holds only the runner's cards, or everyone's if the run failed. | `Report.new` |
 | A statement is recorded as it was made, and only for the mouse whose turn it is. A refused move changes nothing. | `Council.hear`, `Game.play` |
 | The winners are the mice with the most cheese, and there are none until seven nights have passed with fewer than three failures. | `Game.winners`, `Larder.best_fed` |
 
 The proofs are about calls that return, and don't rule out a panic. These are only tested:
 
+- That the page passes the player's choices to these rules, and that the third failure ends the game.
 - How ballots and cheese add up to votes, and which mouse a tie favors.
 - That the speeds total 20, that the dice are fair, and that the odds on the page are right.
 - That rivals remember lies and act on them, that they only make legal moves, and that every game ends.
