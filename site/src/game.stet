@@ -41,9 +41,26 @@ pub fn Game.new(seed: Int) -> Game {
 
 type Luck = deal | die | whim | nerves
 
+fn stream_number(night: Night, kind: Luck, index: Int) -> Int {
+  100 * night + 10 * Int(kind) + index
+}
+
+// No whim or die is drawn from the numbers that shuffled the cards, or from another's numbers.
+pub proof fn luck_is_never_shared(a: (Night, Luck, Int), b: (Night, Luck, Int)) {
+  require a != b and 0 <= a.2 < 10 and 0 <= b.2 < 10
+  claim stream_number(a.0, a.1, a.2) != stream_number(b.0, b.1, b.2)
+}
+
 // Each piece of luck has its own stream of the seed, so that no move can change it.
 fn luck(seed: Int, night: Night, kind: Luck, index: Int = 0) -> random.Rng {
-  random.stream(seed, 100 * night + 10 * Int(kind) + index)
+  proved require 0 <= index < 10
+
+  random.stream(seed, stream_number(night, kind, index))
+}
+
+fn first_float(stream: random.Rng) -> F64 {
+  var rng = copy stream
+  rng.float()
 }
 
 fn deal(seed: Int, night: Night) -> [Hand; mouse_count] {
@@ -52,6 +69,8 @@ fn deal(seed: Int, night: Night) -> [Hand; mouse_count] {
 }
 
 fn throw(seed: Int, night: Night, die: Int) -> Face {
+  proved require 0 <= die < cards.swiftest
+
   var rng = luck(seed, night, :die, index: die)
   dice.roll(edit rng)
 }
@@ -60,9 +79,16 @@ pub fn Game.hand(self, mouse: Mouse) -> Hand { @hands[mouse.seat()] }
 
 // A number from 0 to 1 that decides whether a rival feels like lying tonight.
 pub fn Game.whim(self, mouse: Mouse) -> F64 {
-  var rng = luck(@seed, @council.night, :whim, index: mouse.seat())
-  rng.float()
+  // The seed would give the cards away too, so a whim takes nothing from it but its own stream.
+  spec own_stream = random.stream(@seed, stream_number(@council.night, :whim, mouse.seat()))
+  claim identical(result, first_float(own_stream))
+
+  first_float(luck(@seed, @council.night, :whim, index: mouse.seat()))
 }
+
+// Two games with one seed may hold different cards, as far as a proof knows. Don't tie the hands to
+// the seed in Game's own claims, or `rivals_never_peek` would have no such games to compare.
+pub spec fn Game.has_seed_of(self, other: Game) -> Bool { @seed == other.seed }
 
 // A rival who has lied usually sweats, and an honest one sometimes does. Only the player notices.
 pub fn Game.is_sweating(self, mouse: Mouse) -> Bool {

@@ -1,4 +1,5 @@
 import ./helpers { offer }
+import ./rivals
 
 // Plays a night to its dawn. Everyone claims 4, pledges 1 to the runner if they can, and elects it.
 fn send(edit game: Game, runner: Mouse) {
@@ -73,4 +74,21 @@ test "most liars sweat, and few honest mice do" {
   }
 
   expect 260 <= lying <= 340 and 45 <= honest <= 105
+}
+
+test "a rival says the same, whatever cards are slipped to another mouse" {
+  var game = Game(each(0..20))
+  while game.council.speaker() is some(speaker) {
+    said = rivals.next_statement(game)
+    for other in Mouse.all.filter(mouse => mouse != speaker) {
+      for (first, second) in [(1, 1), (1, 2), (2, 2), (3, 2), (3, 3)] {
+        var rigged = copy game
+        rigged.hands[other.seat()] = Hand { first, second }
+        expect rivals.next_statement(rigged) == said
+      }
+    }
+
+    by_the_player = [Statement.declare(4), :pass, :vote(:pip)][Int(game.council.round())]
+    expect game.play(:say(said else by_the_player))
+  }
 }

@@ -43,11 +43,12 @@ pub fn next_statement(game: Game) -> Statement? {
 }
 
 // Two games that look the same to a rival get the same pledge or ballot from it, whatever the other
-// mice hold and whatever the dice will be. They get the same claim too, if its whim is the same.
+// mice hold and whatever the dice will be. They get the same claim too, whatever the others hold,
+// if they have the same seed or happen to give it the same whim.
 pub proof fn rivals_never_peek(a: Game, b: Game, rival: Mouse) {
   require a.council.speaker() == rival and a.hand(rival) == b.hand(rival)
   require identical(a.council, b.council) and identical(a.reports, b.reports)
-  require a.council.round() != :claims or identical(a.whim(rival), b.whim(rival))
+  require a.council.round() != :claims or a.has_seed_of(b) or identical(a.whim(rival), b.whim(rival))
   claim next_statement(a) == next_statement(b)
 }
 
