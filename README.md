@@ -44,7 +44,7 @@ The proofs are about calls that return, and don't rule out a panic. These are on
 - How ballots and cheese add up to votes, and which mouse a tie favors.
 - That the speeds total 20, that the dice are fair, and that the odds on the page are right.
 - That rivals remember lies and act on them, that they only make legal moves, and that every game ends.
-- The balance. In simulated games the colony sometimes falls, every mouse sometimes wins, and a player who picks their moments beats one who always boasts, always shirks or always tells the truth.
+- The balance, over 200 games for each of eight simulated players. Whichever plays, the colony sometimes falls and each rival sometimes wins. Among players who pledge alike, one who boasts only when the odds are good does about as well as one who always tells the truth, and both beat one who always boasts or always shirks. A shirker who pledges as a rival would hardly ever wins, and an honest player wins more by never pledging.
 - All that the page shows, including that it keeps hidden cards hidden, and saving, reloading and playing in two tabs.
 
 Of the sounds, only the choice between the bell and the yowl is tested. The save holds the game's seed, so a player who reads it could work out the cards.

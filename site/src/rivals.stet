@@ -48,7 +48,9 @@ pub fn next_statement(game: Game) -> Statement? {
 pub proof fn rivals_never_peek(a: Game, b: Game, rival: Mouse) {
   require a.council.speaker() == rival and a.hand(rival) == b.hand(rival)
   require identical(a.council, b.council) and identical(a.reports, b.reports)
-  require a.council.round() != :claims or a.has_seed_of(b) or identical(a.whim(rival), b.whim(rival))
+  require a.council.round() != :claims
+    or a.has_seed_of(b)
+    or identical(a.whim(rival), b.whim(rival))
   claim next_statement(a) == next_statement(b)
 }
 

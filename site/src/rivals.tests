@@ -4,25 +4,28 @@ import ./helpers { meeting, no_pledges, offer, past_night }
 
 type Habit = shirk | boast | honest | shrewd
 
-fn player_says(game: Game, habit: Habit) -> Statement {
+// A player claims by habit, and votes as Nettle would. It pledges as she would too, or else never.
+data Player { habit: Habit, pledges: Bool }
+
+fn player_says(game: Game, player: Player) -> Statement {
   speed = game.hand(:you).speed()
   outlook = Outlook { me: :you, speed, council: game.council, reports: game.reports }
   is_good_bet = dice.chance(speed, game.council.distance()) >= 0.75
-  match (game.council.round(), habit) {
+  match (game.council.round(), player.habit) {
     (:claims, :shirk) => :declare(2)
     (:claims, :boast) => :declare(6)
     (:claims, :honest) => :declare(speed)
     (:claims, :shrewd) => :declare(if is_good_bet { max(speed, 5) } else { speed })
-    (:pledges, :honest) | (:ballots, _) => decide(outlook, 1.0)
-    (:pledges, _) => :pass
+    (:pledges, _) => if player.pledges { decide(outlook, 1.0) } else { :pass }
+    (:ballots, _) => decide(outlook, 1.0)
   }
 }
 
-fn play_out(seed: Int, habit: Habit) -> Game {
+fn play_out(seed: Int, player: Player) -> Game {
   var game = Game(seed)
   while game.stage != :over {
     expect game.play(match game.stage {
-      :meeting => :say(next_statement(game) else player_says(game, habit))
+      :meeting => :say(next_statement(game) else player_says(game, player))
       :running => :roll
       else => :rest
     })
@@ -31,25 +34,47 @@ fn play_out(seed: Int, habit: Habit) -> Game {
   game
 }
 
-test "rivals only make moves that are allowed, so every game ends" (seed: Int, habit: Habit) {
-  expect play_out(seed, habit).is_decided()
+test "rivals only make moves that are allowed, so every game ends" (seed: Int, player: Player) {
+  expect play_out(seed, player).is_decided()
 }
 
-test "the cat is a real threat, every mouse can win, and thought beats a fixed habit" {
-  set_time_limit(120s)
-
-  var wins = List<Int>()
-  for habit in Habit.all {
-    games = List.filled_by(200, seed => play_out(seed, habit))
-    expect 15 <= games.count(game => game.has_fallen()) <= 60
-    for mouse in Mouse.all {
-      expect 10 <= games.count(game => game.winners().has(mouse)) <= 100
-    }
-
-    wins.push(games.count(game => game.winners().has(:you)))
+// How many of 200 games the player wins. However it plays, the cat and each rival win some.
+fn wins(habit: Habit, pledges: Bool = false) -> Int {
+  games = List.filled_by(200, seed => play_out(seed, Player { habit, pledges }))
+  expect 15 <= games.count(game => game.has_fallen()) <= 60
+  for rival in Mouse.all.filter(mouse => mouse != :you) {
+    expect 10 <= games.count(game => game.winners().has(rival)) <= 100
   }
 
-  expect wins.max() == wins[Int(Habit.shrewd)]
+  games.count(game => game.winners().has(:you))
+}
+
+// In 200 games, a difference of this many wins could be luck.
+const noise = 10
+
+test "of players who never pledge, the honest and the shrewd are level, and beat habitual liars" {
+  set_time_limit(120s)
+
+  (shirk, boast, honest, shrewd) = (wins(:shirk), wins(:boast), wins(:honest), wins(:shrewd))
+  expect [shirk, boast, honest, shrewd].all(won => 10 <= won <= 100)
+  expect (shrewd - honest).abs() <= noise
+  expect min(honest, shrewd) > max(shirk, boast) + noise
+}
+
+test "of players who pledge, the honest and the shrewd are level, and a shirker hardly ever wins" {
+  set_time_limit(120s)
+
+  (shirk, boast) = (wins(:shirk, pledges: true), wins(:boast, pledges: true))
+  (honest, shrewd) = (wins(:honest, pledges: true), wins(:shrewd, pledges: true))
+  expect shirk < 5 and [boast, honest, shrewd].all(won => 10 <= won <= 100)
+  expect (shrewd - honest).abs() <= noise
+  expect min(honest, shrewd) > max(shirk, boast) + noise
+}
+
+test "an honest player wins more by never pledging" {
+  set_time_limit(120s)
+
+  expect wins(:honest) > wins(:honest, pledges: true) + noise
 }
 
 // The speaker's outlook, where it's too slow to want to go.
