@@ -20,10 +20,31 @@ pub type Council {
   pub readonly larder: Larder,
   claims: [Speed?; mouse_count] = [none; mouse_count],
   ballots: [Mouse?; mouse_count] = [none; mouse_count],
-  turns_taken: Size = 0,
+  pub readonly turns_taken: Size = 0,
+}
+  claim @turns_taken <= turns_a_night
+  // Nothing is down for a mouse before its turn, and nobody gets out of claiming or voting.
+  claim every mouse: Mouse {
+    (@claims[mouse.seat()] is not none) == (@turns_taken > turn_for(@night, mouse, :claims))
+  }
+  claim every mouse: Mouse {
+    @larder.pledge_by(mouse) is none or @turns_taken > turn_for(@night, mouse, :pledges)
+  }
+  claim every mouse: Mouse {
+    (@ballots[mouse.seat()] is not none) == (@turns_taken > turn_for(@night, mouse, :ballots))
+  }
+
+// How many of the night's turns come before this mouse's turn in a round.
+fn turn_for(night: Night, mouse: Mouse, round: Round) -> Int {
+  Int(round) * mouse_count + nights.turn_of(night, mouse)
 }
 
-pub fn Council.new(night: Night, take larder: Larder) -> Council { Council { night, larder } }
+pub fn Council.new(night: Night, take larder: Larder) -> Council {
+  proved require every mouse: Mouse { larder.pledge_by(mouse) is none }
+  claim result.night == night and result.larder == larder and result.turns_taken == 0
+
+  Council { night, larder }
+}
 
 pub fn Council.distance(self) -> Int { nights.distance(@night) }
 
@@ -54,21 +75,28 @@ pub fn Council.last_speaker(self) -> Mouse? {
 }
 
 pub fn Council.has_spoken(self, mouse: Mouse, round: Round) -> Bool {
-  @turns_taken > Int(round) * mouse_count + nights.turn_of(@night, mouse)
+  @turns_taken > turn_for(@night, mouse, round)
 }
 
 // Hears the mouse whose turn it is. Returns false if what it says is out of order.
 pub fn Council.hear(edit self, statement: Statement) -> Bool {
   claim result or identical(self, old self)
   claim if old @is_closed() { not result }
+  claim if result { @turns_taken == old @turns_taken + 1 }
 
-  // A statement is recorded just as it was said. Only a pledge can be refused in its own round.
+  // A statement is recorded just as it was said. In its own round, only a pledge can be refused: if
+  // it's to the speaker itself, for nothing, or for more than the speaker holds.
   claim if old @speaker() is some(mouse) {
     match statement {
       :declare(speed) =>
         result == (old @round() == :claims) and (not result or @claim_of(mouse) == speed)
-      :pledge(pledge) => not result or @larder.pledge_by(mouse) == pledge
-      :pass => result == (old @round() == :pledges)
+      :pledge(pledge) => result
+          == (old @round() == :pledges
+            and pledge.to != mouse
+            and 1 <= pledge.amount <= @larder.held(mouse))
+        and (not result or @larder.pledge_by(mouse) == pledge)
+      :pass =>
+        result == (old @round() == :pledges) and (not result or @larder.pledge_by(mouse) is none)
       :vote(candidate) =>
         result == (old @round() == :ballots) and (not result or @ballot_of(mouse) == candidate)
     }
@@ -90,6 +118,14 @@ pub fn Council.hear(edit self, statement: Statement) -> Bool {
     }
   }
 
+  // No words are put in the speaker's mouth: each kind of statement changes only its own record.
+  claim every mouse: Mouse {
+    (statement is :declare(_) or @claim_of(mouse) == (old self).claim_of(mouse))
+      and (statement is :pledge(_)
+        or @larder.pledge_by(mouse) == (old self).larder.pledge_by(mouse))
+      and (statement is :vote(_) or @ballot_of(mouse) == (old self).ballot_of(mouse))
+  }
+
   speaker = @speaker() else return false
   match (@round(), statement) {
     (:claims, :declare(speed)) => @claims[speaker.seat()] = speed
@@ -101,6 +137,13 @@ pub fn Council.hear(edit self, statement: Statement) -> Bool {
 
   @turns_taken += 1
   true
+}
+
+// The council once it has heard a statement, unless it refuses it. A claim can't call `hear`
+// itself.
+pub fn Council.after_hearing(self, statement: Statement) -> Council? {
+  var heard = self
+  if heard.hear(statement) { heard } else { none }
 }
 
 pub fn Council.voters_for(self, candidate: Mouse) -> List<Mouse> {

@@ -139,6 +139,12 @@ pub fn Game.winners(self) -> List<Mouse> {
 pub fn Game.play(edit self, move: Move) -> Bool {
   spec before = (old self).larder()
   claim result or identical(self, old self)
+
+  // A statement reaches the council just as it was said, and only the council can refuse it.
+  claim if move is :say(statement) {
+    if (old @council).after_hearing(statement) is some(heard) { result and @council == heard } else { not result }
+  }
+
   claim if move == :roll {
     result == (old @stage == :running) and identical(@council, old @council)
   }
