@@ -151,6 +151,9 @@ pub fn Council.voters_for(self, candidate: Mouse) -> List<Mouse> {
 }
 
 pub fn Council.votes(self, candidate: Mouse) -> Int {
+  spec ballots = Mouse.all.count(voter => @ballot_of(voter) == candidate)
+  claim result == 2 * ballots + @larder.purse(candidate)
+
   ballot_weight * @ballots.count(ballot => ballot == candidate) + @larder.purse(candidate)
 }
 
@@ -170,8 +173,26 @@ pub fn Council.leader(self) -> Mouse {
     mouse == result or (@beats(result, mouse) and not @beats(mouse, result))
   }
 
+  // A tie goes to the swifter claim, and then to whoever spoke first.
+  claim every mouse: Mouse {
+    if mouse != result and @votes(mouse) == @votes(result) and @claim_of(mouse) is some(theirs) {
+      @claim_of(result) is some(winning)
+        and (winning > theirs
+          or (winning == theirs and nights.turn_of(@night, result) < nights.turn_of(@night, mouse)))
+    }
+  }
+
+  // Nobody is sent to the cat unless someone voted for it, or pledged to it.
+  claim if @is_closed() {
+    any mouse in Mouse.all {
+      @ballot_of(mouse) == result or @larder.pledge_by(mouse)?.to == result
+    }
+  }
+
   var best = Mouse.bramble
-  for mouse in Mouse.all {
+  for seat, mouse in Mouse.all {
+    invariant every other: Mouse { other.seat() >= seat or other == best or @beats(best, other) }
+
     if @beats(mouse, best) { best = mouse }
   }
 

@@ -42,3 +42,10 @@ test "a refused pledge doesn't use up the turn" {
   expect open.hear(offer(:pip, 6))
   expect open.larder.promised(:bramble, :pip) == 6
 }
+
+test "votes bought with cheese tie with ballots, and a swift claim is no help to a mouse behind" {
+  pledges = [:pass, :pass, :pass, :pass, offer(:nettle, 4)]
+  ballots = [Mouse.pip, :pip, :you, :bramble, :sloe]
+  expect meeting([6, 3, 6, 4, 6], pledges, ballots).leader() == :nettle
+  expect meeting([6, 4, 6, 4, 6], pledges, ballots).leader() == :pip
+}

@@ -142,7 +142,11 @@ pub fn Game.play(edit self, move: Move) -> Bool {
 
   // A statement reaches the council just as it was said, and only the council can refuse it.
   claim if move is :say(statement) {
-    if (old @council).after_hearing(statement) is some(heard) { result and @council == heard } else { not result }
+    if (old @council).after_hearing(statement) is some(heard) {
+      result and @council == heard
+    } else {
+      not result
+    }
   }
 
   claim if move == :roll {

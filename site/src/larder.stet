@@ -40,6 +40,11 @@ pub fn Larder.promised(self, from: Mouse, to: Mouse) -> Int {
 
 // All that has been pledged to a candidate.
 pub fn Larder.purse(self, candidate: Mouse) -> Int {
+  claim result == Mouse.all.sum(backer => match @pledge_by(backer) {
+    some(pledge) if pledge.to == candidate => pledge.amount
+    else => 0
+  })
+
   Mouse.all.sum(mouse => @promised(mouse, candidate))
 }
 

@@ -21,6 +21,8 @@ pub fn speaker(night: Night, turn: Size) -> Mouse {
 
 // How many mice speak before this one in each round.
 pub fn turn_of(night: Night, mouse: Mouse) -> Int {
+  claim 0 <= result < mouse_count and (night - 1 + result) % mouse_count == mouse.seat()
+
   (mouse.seat() - (night - 1)).floor_mod(mouse_count)
 }
 
