@@ -34,6 +34,11 @@ pub type Game {
   claim if @stage == :running { @rolled.size < @hands[@council.leader().seat()].speed() }
   // The runner rolls its true speed, whatever it claimed.
   claim if @stage is :dawn | :over { @rolled.size == @hands[@council.leader().seat()].speed() }
+  // No night begins after the third failure, and nothing else ends the game before its seventh.
+  claim failures(@reports) <= if @stage is :dawn | :over { 3 } else { 2 }
+  claim if @stage == :over { failures(@reports) == 3 or @reports.size == 7 }
+
+spec fn failures(reports: [Report]) -> Int { reports.count(report => not report.is_belled) }
 
 pub fn Game.new(seed: Int) -> Game {
   Game { seed, hands: deal(seed, 1), council: Council(1, Larder()) }
@@ -120,6 +125,8 @@ pub fn Game.larder(self) -> Larder {
 }
 
 pub fn candles_left(reports: [Report]) -> Int {
+  claim result == 3 - failures(reports)
+
   candles - reports.count(report => not report.is_belled)
 }
 
@@ -129,8 +136,9 @@ pub fn Game.is_decided(self) -> Bool { @has_fallen() or @reports.size == last_ni
 
 // The best-fed mice share the win, but only if the colony has lasted all seven nights.
 pub fn Game.winners(self) -> List<Mouse> {
-  spec has_survived = @reports.size == 7 and @reports.count(report => not report.is_belled) < 3
+  spec has_survived = @reports.size == 7 and failures(@reports) < 3
   claim result == if has_survived { @larder().best_fed() } else { [] }
+  claim result.is_empty() == not has_survived
 
   if @is_decided() and not @has_fallen() { @larder().best_fed() } else { [] }
 }
@@ -152,6 +160,18 @@ pub fn Game.play(edit self, move: Move) -> Bool {
   claim if move == :roll {
     result == (old @stage == :running) and identical(@council, old @council)
   }
+
+  // Each dawn leads to the next night, unless it follows the third failure or the seventh run.
+  claim if move == :rest { result == (old @stage == :dawn) }
+  claim if move == :rest and result {
+    if failures(old @reports) == 3 or old @council.night == 7 {
+      @stage == :over and @council == old @council
+    } else {
+      @council.night == old @council.night + 1 and @council.turns_taken == 0
+    }
+  }
+
+  claim if old @stage == :over { not result }
 
   // Nothing but a run's end releases a pledge.
   claim every mouse: Mouse {

@@ -121,5 +121,7 @@ pub fn Larder.best_fed(self) -> List<Mouse> {
     result.has(mouse) == (every other: Mouse { @held(other) <= @held(mouse) })
   }
 
+  claim not result.is_empty()
+
   Mouse.all.filter(mouse => Mouse.all.all(other => @held(other) <= @held(mouse)))
 }
