@@ -41,6 +41,8 @@ pub type Game {
 spec fn failures(reports: [Report]) -> Int { reports.count(report => not report.is_belled) }
 
 pub fn Game.new(seed: Int) -> Game {
+  claim result.follows(seed) and result.council == Council(1, Larder())
+
   Game { seed, hands: deal(seed, 1), council: Council(1, Larder()) }
 }
 
@@ -80,6 +82,13 @@ fn throw(seed: Int, night: Night, die: Int) -> Face {
   dice.roll(edit rng)
 }
 
+// Tonight's cards, and the dice so far, are those that the seed gives, whatever has been said.
+pub spec fn Game.follows(self, seed: Int) -> Bool {
+  @seed == seed
+    and @hands == deal(@seed, @council.night)
+    and every die, face in @rolled { face == throw(@seed, @council.night, die) }
+}
+
 pub fn Game.hand(self, mouse: Mouse) -> Hand { @hands[mouse.seat()] }
 
 // A number from 0 to 1 that decides whether a rival feels like lying tonight.
@@ -105,6 +114,12 @@ pub fn Game.is_sweating(self, mouse: Mouse) -> Bool {
 // A mouse's cards on a night that has ended, if the player may know them. Once the game is over,
 // nothing is secret.
 pub fn Game.known_hand(self, report: Report, mouse: Mouse) -> Hand? {
+  claim if mouse != :you and @stage != :over {
+    result == report.shown_by(mouse)
+  } else {
+    result == deal(@seed, report.council.night)[mouse.seat()]
+  }
+
   if mouse == :you or @stage == :over { return deal(@seed, report.council.night)[mouse.seat()] }
   report.shown_by(mouse)
 }
@@ -161,6 +176,8 @@ pub fn Game.play(edit self, move: Move) -> Bool {
     result == (old @stage == :running) and identical(@council, old @council)
   }
 
+  claim if move == :roll and result { @rolled.size == old @rolled.size + 1 }
+
   // Each dawn leads to the next night, unless it follows the third failure or the seventh run.
   claim if move == :rest { result == (old @stage == :dawn) }
   claim if move == :rest and result {
@@ -172,6 +189,17 @@ pub fn Game.play(edit self, move: Move) -> Bool {
   }
 
   claim if old @stage == :over { not result }
+
+  // The cards stay as dealt all night, and no move can sway a deal or a die.
+  claim if @council.night == old @council.night { @hands == old @hands }
+  claim if (old self).follows(old @seed) { @follows(old @seed) }
+
+  // Earlier reports never change. A run's end adds one, of that night's council, dice and cards.
+  claim if old @stage == :running and @stage == :dawn {
+    @reports == old @reports + [Report(@council, @council.leader(), @rolled, @hands)]
+  } else {
+    @reports == old @reports
+  }
 
   // Nothing but a run's end releases a pledge.
   claim every mouse: Mouse {

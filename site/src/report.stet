@@ -20,6 +20,7 @@ pub fn Report.new(
   take rolled: List<Face>,
   hands: [Hand; mouse_count],
 ) -> Report {
+  claim result.council == council and result.runner == runner and result.rolled == rolled
   claim result.is_belled == (rolled.sum() >= council.distance())
   claim every mouse: Mouse {
     if mouse == runner or not result.is_belled {
@@ -36,6 +37,14 @@ pub fn Report.new(
   }
 
   Report { council, runner, rolled, is_belled, shown }
+}
+
+// Rivals read whole reports, so no part of one may depend on the cards that stayed hidden.
+pub proof fn reports_keep_secrets(
+  council: Council, runner: Mouse, rolled: List<Face>, a: [Hand; mouse_count], b: [Hand; mouse_count],
+) {
+  require rolled.sum() >= council.distance() and a[runner.seat()] == b[runner.seat()]
+  claim identical(Report(council, runner, rolled, a), Report(council, runner, rolled, b))
 }
 
 pub fn Report.shown_by(self, mouse: Mouse) -> Hand? { @shown[mouse.seat()] }

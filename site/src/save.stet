@@ -8,6 +8,8 @@ pub data Save { seed: Int? = none, moves: List<Move> = [] }
 pub Save is Json
 
 pub fn Save.replay(self) -> Game {
+  claim result.follows(@seed else 0)
+
   var replayed = Game(@seed else 0)
   for move in @moves { _ = replayed.play(move) }
   replayed
@@ -16,8 +18,22 @@ pub fn Save.replay(self) -> Game {
 // Adds a move that was chosen while the save was `seen`. It's dropped if the rules refuse it, or if
 // another tab has moved since.
 pub fn Save.add(edit self, move: Move, seen: Save) {
+  claim @seed == old @seed
+  claim @moves
+    == if old self == seen and is_allowed(seen.replay(), move) {
+      old @moves + [move]
+    } else {
+      old @moves
+    }
+
   var current = @replay()
   if self == seen and current.play(move) { @moves.push(move) }
+}
+
+// Whether `play` would accept a move, which a claim can't ask it directly.
+fn is_allowed(game: Game, move: Move) -> Bool {
+  var tried = copy game
+  tried.play(move)
 }
 
 test "a move that two tabs both make is only added once" {
