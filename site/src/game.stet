@@ -30,6 +30,7 @@ pub type Game {
   claim every at, report in @reports {
     report.council.night == at + 1 and report.runner == report.council.leader()
   }
+  claim every report in @reports { report.council.is_closed() }
   claim if @stage == :meeting { @rolled.is_empty() }
   claim if @stage == :running { @rolled.size < @hands[@council.leader().seat()].speed() }
   // The runner rolls its true speed, whatever it claimed.

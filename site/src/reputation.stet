@@ -11,7 +11,18 @@ pub fn Lie.is_boast(self) -> Bool { @claimed > @had }
 // `stingy_nights` counts the nights since the mouse last pledged anything or ran.
 pub data Reputation { truths: Int, lies: List<Lie>, stingy_nights: Int = 0 }
 
+// The lie that a night exposed, if the mouse's cards were shown and didn't bear out its claim.
+pub spec fn exposed_lie(report: Report, mouse: Mouse) -> Lie? {
+  had = (try report.shown_by(mouse)).speed()
+  claimed = try report.council.claim_of(mouse)
+  if claimed == had { none } else { Lie { night: report.council.night, claimed, had } }
+}
+
 pub fn Reputation.new(reports: [Report], mouse: Mouse) -> Reputation {
+  // Every exposed lie is remembered, however old it is, and no mouse is blamed for any other.
+  claim result.lies == reports.filter_map(report => exposed_lie(report, mouse))
+  claim result.truths == reports.count(report => report.exaggeration(mouse) == 0)
+
   var truths = 0, lies = List<Lie>(), stingy_nights = 0
   for report in reports {
     has_helped = report.runner == mouse or report.council.larder.pledge_by(mouse) is not none

@@ -6,6 +6,7 @@ import ./game { Game, candles_left }
 import ./larder { Pledge, home_loss, raid, runner_loss }
 import ./mice { Mouse }
 import ./outlook { Outlook }
+import ./reputation { exposed_lie }
 
 // `deceit` is how often a mouse tries a lie, and `generosity` is its usual pledge. `spite` weighs
 // its grudges, and `envy` the cheese by which another mouse would lead it.
@@ -35,6 +36,22 @@ const ample_purse = 5
 
 // What the speaker says next, if that's a rival.
 pub fn next_statement(game: Game) -> Statement? {
+  // A rival decides on its true speed and all that's been said, with every exposed lie in mind.
+  claim before decide(outlook, _) {
+    game.council.speaker() == outlook.me
+      and outlook.speed == game.hand(outlook.me).speed()
+      and outlook.council == game.council
+      and outlook.reports == game.reports
+  }
+
+  claim before decide(outlook, _) {
+    every report in game.reports {
+      every mouse: Mouse {
+        if exposed_lie(report, mouse) is some(lie) { outlook.reputation(mouse).lies.has(lie) }
+      }
+    }
+  }
+
   me = try game.council.speaker()
   if me == :you { return none }
 
