@@ -16,11 +16,19 @@ const deck: [Card; 10] = [1, 1, 1, 2, 2, 2, 2, 3, 3, 3]
 pub fn Hand.speed(self) -> Speed { @first + @second }
 
 pub fn deal(edit rng: Rng) -> [Hand; mouse_count] {
+  claim result.sum(hand => hand.speed()) == total_speed
+
   var shuffled = copy deck
   rng.shuffle(edit shuffled)
+  proof permutation_sum(shuffled, deck, card => card)
+  prove shuffled.sum() == 20
 
   var hands = [Hand { first: 1, second: 1 }; mouse_count]
   for seat in 0..mouse_count {
+    invariant every dealt in 0..seat {
+      hands[dealt].speed() == shuffled[2 * dealt] + shuffled[2 * dealt + 1]
+    }
+
     hands[seat] = Hand { first: shuffled[2 * seat], second: shuffled[2 * seat + 1] }
   }
 
