@@ -72,12 +72,20 @@ fn first_float(stream: random.Rng) -> F64 {
 }
 
 fn deal(seed: Int, night: Night) -> [Hand; mouse_count] {
+  claim result.sum(hand => hand.speed()) == 20
+  claim before cards.deal(stream) {
+    stream == random.stream(seed, stream_number(night, :deal, 0))
+  }
+
   var rng = luck(seed, night, :deal)
   cards.deal(edit rng)
 }
 
 fn throw(seed: Int, night: Night, die: Int) -> Face {
   proved require 0 <= die < cards.swiftest
+  claim before dice.roll(stream) {
+    stream == random.stream(seed, stream_number(night, :die, die))
+  }
 
   var rng = luck(seed, night, :die, index: die)
   dice.roll(edit rng)
