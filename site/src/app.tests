@@ -1,6 +1,11 @@
-import test_tabs { css, open_tab, wait }
+import json
+import test_tabs { BrowserTab, css, open_tab, wait }
+import ./game { Move }
 import ./helpers { offer }
 import ./playing { attend_meeting, open_game, proceed, said }
+import ./rivals
+import ./save { Save }
+import ./mice
 
 with test_tabs
 
@@ -32,6 +37,53 @@ test "two tabs share a game, and neither lets a rival speak for the player" {
   wait(10s)
   expect first.texts(css(".speaking h2")) == ["You"]
   expect second.texts(css(".seat")) == first.texts(css(".seat"))
+}
+
+fn saved_by(tab: BrowserTab) -> Save {
+  json.decode<Save>(tab.stored(:local, "who-bells-the-cat") else panic("nothing is saved"))
+}
+
+test "with three tabs running, a night has just the player's choices and the rivals' own" {
+  set_time_limit(120s)
+
+  tab = open_game(1)
+  others = [open_tab("/"), open_tab("/")]
+  attend_meeting(tab)
+  proceed(others[0])
+
+  var replayed = Save { seed: 1 }.replay(), chosen = List<Move>()
+  for move in saved_by(others[1]).moves {
+    if rivals.next_statement(replayed) is some(statement) { expect move == :say(statement) }
+    if replayed.council.speaker() == :you { chosen.push(move) }
+    expect replayed.play(move)
+  }
+
+  expect chosen == said([6], [:pass], [:sloe]) and replayed.stage == :dawn
+}
+
+test "a tab that has fallen behind can't make the player's choice for a rival" {
+  tab = open_game(1, said([4; 5], [:pass, :pass]))
+  ahead = Save { seed: 1, moves: said([4; 5], [:pass, :pass, offer(:pip, 2)]) }
+  tab.store(:local, "who-bells-the-cat", json.encode(ahead), is_heard: false)
+  tab.click("Pledge nothing")
+  expect saved_by(tab) == ahead
+}
+
+// The words on the page, apart from who's sweating, which is meant to be a hint.
+fn words_shown(seed: Int, moves: [Move]) -> Text {
+  tab = open_game(seed, moves)
+  var words = tab.screen()
+  tab.close()
+  for mouse in mice.Mouse.all { words = words.replace("{mouse.title} is sweating. ", "") }
+  words
+}
+
+// Seeds 1 and 0 deal the player the same cards. The rivals' speeds are 4, 4, 2 and 5 with the
+// first, and 2, 6, 3 and 4 with the second.
+test "until the run, the page reads the same whatever the rivals hold" {
+  moves = said([4, 6, 4, 2, 5], [offer(:sloe, 2), :pass, offer(:pip, 1), :pass, :pass], [:pip; 5])
+  made = moves[..each(0, 2, 4, 7, 9, 12, 15)]
+  expect words_shown(1, made) == words_shown(0, made)
 }
 
 test "a damaged save leads back to the welcome" {

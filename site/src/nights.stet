@@ -12,6 +12,8 @@ pub table distance(night: Night) -> Int {
   else        => 7
 }
 
+expect List.filled_by(last_night, at => distance(at + 1)) == [5, 5, 6, 6, 7, 6, 7]
+
 // The mice speak from left to right, and each night begins one seat further along.
 pub fn speaker(night: Night, turn: Size) -> Mouse {
   claim turn_of(night, result) == turn % mouse_count

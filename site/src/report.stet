@@ -41,7 +41,11 @@ pub fn Report.new(
 
 // Rivals read whole reports, so no part of one may depend on the cards that stayed hidden.
 pub proof fn reports_keep_secrets(
-  council: Council, runner: Mouse, rolled: List<Face>, a: [Hand; mouse_count], b: [Hand; mouse_count],
+  council: Council,
+  runner: Mouse,
+  rolled: List<Face>,
+  a: [Hand; mouse_count],
+  b: [Hand; mouse_count],
 ) {
   require rolled.sum() >= council.distance() and a[runner.seat()] == b[runner.seat()]
   claim identical(Report(council, runner, rolled, a), Report(council, runner, rolled, b))
