@@ -2,10 +2,10 @@ import json
 import test_tabs { BrowserTab, css, open_tab, wait }
 import ./game { Move }
 import ./helpers { offer }
+import ./mice { Mouse }
 import ./playing { attend_meeting, open_game, proceed, said }
 import ./rivals
 import ./save { Save }
-import ./mice
 
 with test_tabs
 
@@ -74,7 +74,7 @@ fn words_shown(seed: Int, moves: [Move]) -> Text {
   tab = open_game(seed, moves)
   var words = tab.screen()
   tab.close()
-  for mouse in mice.Mouse.all { words = words.replace("{mouse.title} is sweating. ", "") }
+  for mouse in Mouse.all { words = words.replace("{mouse.title} is sweating. ", "") }
   words
 }
 

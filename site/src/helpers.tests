@@ -16,8 +16,9 @@ pub fn meeting(
   pledges: [Statement] = [],
   ballots: [Mouse] = [],
   night: Night = 1,
+  larder: Larder = Larder(),
 ) -> Council {
-  var heard = Council(night, Larder())
+  var heard = Council(night, larder)
   for speed in claims { expect heard.hear(:declare(speed)) }
   for pledge in pledges { expect heard.hear(pledge) }
   for candidate in ballots { expect heard.hear(:vote(candidate)) }

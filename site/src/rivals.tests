@@ -1,4 +1,6 @@
 import ./council { Council }
+import ./cards { Hand }
+import ./larder { Larder }
 import ./report { Report }
 import ./helpers { meeting, no_pledges, offer, past_night }
 
@@ -97,6 +99,41 @@ test "a rival votes to send a mouse who was caught shirking" {
   tonight = meeting([2, 4, 4, 5, 5], no_pledges)
   expect choose_ballot(facing(tonight, [past_night([4; 5], :you)])) != :you
   expect choose_ballot(facing(tonight, [past_night([4, 4, 2, 4, 4], :you)])) == :you
+}
+
+// A first night on which `runner` belled the cat, and all the others but `miser` paid it 2.
+fn paid_night(runner: Mouse, miser: Mouse? = none) -> Report {
+  pledges = Mouse.all.map(mouse => if mouse == runner or mouse == miser {
+    Statement.pass
+  } else {
+    offer(runner, 2)
+  })
+
+  Report(
+    meeting([4; 5], pledges, [runner; 5]),
+    runner,
+    [3, 3, 3, 3],
+    [Hand { first: 2, second: 2 }; 5],
+  )
+}
+
+test "of two mice who are otherwise alike, a rival votes to send the richer" {
+  rich = each(Mouse.you, Mouse.nettle)
+  tonight = meeting([2, 3, 6, 6, 3], no_pledges, larder: paid_night(rich).larder_after())
+  expect choose_ballot(facing(tonight)) == rich
+}
+
+test "of two mice who are otherwise alike, a rival votes to send the one who didn't pledge" {
+  miser = each(Mouse.you, Mouse.nettle)
+  tonight = meeting([2, 3, 6, 6, 3], no_pledges)
+  expect choose_ballot(facing(tonight, [paid_night(:pip, miser: miser)])) == miser
+}
+
+test "a rival pays less to a runner that it resents" {
+  (miser, amount) = each((Mouse.sloe, 2), (Mouse.you, 1))
+  nights = List.filled(2, paid_night(:pip, miser: miser))
+  expect choose_pledge(facing(meeting([2, 2, 6, 2, 2], night: 6), nights))
+    == Pledge { to: :you, amount }
 }
 
 test "a swift rival would rather stay home, until the purse is large enough" {
