@@ -32,20 +32,37 @@ These are proved, for every state of the game.
 | Pledged cheese is paid in full or returned. It's paid only when its candidate is elected and bells the cat, and none is lost on the way. | `Larder.after_success`, `Larder.after_failure`, `Game.play` |
 | A pledge stands until the run ends, and cheese moves at no other time. | `Game.play` |
 | A failure costs every mouse who has any cheese. | `Larder.after_failure` |
-| Each election has exactly one winner, and nobody has more votes. Each finished night has one run, by that mouse, with as many dice as its true speed. | `Council.leader`, `Game` |
-| A rival's pledge and ballot depend only on its own cards, what has been said tonight, everyone's cheese, and the reports of earlier nights. Changing anyone else's cards changes neither. Its claim depends on the same things, and on one random number. | `rivals_never_peek` |
-| A night's report holds only the runner's cards, or everyone's if the run failed. | `Report.new` |
-| A statement is recorded as it was made, and only for the mouse whose turn it is. A refused move changes nothing. | `Council.hear`, `Game.play` |
-| The winners are the mice with the most cheese, and there are none until seven nights have passed with fewer than three failures. | `Game.winners`, `Larder.best_fed` |
+| A statement is recorded as it was made, for the mouse whose turn it is, and changes no other claim, pledge or ballot. In its own round it's always accepted, unless it pledges less than 1, more than the mouse holds, or to the mouse itself. A refused move changes nothing. | `Council.hear`, `Game.play` |
+| Every mouse has claimed and voted before anyone is sent. | `Council`, `Game` |
+| A mouse has two votes for each ballot, and one for each piece of cheese pledged to it. | `Council.votes`, `Larder.purse` |
+| Each election has exactly one winner, and nobody has more votes. A tie goes to the swifter claim, and then to whoever spoke first. Nobody is sent without a ballot or a pledge. | `Council.leader` |
+| Each finished night has one run, by that winner, with as many dice as its true speed. | `Game`, `Game.play` |
+| The five speeds total 20. The cards stay as dealt all night, and no move changes a deal or what a die will show. | `game.deal`, `Game.play`, `Save.replay` |
+| A rival's pledge and ballot depend only on its own cards, what has been said tonight, everyone's cheese, and the reports of earlier nights. Its claim depends on those and on its whim, a random number. Changing anyone else's cards changes none of the three. | `rivals_never_peek` |
+| A whim comes from a stream of random numbers of its own, and never from the cards or from the stream that shuffled them. | `Game.whim`, `game.deal`, `luck_is_never_shared` |
+| A rival always speaks on its turn, and what it says is never refused. | `next_statement` |
+| A night's report shows the runner's cards, or everyone's if the run failed, and holds no trace of the others. Once it's made, it never changes. | `Report.new`, `reports_keep_secrets`, `Game.play` |
+| Whenever a rival speaks, up to the seventh night, it remembers every lie that has been exposed. No other lie is ever on a mouse's record. | `Reputation.new`, `next_statement` |
+| The third failure ends the game, and nothing else does before the seventh run. | `Game`, `Game.play` |
+| The winners are the mice with the most cheese. There's at least one once seven nights have passed with fewer than three failures, and otherwise none. | `Game.winners`, `Larder.best_fed` |
 
-The proofs are about calls that return, and don't rule out a panic. These are only tested:
+Here is where the proofs stop:
 
-- That the page passes the player's choices to these rules, and that the third failure ends the game.
-- How ballots and cheese add up to votes, and which mouse a tie favors.
-- That the speeds total 20, that the dice are fair, and that the odds on the page are right.
-- That rivals remember lies and act on them, that they only make legal moves, and that every game ends.
+- They're about calls that return, and don't rule out a panic.
+- They say which random numbers are used, and not that they're fair or that one stream is unrelated to another. That rests on Stet's generator.
+- They take the starting cheese, the raid, the losses and the distances from the code. Tests fix those numbers.
+- They end at the rules and the save. None is about session.stet or the views.
+
+A saved game is checked as it's loaded. One that can't be read, or that has a speed outside 2 to 6, leads back to the welcome, and a saved move that breaks the rules is skipped.
+
+These are only tested:
+
+- That the page passes the player's and the rivals' choices to these rules, and replays all of a save's moves.
+- That a deal uses the whole deck, that the dice are fair, and that the odds on the page are right.
+- That rivals act on what they remember: they doubt liars, like to send liars, misers and the rich, and pay less to a runner that they resent. One test has a lie on the first night decide a ballot on the seventh.
+- That whole games play through to their end.
 - The balance, over 200 games for each of eight simulated players. Whichever plays, the colony sometimes falls and each rival sometimes wins. Among players who pledge alike, one who boasts only when the odds are good does about as well as one who always tells the truth, and both beat one who always boasts or always shirks. A shirker who pledges as a rival would hardly ever wins, and an honest player wins more by never pledging.
-- All that the page shows, including that it keeps hidden cards hidden, and saving, reloading and playing in two tabs.
+- All that the page shows, including that it keeps hidden cards hidden, and saving, reloading and playing in several tabs.
 
 Of the sounds, only the choice between the bell and the yowl is tested. The save holds the game's seed, so a player who reads it could work out the cards.
 
