@@ -1,9 +1,8 @@
-import json
-import test_tabs { BrowserTab, css, open_tab, wait }
+import test_tabs { css, open_tab, wait }
 import ./game { Move }
 import ./helpers { offer }
 import ./mice { Mouse }
-import ./playing { attend_meeting, open_game, proceed, said }
+import ./playing { attend_meeting, open_game, proceed, said, save_elsewhere, saved_by }
 import ./rivals
 import ./save { Save }
 
@@ -39,10 +38,6 @@ test "two tabs share a game, and neither lets a rival speak for the player" {
   expect second.texts(css(".seat")) == first.texts(css(".seat"))
 }
 
-fn saved_by(tab: BrowserTab) -> Save {
-  json.decode<Save>(tab.stored(:local, "who-bells-the-cat") else panic("nothing is saved"))
-}
-
 test "with three tabs running, a night has just the player's choices and the rivals' own" {
   set_time_limit(120s)
 
@@ -64,7 +59,7 @@ test "with three tabs running, a night has just the player's choices and the riv
 test "a tab that has fallen behind can't make the player's choice for a rival" {
   tab = open_game(1, said([4; 5], [:pass, :pass]))
   ahead = Save { seed: 1, moves: said([4; 5], [:pass, :pass, offer(:pip, 2)]) }
-  tab.store(:local, "who-bells-the-cat", json.encode(ahead), is_heard: false)
+  save_elsewhere(tab, ahead, is_heard: false)
   tab.click("Pledge nothing")
   expect saved_by(tab) == ahead
 }

@@ -7,9 +7,18 @@ import ./game { Move }
 import ./mice { Mouse }
 import ./save { Save }
 
+// Saves a game as another tab would. A tab that's frozen doesn't hear of it.
+pub fn save_elsewhere(tab: BrowserTab, save: Save, is_heard: Bool = true) {
+  tab.store(:local, "who-bells-the-cat", json.encode(save), is_heard: is_heard)
+}
+
+pub fn saved_by(tab: BrowserTab) -> Save {
+  json.decode<Save>(tab.stored(:local, "who-bells-the-cat") else panic("nothing is saved"))
+}
+
 pub fn open_game(seed: Int, take moves: List<Move> = []) -> BrowserTab {
   tab = open_tab("/")
-  tab.store(:local, "who-bells-the-cat", json.encode(Save { seed, moves }))
+  save_elsewhere(tab, Save { seed, moves })
   tab.reload()
   tab
 }
