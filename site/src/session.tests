@@ -1,5 +1,6 @@
-import test_tabs { open_tab }
-import ./playing { nights_of, open_game, save_elsewhere, saved_by }
+import test_tabs { BrowserTab, css, open_tab, role, wait }
+import ./helpers { no_pledges }
+import ./playing { choose, nights_of, open_game, said, save_elsewhere, saved_by }
 
 with test_tabs
 
@@ -17,4 +18,46 @@ test "agreeing to abandon one colony doesn't abandon another that has begun sinc
   save_elsewhere(tab, newer)
   tab.click("Start over")
   expect saved_by(tab) == newer
+}
+
+type Screen = welcome | listening | claiming | pledging | voting | sending | running | dawn | ending
+
+fn save_showing(screen: Screen) -> Save {
+  elected = said([4; 5], no_pledges, [:pip; 5])
+  moves: List<Move> = match screen {
+    :welcome => return Save {}
+    :listening => []
+    :claiming => elected[..2]
+    :pledging => elected[..7]
+    :voting => elected[..12]
+    :sending => elected
+    :running => elected + [:roll]
+    :dawn => elected + [:roll; 4]
+    :ending => nights_of(4, [:pip, :pip, :bramble])
+  }
+
+  Save { seed: 4, moves }
+}
+
+// Opens a screen and fills in whatever it asks, without pressing its main button.
+fn open_half_done(screen: Screen) -> BrowserTab {
+  tab = open_tab("/")
+  save_elsewhere(tab, save_showing(screen))
+  if screen == :claiming { choose(tab, "Speed 6") }
+  if screen is :pledging | :voting { choose(tab, "Sloe") }
+  if screen == :pledging { tab.click("More cheese") }
+  tab
+}
+
+test "no button or timer on any screen changes a game that its tab hasn't seen" {
+  set_time_limit(120s)
+
+  (screen, button) = (each(Screen.all), each(css(".panel .primary"), role(:button, "New game")))
+  tab = open_half_done(screen)
+  unseen = Save { seed: 1, moves: nights_of(1, [:pip, :bramble]) }
+  save_elsewhere(tab, unseen, is_heard: false)
+  if tab.count(button) == 1 and tab.is_enabled(button) { tab.click(button) }
+  if tab.count(role(:button, "Start over")) == 1 { tab.click("Start over") }
+  wait(5s)
+  expect saved_by(tab) == unseen
 }
