@@ -81,11 +81,13 @@ test "until the run, the page reads the same whatever the rivals hold" {
   expect words_shown(1, made) == words_shown(0, made)
 }
 
-test "a damaged save leads back to the welcome" {
+test "a damaged save leads back to the welcome, and a new game can begin" {
   tab = open_tab("/")
   tab.store(:local, "who-bells-the-cat", `{"seed":1,"moves":[{"say":{"declare":99}}]}`)
   tab.reload()
   expect tab.is_visible("Take your seat")
+  proceed(tab)
+  expect tab.is_visible("How swift do you say you are?")
 }
 
 test "the game can be played when nothing can be saved" {

@@ -11,7 +11,7 @@ pub view Panel() {
     if not session.has_begun {
       <Welcome/>
     } else if session.current.stage == :over {
-      <Ending game={session.current} on.again={session.begin()}/>
+      <Ending game={session.current} on.again={session.begin(session.seed)}/>
     } else {
       <Agenda game={session.current}/>
       if session.current.stage == :meeting {
@@ -57,6 +57,6 @@ view Welcome() {
       </li>
     </ol>
     <p>"Three failures end the colony. Last seven nights, and the best-fed mouse wins."</p>
-    <button class="primary" on.click={session.begin()}>"Take your seat"</button>
+    <button class="primary" on.click={session.begin(none)}>"Take your seat"</button>
   </div>
 }

@@ -15,6 +15,18 @@ pub fn Save.replay(self) -> Game {
   replayed
 }
 
+// Begins a game in place of the one whose seed is `given_up`. If another tab has begun a different
+// one since, that one goes on instead.
+pub fn Save.begin(edit self, seed: Int, given_up: Int?) {
+  claim if old @seed is some(playing) and given_up != playing {
+    identical(self, old self)
+  } else {
+    @seed == seed and @moves.is_empty()
+  }
+
+  if @seed is none or @seed == given_up { self = Save { seed } }
+}
+
 // Adds a move that was chosen while the save was `seen`. It's dropped if the rules refuse it, or if
 // another tab has moved since.
 pub fn Save.add(edit self, move: Move, seen: Save) {

@@ -14,12 +14,16 @@ const spare_die_time = 450ms
 
 live saved = storage.slot("who-bells-the-cat", Save {})
 
-pub live has_begun = @saved.value.seed is not none
+// The seed tells one game from another.
+pub live seed = @saved.value.seed
+pub live has_begun = @seed is not none
 pub live current = @saved.value.replay()
 
-pub fn begin() {
+// `given_up` is the seed of the game that the player has chosen to leave, if there is one.
+pub fn begin(given_up: Int?) {
   sound.allow()
-  @saved.set(Save { seed: Random.below(1_000_000_000) })
+  fresh = Random.below(1_000_000_000)
+  @saved.change(it => it.begin(fresh, given_up))
 }
 
 // Makes a move that the player has chosen.

@@ -47,9 +47,10 @@ pub view TopBar() {
 action start_over() {
   skip if running
 
+  asked_about = session.seed
   is_sure = session.current.stage == :over
     or await dialog.confirm("Abandon this colony?", accept: "Start over", decline: "Keep playing")
-  if is_sure { session.begin() }
+  if is_sure { session.begin(asked_about) }
 }
 
 view Candles(lit: Int) {
