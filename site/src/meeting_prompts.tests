@@ -1,7 +1,8 @@
 // On the first night of seed 1, the speeds are 4, 4, 5, 2 and 5, from left to right.
 import test_tabs { css, wait }
 import ./helpers { no_pledges, offer }
-import ./playing { choose, nights_of, open_game, proceed, said }
+import ./playing { choose, nights_of, open_game, proceed, said, save_elsewhere }
+import ./save { Save }
 
 with test_tabs
 
@@ -52,6 +53,17 @@ test "a half-made pledge is dropped by pledging nothing, and doesn't become a ba
   expect tab.texts(css(".purse")) == ["0"; 5]
   wait(10s)
   expect tab.is_visible("Who bells the cat?") and tab.is_disabled("Choose a candidate")
+}
+
+test "a tab that catches up a night later doesn't offer to pledge cheese that's been spent" {
+  tab = open_game(1, said([4; 5], [:pass, :pass]))
+  for _ in 0..5 { tab.click("More cheese") }
+  spent = said([4; 5], [:pass, :pass, offer(:nettle, 6), :pass, :pass], [:nettle; 5])
+  moves = spent + [:roll, :roll, :rest] + said([4; 5], [:pass])
+  save_elsewhere(tab, Save { seed: 1, moves })
+  choose(tab, "Sloe")
+  expect tab.texts(css(".mouse-you .held")) == ["2"]
+  expect tab.texts(css(".panel .primary")) == ["Pledge 1 to Sloe"]
 }
 
 test "a player with no cheese can only pledge nothing" {
