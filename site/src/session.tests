@@ -61,3 +61,23 @@ test "no button or timer on any screen changes a game that its tab hasn't seen" 
   wait(5s)
   expect saved_by(tab) == unseen
 }
+
+test "a tab that catches up with another night or game shows just what a reload would" {
+  set_time_limit(120s)
+
+  screen = each(Screen.claiming, :pledging, :voting)
+  so_far = save_showing(screen).moves
+
+  // Both are at the same step. The player's turns come one sooner on the second night.
+  sooner = so_far[..so_far.size - 1]
+  later =
+    each(Save { seed: 4, moves: nights_of(4, [:pip]) + sooner }, Save { seed: 1, moves: so_far })
+
+  tab = open_half_done(screen)
+  question = tab.texts(css(".panel h2"))
+  save_elsewhere(tab, later)
+  expect tab.texts(css(".panel h2")) == question
+  caught_up = tab.screen()
+  tab.reload()
+  expect caught_up == tab.screen()
+}
