@@ -15,7 +15,12 @@ pub view Panel() {
     } else {
       <Agenda game={session.current}/>
       if session.current.stage == :meeting {
-        <Meeting game={session.current} on.say={session.play(:say(value))}/>
+        // A tab can skip whole nights as it catches up, and a half-made choice mustn't come along.
+        <Meeting
+          key={(session.seed, session.current.council.night)}
+          game={session.current}
+          on.say={session.play(:say(value))}
+        />
       } else if session.current.outcome() is some(report) {
         <Dawn game={session.current} report={report} on.rest={session.play(:rest)}/>
       } else {
