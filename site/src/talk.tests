@@ -20,6 +20,12 @@ test "a rival who votes for a miser brings up the nights" {
     == "3 nights without a pledge? I'm sending you!"
 }
 
+test "a mouse who has just pledged isn't told that it hasn't" {
+  free_rides = List.filled(2, past_night([4; 5], :pip))
+  tonight = meeting([4; 5], [:pass, :pass, offer(:nettle, 6), :pass, :pass], [:you; 5])
+  expect remark(tonight, free_rides, :nettle) == "It had better be you."
+}
+
 test "a rival who passes over a boaster says so" {
   tonight = meeting([4, 4, 6, 5, 4], [offer(:nettle, 2)])
   expect remark(tonight, [], :bramble) == "2 of my finest on Nettle!"
