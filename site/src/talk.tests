@@ -1,3 +1,4 @@
+import ./cards { Hand }
 import ./helpers { meeting, no_pledges, offer, past_night }
 
 test "a mouse is silent until its turn, and then says the speed that it claimed" {
@@ -37,4 +38,33 @@ test "a liar whose cards stayed hidden doesn't confess" {
   report = past_night([6, 2, 4, 4, 4], :bramble)
   expect excuse(report, :bramble) == "I was rounding!"
   expect excuse(report, :pip) is none
+}
+
+// What the player did on one night.
+type Conduct = passed | pledged | ran | ran_on_a_lie
+
+fn council_with(conduct: Conduct, runner: Mouse) -> Council {
+  meeting(
+    [4, 4, if conduct == :ran_on_a_lie { 6 } else { 4 }, 4, 4],
+    [:pass, :pass, if conduct == :pledged { offer(:pip, 1) } else { :pass }, :pass, :pass],
+    [runner; 5],
+  )
+}
+
+fn report_of(conduct: Conduct) -> Report {
+  runner = if conduct is :ran | :ran_on_a_lie { Mouse.you } else { Mouse.pip }
+  Report(council_with(conduct, runner), runner, [3, 3, 3, 3], [Hand { first: 2, second: 2 }; 5])
+}
+
+test "whatever a voter holds against its candidate is true" {
+  past = [each(Conduct.all), each(Conduct.all), each(Conduct.all)]
+  tonight = each(Conduct.passed, :pledged)
+  is_liar = past.has(:ran_on_a_lie)
+  is_miser = [past[1], past[2], tonight].all(conduct => conduct == :passed)
+
+  for rival in Mouse.all.filter(mouse => mouse != :you) {
+    line = remark(council_with(tonight, :you), past.map(report_of), rival) else panic("it voted")
+    expect ["lied", "fib", "said", "sold"].any(word => line.contains(word)) == is_liar
+    expect ["pledg", "crumb", "pays"].any(word => line.contains(word)) == (is_miser and not is_liar)
+  }
 }
