@@ -16,7 +16,7 @@ pub table greeting(mouse: Mouse) -> Str {
 // The latest thing that a mouse has said at this council. `reports` has the earlier nights.
 pub fn remark(council: Council, reports: [Report], mouse: Mouse) -> Text? {
   if council.ballot_of(mouse) is some(candidate) {
-    return ballot_line(mouse, candidate, Reputation(reports, candidate))
+    return ballot_line(council, mouse, candidate, Reputation(reports, candidate))
   }
 
   if council.has_spoken(mouse, :pledges) {
@@ -77,12 +77,13 @@ fn doubt(council: Council, reports: [Report], mouse: Mouse, favorite: Mouse) -> 
   ""
 }
 
-fn ballot_line(mouse: Mouse, candidate: Mouse, known: Reputation) -> Text {
+fn ballot_line(council: Council, mouse: Mouse, candidate: Mouse, known: Reputation) -> Text {
   if candidate == mouse { return volunteer_line(mouse) }
 
+  is_miser = known.stingy_nights >= 2 and council.larder.pledge_by(candidate) is none
   if mouse != :you and known.lies.last() is some(lie) {
     liar_line(mouse, candidate.title, lie)
-  } else if mouse != :you and known.stingy_nights >= 2 {
+  } else if mouse != :you and is_miser {
     miser_line(mouse, candidate.mention(), known.stingy_nights)
   } else {
     vote_line(mouse, candidate.mention())
