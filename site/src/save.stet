@@ -7,8 +7,20 @@ import ./game { Game, Move }
 pub data Save { seed: Int? = none, moves: List<Move> = [] }
 pub Save is Json
 
+// The game that these moves lead to, if the rules accept every one of them.
+spec fn game_after(seed: Int, moves: [Move]) -> Game? {
+  latest = moves.last() else return Game(seed)
+  after_move(try game_after(seed, moves[..moves.size - 1]), latest)
+}
+
 pub fn Save.replay(self) -> Game {
   claim result.follows(@seed else 0)
+
+  // It's a position that the saved game really reached, and the last one that the rules allow.
+  claim any count in 0..=@moves.size {
+    identical(game_after(@seed else 0, @moves[..count]), some(result))
+      and (count == @moves.size or after_move(result, @moves[count]) is none)
+  }
 
   var replayed = Game(@seed else 0)
   for move in @moves { _ = replayed.play(move) }
@@ -32,7 +44,7 @@ pub fn Save.begin(edit self, seed: Int, given_up: Int?) {
 pub fn Save.add(edit self, move: Move, seen: Save) {
   claim @seed == old @seed
   claim @moves
-    == if old self == seen and is_allowed(seen.replay(), move) {
+    == if old self == seen and after_move(seen.replay(), move) is not none {
       old @moves + [move]
     } else {
       old @moves
@@ -42,10 +54,10 @@ pub fn Save.add(edit self, move: Move, seen: Save) {
   if self == seen and current.play(move) { @moves.push(move) }
 }
 
-// Whether `play` would accept a move, which a claim can't ask it directly.
-fn is_allowed(game: Game, move: Move) -> Bool {
-  var tried = copy game
-  tried.play(move)
+// The game once a move is made, unless it's refused. A claim can't call `play` itself.
+fn after_move(game: Game, move: Move) -> Game? {
+  var tried = game
+  if tried.play(move) { tried } else { none }
 }
 
 test "a move that two tabs both make is only added once" {
