@@ -53,7 +53,7 @@ Here is where the proofs stop:
 - They take the starting cheese, the raid, the losses and the distances from the code. Tests fix those numbers.
 - They end at the rules and the save. None is about session.stet or the views.
 
-A saved game is checked as it's loaded. One that can't be read, or that has a speed outside 2 to 6, leads back to the welcome, and a saved move that breaks the rules is skipped.
+A saved game is checked as it's loaded. One that can't be read, or that has a speed outside 2 to 6, leads back to the welcome, and one with a move that breaks the rules goes on from just before that move.
 
 These are only tested:
 

@@ -22,9 +22,23 @@ pub fn Save.replay(self) -> Game {
       and (count == @moves.size or after_move(result, @moves[count]) is none)
   }
 
+  @play_through().game
+}
+
+data Progress { game: Game, moves_made: Size }
+
+// A move doesn't say whose it is, so after one that's refused, the rest would go to the wrong mice.
+fn Save.play_through(self) -> Progress {
+  claim result.game.follows(@seed else 0)
+
   var replayed = Game(@seed else 0)
-  for move in @moves { _ = replayed.play(move) }
-  replayed
+  for at, move in @moves {
+    invariant identical(game_after(@seed else 0, @moves[..at]), some(replayed))
+
+    if not replayed.play(move) { return Progress { game: replayed, moves_made: at } }
+  }
+
+  Progress { game: replayed, moves_made: @moves.size }
 }
 
 // Begins a game in place of the one whose seed is `given_up`. If another tab has begun a different
@@ -40,37 +54,25 @@ pub fn Save.begin(edit self, seed: Int, given_up: Int?) {
 }
 
 // Adds a move that was chosen while the save was `seen`. It's dropped if the rules refuse it, or if
-// another tab has moved since.
+// another tab has moved since. It takes the place of any saved moves that couldn't be replayed.
 pub fn Save.add(edit self, move: Move, seen: Save) {
   claim @seed == old @seed
-  claim @moves
-    == if old self == seen and after_move(seen.replay(), move) is not none {
-      old @moves + [move]
-    } else {
-      old @moves
-    }
+  claim if old self == seen and after_move(seen.replay(), move) is some(next) {
+    @moves == seen.moves[..@moves.size - 1] + [move]
+      and identical(game_after(@seed else 0, @moves), some(next))
+  } else {
+    @moves == old @moves
+  }
 
-  var current = @replay()
-  if self == seen and current.play(move) { @moves.push(move) }
+  progress = @play_through()
+  if self == seen and after_move(progress.game, move) is not none {
+    @moves.truncate(progress.moves_made)
+    @moves.push(move)
+  }
 }
 
 // The game once a move is made, unless it's refused. A claim can't call `play` itself.
 fn after_move(game: Game, move: Move) -> Game? {
   var tried = game
   if tried.play(move) { tried } else { none }
-}
-
-test "a move that two tabs both make is only added once" {
-  seen = Save { seed: 1 }
-  var save = Save { seed: 1 }
-  save.add(:say(:declare(4)), seen)
-  save.add(:say(:declare(4)), seen)
-  expect save.moves == [:say(:declare(4))]
-}
-
-test "a save with moves that break the rules can still be played on" {
-  seen = Save { seed: 1, moves: [:roll, :say(:declare(4)), :rest] }
-  var save = copy seen
-  save.add(:say(:declare(3)), seen)
-  expect save.replay().council.total_claimed() == 7
 }
