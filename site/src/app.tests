@@ -83,7 +83,11 @@ test "until the run, the page reads the same whatever the rivals hold" {
 
 test "a damaged save leads back to the welcome, and a new game can begin" {
   tab = open_tab("/")
-  tab.store(:local, "who-bells-the-cat", `{"seed":1,"moves":[{"say":{"declare":99}}]}`)
+  tab.store(
+    each(:unsent, :local),
+    "who-bells-the-cat",
+    `{"seed":1,"moves":[{"say":{"declare":99}}]}`,
+  )
   tab.reload()
   expect tab.is_visible("Take your seat")
   proceed(tab)

@@ -9,11 +9,11 @@ import ./save { Save }
 
 // Saves a game as another tab would. A tab that's frozen doesn't hear of it.
 pub fn save_elsewhere(tab: BrowserTab, save: Save, is_heard: Bool = true) {
-  tab.store(:local, "who-bells-the-cat", json.encode(save), is_heard: is_heard)
+  tab.store(:unsent, "who-bells-the-cat", json.encode(save), is_heard: is_heard)
 }
 
 pub fn saved_by(tab: BrowserTab) -> Save {
-  json.decode<Save>(tab.stored(:local, "who-bells-the-cat") else panic("nothing is saved"))
+  json.decode<Save>(tab.stored(:unsent, "who-bells-the-cat") else panic("nothing is saved"))
 }
 
 pub fn open_game(seed: Int, take moves: List<Move> = []) -> BrowserTab {

@@ -12,7 +12,12 @@ const rolling_time = 1200ms
 // There's no suspense in the dice that are left once the runner has reached the cat.
 const spare_die_time = 450ms
 
-live saved = storage.slot("who-bells-the-cat", Save {})
+const save_key = "who-bells-the-cat"
+
+// Only `:unsent` outlasts a browser that's killed. Earlier versions saved in `:local`, and a game
+// there stands in until this one has saved something.
+live earlier = storage.slot(save_key, Save {})
+live saved = storage.slot(save_key, @earlier.value, area: :unsent)
 
 // The seed tells one game from another.
 pub live seed = @saved.value.seed

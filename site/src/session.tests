@@ -1,3 +1,4 @@
+import json
 import test_tabs { BrowserTab, css, open_tab, role, wait }
 import ./helpers { no_pledges }
 import ./playing { choose, nights_of, open_game, said, save_elsewhere, saved_by }
@@ -18,6 +19,19 @@ test "agreeing to abandon one colony doesn't abandon another that has begun sinc
   save_elsewhere(tab, newer)
   tab.click("Start over")
   expect saved_by(tab) == newer
+}
+
+test "a game that an earlier version saved goes on, and doesn't come back once it's abandoned" {
+  tab = open_tab("/")
+  moves = said([4; 5], [:pass, :pass])
+  tab.store(:local, "who-bells-the-cat", json.encode(Save { seed: 1, moves }))
+  tab.reload()
+  tab.click("Pledge nothing")
+  expect saved_by(tab) == Save { seed: 1, moves: moves + [:say(:pass)] }
+  tab.click("New game")
+  tab.click("Start over")
+  tab.reload()
+  expect tab.texts(css(".claimed")) == ["–"; 5]
 }
 
 type Screen = welcome | listening | claiming | pledging | voting | sending | running | dawn | ending
