@@ -67,6 +67,10 @@ pub fn Council.round(self) -> Round {
 
 // Whose turn it is, unless the council is closed.
 pub fn Council.speaker(self) -> Mouse? {
+  // Someone has the floor until every ballot is in, and it's never a mouse who has had its say.
+  claim (result is none) == (every mouse: Mouse { @ballot_of(mouse) is not none })
+  claim if result is some(mouse) { turn_for(@night, mouse, @round()) == @turns_taken }
+
   if @is_closed() { none } else { nights.speaker(@night, @turns_taken) }
 }
 

@@ -41,6 +41,7 @@ pub fn next_statement(game: Game) -> Statement? {
   claim if result is some(statement) { game.council.after_hearing(statement) is not none }
 
   // A rival decides on its true speed and all that's been said, with every exposed lie in mind.
+  claim if result is some(statement) { last decide returned decided and decided == statement }
   claim before decide(outlook, _) {
     game.council.speaker() == outlook.me
       and outlook.speed == game.hand(outlook.me).speed()
