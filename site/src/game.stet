@@ -73,6 +73,7 @@ fn first_float(stream: random.Rng) -> F64 {
 
 fn deal(seed: Int, night: Night) -> [Hand; mouse_count] {
   claim result.sum(hand => hand.speed()) == 20
+  claim last cards.deal returned dealt and result == dealt
   claim before cards.deal(stream) {
     stream == random.stream(seed, stream_number(night, :deal, 0))
   }
@@ -83,6 +84,7 @@ fn deal(seed: Int, night: Night) -> [Hand; mouse_count] {
 
 fn throw(seed: Int, night: Night, die: Int) -> Face {
   proved require 0 <= die < cards.swiftest
+  claim last dice.roll returned face and result == face
   claim before dice.roll(stream) {
     stream == random.stream(seed, stream_number(night, :die, die))
   }
@@ -134,6 +136,10 @@ pub fn Game.known_hand(self, report: Report, mouse: Mouse) -> Hand? {
 }
 
 pub fn Game.runner(self) -> Mouse? {
+  // The mouse who's seen to go is the one who was elected.
+  claim (result is not none) == @council.is_closed()
+  claim if result is some(mouse) { mouse == @council.leader() }
+
   if @stage == :meeting { none } else { @council.leader() }
 }
 

@@ -61,6 +61,17 @@ test "nobody can roll or rest during the meeting" {
   expect game == Game(1)
 }
 
+test "on every night, runners reach the cat about as often as the page says" {
+  (night, speed) = (each(1..=7), each(2..=6))
+  var belled = 0
+  for seed in 0..5000 {
+    steps = List.filled_by(speed, die => Int(throw(seed, night, die))).sum()
+    if steps >= nights.distance(night) { belled += 1 }
+  }
+
+  expect (F64(belled) / 50.0 - F64(dice.percent(speed, nights.distance(night)))).abs() < 3.0
+}
+
 test "most liars sweat, and few honest mice do" {
   var lying = 0, honest = 0
   for seed in 0..500 {
