@@ -7,7 +7,18 @@ A bluffing election for you and four rival mice. The cat has to be belled on eac
     stet prove          # proves the claims
     stet release        # writes the site to site/dist
 
-It's a page of HTML and SVG, written in Stet. Stet's pages are experimental, and this one has only been tried in Chromium. The commands need Node 22.15 or later.
+It's a page of HTML and SVG, written in Stet. Stet's pages are experimental, and this one has only been tried in Chromium. The commands need Node 22.15 or later, and `stet test --scripts` needs Python 3.10 too.
+
+## Questions for the owner
+
+The spec doesn't settle these. Please answer the first before a release.
+
+1. **Should a pledge that's never paid count as generous?** Any pledge clears a mouse's name as a miser, so pledging 1 each night to whoever looks least likely to go is nearly free. In 2,000 simulated games an honest player won 71% that way, 44% by never pledging, and 25% by pledging as a rival would. If only pledges to the runner counted (`has_helped` in reputation.stet), those would be 46%, 46% and 25%.
+2. **Should backing a runner pay off?** Either way, it wins far less than never pledging. Backers could get a larger share of the raid.
+3. **Should a failure cost a mouse who has no cheese?** The spec says that it "costs everyone", but such a mouse loses only the shared candle. The alternative is debt.
+4. **May a mouse pledge to itself?** The spec says "whichever candidate you favor", but that's refused, since it would buy votes for nothing.
+5. **Should rivals foresee ties?** About one ballot in 70 goes to a mouse who can at best draw level and lose the tie. They could vote for their next choice instead.
+6. **Does cheating matter?** The save holds the game's seed, so a player who reads it could work out the cards. Hiding it would take a server.
 
 ## How to play
 
@@ -20,7 +31,7 @@ Each night you're dealt two secret cards, which add up to a speed from 2 to 6. T
 
 If the cat is belled, the runner shows its cards and takes its purse, and the others raid the pantry for 2 each. If not, the runner loses 3 cheese and the others 1, everyone shows their cards, and one of three candles goes out. When the last one does, nobody wins. Mice who finish level share the win.
 
-Rivals discount what a known liar says. They like to send liars, the rich and mice who never pledge, and to pay them little. The ledger lists past claims, and shows every card once the game is over. The game is saved in your browser after each move, and reloading doesn't change a deal or a roll.
+Rivals discount what a known liar says. They like to send liars, the rich and mice who never pledge, and to pay them little. The ledger lists past claims, and shows every card once the game is over. The game is saved in your browser after each move, and reloading doesn't change a deal or a roll. All your tabs share that one game, and a tab that's out of date joins it instead of replacing it.
 
 ## The rules that it keeps
 
@@ -33,10 +44,10 @@ These are proved, for every state of the game.
 | A pledge stands until the run ends, and cheese moves at no other time. | `Game.play` |
 | A failure costs every mouse who has any cheese. | `Larder.after_failure` |
 | A statement is recorded as it was made, for the mouse whose turn it is, and changes no other claim, pledge or ballot. In its own round it's always accepted, unless it pledges less than 1, more than the mouse holds, or to the mouse itself. A refused move changes nothing. | `Council.hear`, `Game.play` |
-| Every mouse has claimed and voted before anyone is sent. | `Council`, `Game` |
+| Someone has the floor until the last ballot is in, and every mouse has claimed and voted before anyone is sent. | `Council.speaker`, `Council`, `Game` |
 | A mouse has two votes for each ballot, and one for each piece of cheese pledged to it. | `Council.votes`, `Larder.purse` |
 | Each election has exactly one winner, and nobody has more votes. A tie goes to the swifter claim, and then to whoever spoke first. Nobody is sent without a ballot or a pledge. | `Council.leader` |
-| Each finished night has one run, by that winner, with as many dice as its true speed. | `Game`, `Game.play` |
+| Each finished night has one run, by that winner, with as many dice as its true speed. | `Game`, `Game.play`, `Game.runner` |
 | The five speeds total 20. The cards stay as dealt all night, and no move changes a deal or what a die will show. | `game.deal`, `Game.play`, `Save.replay` |
 | A rival's pledge and ballot depend only on its own cards, what has been said tonight, everyone's cheese, and the reports of earlier nights. Its claim depends on those and on its whim, a random number. Changing anyone else's cards changes none of the three. | `rivals_never_peek` |
 | A whim comes from a stream of random numbers of its own, and never from the cards or from the stream that shuffled them. | `Game.whim`, `game.deal`, `luck_is_never_shared` |
@@ -45,26 +56,29 @@ These are proved, for every state of the game.
 | Whenever a rival speaks, up to the seventh night, it remembers every lie that has been exposed. No other lie is ever on a mouse's record. | `Reputation.new`, `next_statement` |
 | The third failure ends the game, and nothing else does before the seventh run. | `Game`, `Game.play` |
 | The winners are the mice with the most cheese. There's at least one once seven nights have passed with fewer than three failures, and otherwise none. | `Game.winners`, `Larder.best_fed` |
+| A save's moves are all replayed in order, up to any that the rules refuse. A new move is saved just when it's allowed and the save hasn't changed since it was chosen. | `Save.replay`, `Save.add` |
+| A new game replaces no game but the one that was given up. | `Save.begin` |
 
 Here is where the proofs stop:
 
 - They're about calls that return, and don't rule out a panic.
 - They say which random numbers are used, and not that they're fair or that one stream is unrelated to another. That rests on Stet's generator.
-- They take the starting cheese, the raid, the losses and the distances from the code. Tests fix those numbers.
+- They take the faces of the dice, the starting cheese, the raid, the losses and the distances from the code. Tests fix those numbers.
 - They end at the rules and the save. None is about session.stet or the views.
 
-A saved game is checked as it's loaded. One that can't be read, or that has a speed outside 2 to 6, leads back to the welcome, and one with a move that breaks the rules goes on from just before that move.
+A saved game is checked as it's loaded. One that can't be read, or that has a speed outside 2 to 6, leads back to the welcome, or to a game that an earlier version saved. One with a move that breaks the rules goes on from just before that move.
 
 These are only tested:
 
-- That the page passes the player's and the rivals' choices to these rules, and replays all of a save's moves.
+- That the page passes the player's and the rivals' choices to these rules, along with the save that it had seen or the game that was given up.
 - That a deal uses the whole deck, that the dice are fair, and that the odds on the page are right.
 - That rivals act on what they remember: they doubt liars, like to send liars, misers and the rich, and pay less to a runner that they resent. One test has a lie on the first night decide a ballot on the seventh.
+- That a voter who calls its candidate a liar or a miser is right.
 - That whole games play through to their end.
-- The balance, over 200 games for each of eight simulated players. Whichever plays, the colony sometimes falls and each rival sometimes wins. Among players who pledge alike, one who boasts only when the odds are good does about as well as one who always tells the truth, and both beat one who always boasts or always shirks. A shirker who pledges as a rival would hardly ever wins, and an honest player wins more by never pledging.
-- All that the page shows, including that it keeps hidden cards hidden, and saving, reloading and playing in several tabs.
+- The balance, over 200 games for each of eight simulated players. Whichever plays, the colony sometimes falls and each rival sometimes wins. Among players who pledge alike, one who boasts only when the odds are good does about as well as one who always tells the truth, and both beat one who always boasts or always shirks. A shirker who pledges as a rival would hardly ever wins, and an honest player wins more by never pledging than by pledging as a rival would. None of the eight makes the token pledges of question 1.
+- All that the page shows, including that it keeps hidden cards hidden, and saving, reloading and playing in several tabs. A script kills Chromium to see that a move outlasts it.
 
-Of the sounds, only the choice between the bell and the yowl is tested. The save holds the game's seed, so a player who reads it could work out the cards.
+Of the sounds, only the choice between the bell and the yowl is tested.
 
 ## The code
 

@@ -133,7 +133,7 @@ fn choose_pledge(outlook: Outlook) -> Pledge? {
   if amount > 0 { Pledge { to: favorite, amount } } else { none }
 }
 
-// A rival doesn't waste its ballot on a mouse who can no longer catch up.
+// A rival doesn't waste its ballot on a mouse who can no longer even draw level.
 fn choose_ballot(outlook: Outlook) -> Mouse {
   council = outlook.council
   uncast = ballot_weight * Mouse.all.count(mouse => council.ballot_of(mouse) is none)
