@@ -35,3 +35,9 @@ test "stinginess is resented until the mouse pledges or runs" {
   expect nights == [3, 1, 0, 3, 0]
   expect Reputation([free_ride, free_ride], :you).grudge() == 2.0
 }
+
+test "a pledge to a mouse who isn't sent doesn't clear a miser's name" {
+  closed = meeting([4; 5], [:pass, :pass, offer(:pip, 1), :pass, :pass], [:sloe; 5])
+  token = Report(closed, :sloe, [3, 3, 3, 3], [Hand { first: 2, second: 2 }; 5])
+  expect Reputation([token, token], :you).stingy_nights == 2
+}

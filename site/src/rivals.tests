@@ -6,19 +6,31 @@ import ./helpers { meeting, no_pledges, offer, past_night }
 
 type Habit = shirk | boast | honest | shrewd
 
-// A player claims by habit, and votes as Nettle would. It pledges as she would too, or else never.
-data Player { habit: Habit, pledges: Bool }
+// The swiftest and the slowest are the rivals who look so to the player.
+type Pledging = nothing | as_nettle | one_to_slowest | one_to_swiftest
+type Voting = as_nettle | for_swiftest
+
+data Player { habit: Habit, pledges: Pledging, votes: Voting }
 
 fn player_says(game: Game, player: Player) -> Statement {
   speed = game.hand(:you).speed()
   outlook = Outlook { me: :you, speed, council: game.council, reports: game.reports }
   is_good_bet = dice.chance(speed, game.council.distance()) >= 0.75
+  by_looks = outlook.others().sorted_by(mouse => outlook.guessed_speed(mouse))
+  (slowest_rival, swiftest_rival) = (by_looks[0], by_looks[3])
   match (game.council.round(), player.habit) {
     (:claims, :shirk) => :declare(2)
     (:claims, :boast) => :declare(6)
     (:claims, :honest) => :declare(speed)
     (:claims, :shrewd) => :declare(if is_good_bet { max(speed, 5) } else { speed })
-    (:pledges, _) => if player.pledges { decide(outlook, 1.0) } else { :pass }
+    (:pledges, _) if game.council.larder.held(:you) == 0 => :pass
+    (:pledges, _) => match player.pledges {
+      :nothing => :pass
+      :as_nettle => decide(outlook, 1.0)
+      :one_to_slowest => offer(slowest_rival, 1)
+      :one_to_swiftest => offer(swiftest_rival, 1)
+    }
+    (:ballots, _) if player.votes == :for_swiftest => :vote(swiftest_rival)
     (:ballots, _) => decide(outlook, 1.0)
   }
 }
@@ -41,8 +53,8 @@ test "rivals only make moves that are allowed, so every game ends" (seed: Int, p
 }
 
 // How many of 200 games the player wins. However it plays, the cat and each rival win some.
-fn wins(habit: Habit, pledges: Bool = false) -> Int {
-  games = List.filled_by(200, seed => play_out(seed, Player { habit, pledges }))
+fn wins(habit: Habit, pledges: Pledging = :nothing) -> Int {
+  games = List.filled_by(200, seed => play_out(seed, Player { habit, pledges, votes: :as_nettle }))
   expect 15 <= games.count(game => game.has_fallen()) <= 60
   for rival in Mouse.all.filter(mouse => mouse != :you) {
     expect 10 <= games.count(game => game.winners().has(rival)) <= 100
@@ -66,8 +78,8 @@ test "of players who never pledge, the honest and the shrewd are level, and beat
 test "of players who pledge, the honest and the shrewd are level, and a shirker hardly ever wins" {
   set_time_limit(120s)
 
-  (shirk, boast) = (wins(:shirk, pledges: true), wins(:boast, pledges: true))
-  (honest, shrewd) = (wins(:honest, pledges: true), wins(:shrewd, pledges: true))
+  (shirk, boast) = (wins(:shirk, pledges: :as_nettle), wins(:boast, pledges: :as_nettle))
+  (honest, shrewd) = (wins(:honest, pledges: :as_nettle), wins(:shrewd, pledges: :as_nettle))
   expect shirk < 5 and [boast, honest, shrewd].all(won => 10 <= won <= 100)
   expect (shrewd - honest).abs() <= noise
   expect min(honest, shrewd) > max(shirk, boast) + noise
@@ -76,7 +88,23 @@ test "of players who pledge, the honest and the shrewd are level, and a shirker 
 test "an honest player wins more by never pledging" {
   set_time_limit(120s)
 
-  expect wins(:honest) > wins(:honest, pledges: true) + noise
+  expect wins(:honest) > wins(:honest, pledges: :as_nettle) + noise
+}
+
+// The share of 2,000 games won by an honest player who votes for the rival who looks swiftest.
+fn percent_won(pledges: Pledging) -> Int {
+  player = Player { habit: :honest, pledges, votes: :for_swiftest }
+  winners = List.filled_by(2000, seed => play_out(seed, player).winners())
+  expect 100 <= winners.count(mice => mice.is_empty()) <= 600
+  for mouse in Mouse.all { expect winners.count(mice => mice.has(mouse)) >= 40 }
+
+  winners.count(mice => mice.has(:you)) / 20
+}
+
+test "a player who makes token pledges does about as well as one who never pledges" {
+  set_time_limit(120s)
+
+  expect (percent_won(:one_to_slowest) - percent_won(:nothing)).abs() <= 5
 }
 
 // The speaker's outlook, where it's too slow to want to go.
