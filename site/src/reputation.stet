@@ -18,15 +18,24 @@ pub spec fn exposed_lie(report: Report, mouse: Mouse) -> Lie? {
   if claimed == had { none } else { Lie { night: report.council.night, claimed, had } }
 }
 
+spec fn has_helped(report: Report, mouse: Mouse) -> Bool {
+  mouse == report.runner or report.council.larder.pledge_by(mouse)?.to == report.runner
+}
+
 pub fn Reputation.new(reports: [Report], mouse: Mouse) -> Reputation {
   // Every exposed lie is remembered, however old it is, and no mouse is blamed for any other.
   claim result.lies == reports.filter_map(report => exposed_lie(report, mouse))
   claim result.truths == reports.count(report => report.exaggeration(mouse) == 0)
 
+  // The stingy nights are just those since the mouse last helped.
+  spec since = reports.size - result.stingy_nights
+  claim 0 <= since <= reports.size and (since == 0 or has_helped(reports[since - 1], mouse))
+  claim every at, report in reports { at < since or not has_helped(report, mouse) }
+
   var truths = 0, lies = List<Lie>(), stingy_nights = 0
   for report in reports {
-    has_helped = report.runner == mouse or report.council.larder.pledge_by(mouse) is not none
-    stingy_nights = if has_helped { 0 } else { stingy_nights + 1 }
+    is_helper = report.runner == mouse or report.council.larder.pledge_by(mouse) is not none
+    stingy_nights = if is_helper { 0 } else { stingy_nights + 1 }
 
     hand = report.shown_by(mouse) else continue
     claimed = report.council.claim_of(mouse) else continue

@@ -1,7 +1,10 @@
 import ./council { Council }
 import ./cards { Hand }
+import ./game { Move }
 import ./larder { Larder }
+import ./nights { Night }
 import ./report { Report }
+import ./reputation { Reputation }
 import ./helpers { meeting, no_pledges, offer, past_night }
 
 type Habit = shirk | boast | honest | shrewd
@@ -35,21 +38,43 @@ fn player_says(game: Game, player: Player) -> Statement {
   }
 }
 
+fn next_move(game: Game, player: Player) -> Move {
+  match game.stage {
+    :meeting => :say(next_statement(game) else player_says(game, player))
+    :running => :roll
+    else => :rest
+  }
+}
+
 fn play_out(seed: Int, player: Player) -> Game {
   var game = Game(seed)
-  while game.stage != :over {
-    expect game.play(match game.stage {
-      :meeting => :say(next_statement(game) else player_says(game, player))
-      :running => :roll
-      else => :rest
-    })
-  }
-
+  while game.stage != :over { expect game.play(next_move(game, player)) }
   game
 }
 
 test "rivals only make moves that are allowed, so every game ends" (seed: Int, player: Player) {
   expect play_out(seed, player).is_decided()
+}
+
+test "a game goes on just the same if a night's losing pledges were passes" (
+  seed: Int,
+  player: Player,
+  night: Night,
+) {
+  runner = play_out(seed, player).reports.get(night - 1)?.runner
+  var game = Game(seed), twin = Game(seed)
+  while game.stage != :over {
+    move = next_move(game, player)
+    is_lost = game.council.night == night and move is :say(:pledge(pledge)) and pledge.to != runner
+    expect game.play(move) and twin.play(if is_lost { :say(:pass) } else { move })
+
+    // On the night itself, those pledges are votes that the rivals answer.
+    if game.council.night != night { expect next_statement(twin) == next_statement(game) }
+    for mouse in Mouse.all {
+      expect twin.larder().held(mouse) == game.larder().held(mouse)
+      expect Reputation(twin.reports, mouse) == Reputation(game.reports, mouse)
+    }
+  }
 }
 
 // How many of 200 games the player wins. However it plays, the cat and each rival win some.
