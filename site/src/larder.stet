@@ -38,6 +38,10 @@ pub fn Larder.promised(self, from: Mouse, to: Mouse) -> Int {
   if @pledge_by(from) is some(pledge) and pledge.to == to { pledge.amount } else { 0 }
 }
 
+pub fn Larder.is_backing(self, mouse: Mouse, candidate: Mouse) -> Bool {
+  @promised(mouse, candidate) > 0
+}
+
 // All that has been pledged to a candidate.
 pub fn Larder.purse(self, candidate: Mouse) -> Int {
   claim result == Mouse.all.sum(backer => match @pledge_by(backer) {

@@ -8,7 +8,7 @@ pub data Lie { night: Night, claimed: Speed, had: Speed }
 
 pub fn Lie.is_boast(self) -> Bool { @claimed > @had }
 
-// `stingy_nights` counts the nights since the mouse last pledged anything or ran.
+// `stingy_nights` counts the nights since the mouse was last sent, or pledged to the one who was.
 pub data Reputation { truths: Int, lies: List<Lie>, stingy_nights: Int = 0 }
 
 // The lie that a night exposed, if the mouse's cards were shown and didn't bear out its claim.
@@ -34,7 +34,7 @@ pub fn Reputation.new(reports: [Report], mouse: Mouse) -> Reputation {
 
   var truths = 0, lies = List<Lie>(), stingy_nights = 0
   for report in reports {
-    is_helper = report.runner == mouse or report.council.larder.pledge_by(mouse) is not none
+    is_helper = report.runner == mouse or report.council.larder.is_backing(mouse, report.runner)
     stingy_nights = if is_helper { 0 } else { stingy_nights + 1 }
 
     hand = report.shown_by(mouse) else continue

@@ -97,10 +97,11 @@ table liar_line(rival: Mouse, name: Str, lie: Lie) -> Text {
   _        | _ | _ => "{name} sold us a {lie.had} as a {lie.claimed}. Time to settle up."
 }
 
+// A miser may have pledged on those nights, to mice who weren't sent.
 table miser_line(rival: Mouse, name: Str, nights: Int) -> Text {
-  :bramble | _ | _ => "{nights} nights without a pledge? I'm sending {name}!"
+  :bramble | _ | _ => "{nights} nights without helping? I'm sending {name}!"
   :pip     | _ | _ => "Maybe {name} could go, instead of pledging?"
-  :nettle  | _ | _ => "Not a crumb from {name} for {nights} nights. Off you go."
+  :nettle  | _ | _ => "No help from {name} for {nights} nights. Off you go."
   _        | _ | _ => "One pays or one runs. I choose {name}."
 }
 

@@ -1,4 +1,5 @@
 import ./cards { Hand }
+import ./council { Statement }
 import ./helpers { meeting, no_pledges, offer, past_night }
 
 test "a mouse is silent until its turn, and then says the speed that it claimed" {
@@ -18,13 +19,26 @@ test "a rival who votes for a liar brings up the lie" {
 test "a rival who votes for a miser brings up the nights" {
   free_rides = List.filled(3, past_night([4; 5], :pip))
   expect remark(meeting([4; 5], no_pledges, [:you]), free_rides, :bramble)
-    == "3 nights without a pledge? I'm sending you!"
+    == "3 nights without helping? I'm sending you!"
 }
 
 test "a mouse who has just pledged isn't told that it hasn't" {
   free_rides = List.filled(2, past_night([4; 5], :pip))
   tonight = meeting([4; 5], [:pass, :pass, offer(:nettle, 6), :pass, :pass], [:you; 5])
   expect remark(tonight, free_rides, :nettle) == "It had better be you."
+}
+
+test "nights of losing pledges are held against a mouse who passes, but aren't called no pledge" {
+  tokens = List.filled(2, report_of(:backed_a_loser))
+  rivals = [Mouse.bramble, :pip, :nettle, :sloe]
+  expect rivals.filter_map(rival => remark(council_with(:passed, :you), tokens, rival)) == [
+    "2 nights without helping? I'm sending you!",
+    "Maybe you could go, instead of pledging?",
+    "No help from you for 2 nights. Off you go.",
+    "One pays or one runs. I choose you.",
+  ]
+
+  expect remark(council_with(:backed_a_loser, :you), tokens, :nettle) == "It had better be you."
 }
 
 test "a rival who passes over a boaster says so" {
@@ -41,12 +55,18 @@ test "a liar whose cards stayed hidden doesn't confess" {
 }
 
 // What the player did on one night.
-type Conduct = passed | pledged | ran | ran_on_a_lie
+type Conduct = passed | backed_the_runner | backed_a_loser | ran | ran_on_a_lie
 
 fn council_with(conduct: Conduct, runner: Mouse) -> Council {
+  said = match conduct {
+    :backed_the_runner => offer(runner, 1)
+    :backed_a_loser => offer(:sloe, 1)
+    else => Statement.pass
+  }
+
   meeting(
     [4, 4, if conduct == :ran_on_a_lie { 6 } else { 4 }, 4, 4],
-    [:pass, :pass, if conduct == :pledged { offer(:pip, 1) } else { :pass }, :pass, :pass],
+    [:pass, :pass, said, :pass, :pass],
     [runner; 5],
   )
 }
@@ -58,13 +78,14 @@ fn report_of(conduct: Conduct) -> Report {
 
 test "whatever a voter holds against its candidate is true" {
   past = [each(Conduct.all), each(Conduct.all), each(Conduct.all)]
-  tonight = each(Conduct.passed, :pledged)
+  tonight = each(Conduct.passed, :backed_a_loser)
   is_liar = past.has(:ran_on_a_lie)
-  is_miser = [past[1], past[2], tonight].all(conduct => conduct == :passed)
+  is_miser = tonight == :passed and past[1..].all(conduct => conduct is :passed | :backed_a_loser)
 
   for rival in Mouse.all.filter(mouse => mouse != :you) {
     line = remark(council_with(tonight, :you), past.map(report_of), rival) else panic("it voted")
     expect ["lied", "fib", "said", "sold"].any(word => line.contains(word)) == is_liar
-    expect ["pledg", "crumb", "pays"].any(word => line.contains(word)) == (is_miser and not is_liar)
+    expect ["help", "pledg", "crumb", "pays"].any(word => line.contains(word))
+      == (is_miser and not is_liar)
   }
 }
