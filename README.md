@@ -9,29 +9,27 @@ A bluffing election for you and four rival mice. The cat has to be belled on eac
 
 It's a page of HTML and SVG, written in Stet. Stet's pages are experimental, and this one has only been tried in Chromium. The commands need Node 22.15 or later, and `stet test --scripts` needs Python 3.10 too.
 
-## Questions for the owner
-
-The spec doesn't settle these. Please answer the first before a release.
-
-1. **Should a pledge that's never paid count as generous?** Any pledge clears a mouse's name as a miser, so pledging 1 each night to whoever looks least likely to go is nearly free. In 2,000 simulated games an honest player won 71% that way, 44% by never pledging, and 25% by pledging as a rival would. If only pledges to the runner counted (`has_helped` in reputation.stet), those would be 46%, 46% and 25%.
-2. **Should backing a runner pay off?** Either way, it wins far less than never pledging. Backers could get a larger share of the raid.
-3. **Should a failure cost a mouse who has no cheese?** The spec says that it "costs everyone", but such a mouse loses only the shared candle. The alternative is debt.
-4. **May a mouse pledge to itself?** The spec says "whichever candidate you favor", but that's refused, since it would buy votes for nothing.
-5. **Should rivals foresee ties?** About one ballot in 70 goes to a mouse who can at best draw level and lose the tie. They could vote for their next choice instead.
-6. **Does cheating matter?** The save holds the game's seed, so a player who reads it could work out the cards. Hiding it would take a server.
-
 ## How to play
 
 Each night you're dealt two secret cards, which add up to a speed from 2 to 6. The mice then take turns, starting one seat further along each night.
 
 1. **Claim** any speed. The true speeds always total 20, so the claims may show that someone is lying. Liars also tend to sweat.
-2. **Pledge** cheese to one other mouse's purse, or pledge nothing. Each piece buys that mouse a vote.
+2. **Pledge** cheese to one other mouse's purse, or pledge nothing. Each piece buys that mouse a vote. No mouse may pledge to itself.
 3. **Vote** for anyone, including yourself. A ballot is worth two votes. A tie goes to the swifter claim, and then to whoever spoke first.
 4. **Run.** The winner rolls a die for each point of its true speed, and needs 5 to 7 steps to reach the cat.
 
-If the cat is belled, the runner shows its cards and takes its purse, and the others raid the pantry for 2 each. If not, the runner loses 3 cheese and the others 1, everyone shows their cards, and one of three candles goes out. When the last one does, nobody wins. Mice who finish level share the win.
+If the cat is belled, the runner shows its cards and takes just its purse. Each mouse who pledged to it raids the pantry for 3, whatever the size of its pledge, and pays that pledge in full. The others raid 2 each, and every other pledge is returned.
 
-Rivals discount what a known liar says. They like to send liars, the rich and mice who never pledge, and to pay them little. The ledger lists past claims, and shows every card once the game is over. The game is saved in your browser after each move, and reloading doesn't change a deal or a roll. All your tabs share that one game, and a tab that's out of date joins it instead of replacing it.
+If the cat wakes, every pledge is returned, the runner loses 3 cheese and the others 1, everyone shows their cards, and one of three candles goes out. There's no debt, so a mouse with no cheese loses only the shared candle. When the last candle goes out, nobody wins. Mice who finish level share the win.
+
+A mouse has helped on a night only if it was sent, or pledged to the mouse who was sent. The amount doesn't matter, nor whether the run succeeded. Helping sets its count of stingy nights to 0, and any other night adds 1, even if it had nothing to pledge. From the dawn when the count reaches 2, its plate marks it as a miser and gives the count, until the dawn after it helps. A rival who votes for such a mouse calls it a miser only if it passed tonight too.
+
+Rivals discount what a known liar says. They like to send liars, misers and the rich, and to pay them little. They count the larger raid when they weigh a ballot for a mouse that they've backed. The ledger lists past claims, and shows every card once the game is over. The game is saved in your browser after each move, and reloading doesn't change a deal or a roll. All your tabs share that one game, and a tab that's out of date joins it instead of replacing it. A game that an earlier version saved opens at the same turn, with its cheese and counts worked out by today's rules.
+
+## Limits
+
+- Rivals don't foresee ties, so a ballot may go to a mouse who can at best draw level and lose the tie.
+- The save holds the game's seed. A player who reads it could work out the cards, and only cheats themselves.
 
 ## The rules that it keeps
 
