@@ -24,7 +24,7 @@ test "a run rolls the true speed, settles the cheese and exposes the right cards
   expect report.exaggeration(:pip) == 4 - game.hand(:pip).speed()
   expect known.all(mouse => game.known_hand(report, mouse) == game.hand(mouse))
   if report.rolled.sum() >= 5 {
-    expect held == [7, 10, 7, 7, 7] and known == [:pip, :you]
+    expect held == [8, 10, 8, 8, 8] and known == [:pip, :you]
   } else {
     expect held == [5, 3, 5, 5, 5] and known.size == 5
   }

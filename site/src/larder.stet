@@ -4,8 +4,10 @@ import ./mice { Mouse, mouse_count }
 
 pub const starting_cheese = 6
 
-// While the cat wears the bell, each mouse who stayed home raids the pantry for this much.
+// While the cat wears the bell, the mice who stayed home raid the pantry. Those who pledged to the
+// runner get the larger share.
 pub const raid = 2
+pub const backer_raid = 3
 
 // A failed run costs each mouse who stayed home the first of these, and the runner the second.
 pub const home_loss = 1
@@ -68,28 +70,39 @@ pub fn Larder.pledge(edit self, from: Mouse, pledge: Pledge) -> Bool {
   true
 }
 
+// What a mouse who stays home takes from the pantry, if `runner` bells the cat.
+pub fn Larder.raid_by(self, mouse: Mouse, runner: Mouse) -> Int {
+  if @is_backing(mouse, runner) { backer_raid } else { raid }
+}
+
 // The larder once `runner` has belled the cat.
 pub fn Larder.after_success(self, runner: Mouse) -> Larder {
   claim every mouse: Mouse { result.pledge_by(mouse) is none }
 
-  // Each pledge to the runner is paid in full, and every other is returned.
+  // Each pledge to the runner is paid in full, and every other is returned. Only the runner's
+  // backers get the larger raid, whatever they pledged.
   claim result.held(runner) == @held(runner) + @purse(runner)
   claim every mouse: Mouse {
     if mouse != runner {
       if @pledge_by(mouse) is some(pledge) and pledge.to == runner {
-        result.held(mouse) == @held(mouse) + raid - pledge.amount
+        result.held(mouse) == @held(mouse) + 3 - pledge.amount
       } else {
-        result.held(mouse) == @held(mouse) + raid
+        result.held(mouse) == @held(mouse) + 2
       }
     }
   }
 
-  // No cheese is lost or made on its way to the runner.
-  claim Mouse.all.sum(mouse => result.held(mouse) - @held(mouse)) == 4 * raid
+  // No cheese is lost or made on its way to the runner. The pantry gives one more for each backer.
+  spec backers = Mouse.all.count(mouse => @pledge_by(mouse)?.to == runner)
+  claim Mouse.all.sum(mouse => result.held(mouse) - @held(mouse)) == 4 * 2 + backers
 
   var cheese = @cheese
   for seat, mouse in Mouse.all {
-    cheese[seat] += if mouse == runner { @purse(runner) } else { raid - @promised(mouse, runner) }
+    cheese[seat] += if mouse == runner {
+      @purse(runner)
+    } else {
+      @raid_by(mouse, runner) - @promised(mouse, runner)
+    }
   }
 
   Larder { cheese }

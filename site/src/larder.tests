@@ -10,9 +10,16 @@ fn pledged_larder() -> Larder {
 
 test "a success pays the runner's pledges, returns the others and feeds those at home" {
   settled = pledged_larder().after_success(:pip)
-  expect settled.cheese == [2, 13, 7, 8, 8]
+  expect settled.cheese == [3, 13, 8, 8, 8]
   expect settled.purse(:pip) == 0 and settled.purse(:sloe) == 0
   expect settled.best_fed() == [:pip]
+}
+
+test "a backer who pledges all that it holds is left with just the larger raid" {
+  var larder = Larder()
+  expect larder.pledge(:you, Pledge { to: :sloe, amount: 6 })
+  expect larder.pledge(:sloe, Pledge { to: :pip, amount: 2 })
+  expect larder.after_success(:sloe).cheese == [8, 8, 3, 8, 12]
 }
 
 test "a failure returns every pledge and costs everyone" {

@@ -62,7 +62,7 @@ test "a tab that catches up a night later doesn't offer to pledge cheese that's 
   moves = spent + [:roll, :roll, :rest] + said([4; 5], [:pass])
   save_elsewhere(tab, Save { seed: 1, moves })
   choose(tab, "Sloe")
-  expect tab.texts(css(".mouse-you .held")) == ["2"]
+  expect tab.texts(css(".mouse-you .held")) == ["3"]
   expect tab.texts(css(".panel .primary")) == ["Pledge 1 to Sloe"]
 }
 

@@ -95,7 +95,7 @@ test "of players who never pledge, the honest and the shrewd are level, and beat
   set_time_limit(120s)
 
   (shirk, boast, honest, shrewd) = (wins(:shirk), wins(:boast), wins(:honest), wins(:shrewd))
-  expect [shirk, boast, honest, shrewd].all(won => 10 <= won <= 100)
+  expect 0 < shirk < 10 and [boast, honest, shrewd].all(won => 10 <= won <= 100)
   expect (shrewd - honest).abs() <= noise
   expect min(honest, shrewd) > max(shirk, boast) + noise
 }
@@ -110,12 +110,6 @@ test "of players who pledge, the honest and the shrewd are level, and a shirker 
   expect min(honest, shrewd) > max(shirk, boast) + noise
 }
 
-test "an honest player wins more by never pledging" {
-  set_time_limit(120s)
-
-  expect wins(:honest) > wins(:honest, pledges: :as_nettle) + noise
-}
-
 // The share of 2,000 games won by an honest player who votes for the rival who looks swiftest.
 fn percent_won(pledges: Pledging) -> Int {
   player = Player { habit: :honest, pledges, votes: :for_swiftest }
@@ -126,10 +120,12 @@ fn percent_won(pledges: Pledging) -> Int {
   winners.count(mice => mice.has(:you)) / 20
 }
 
-test "a player who makes token pledges does about as well as one who never pledges" {
+test "token pledges do about as well as none, and backing the swiftest clearly beats both" {
   set_time_limit(120s)
 
-  expect (percent_won(:one_to_slowest) - percent_won(:nothing)).abs() <= 5
+  (token, miser) = (percent_won(:one_to_slowest), percent_won(:nothing))
+  expect (token - miser).abs() <= 5
+  expect percent_won(:one_to_swiftest) > max(token, miser) + 10
 }
 
 // The speaker's outlook, where it's too slow to want to go.
@@ -224,7 +220,7 @@ fn seventh_night(first_claim: Speed) -> Game {
 }
 
 test "a lie on the first night can still decide a ballot on the seventh" {
-  (first_claim, candidate) = each((5, Mouse.bramble), (2, Mouse.you))
+  (first_claim, candidate) = each((5, Mouse.nettle), (2, Mouse.you))
   var game = seventh_night(first_claim)
   for statement in no_pledges[..] + [Statement.vote(:pip), :vote(:pip)] {
     expect game.play(:say(statement))

@@ -19,16 +19,16 @@ test "a success pays the runner's pledges in full and returns the rest" {
   expect tab.is_visible("The cat is belled!") and tab.is_visible("Pip claimed 6, but had 4. A lie!")
   expect tab.has_text(css(".revelation"), "The dice made 8, and 5 were needed.")
   expect tab.texts(css(".accounts small")) == [
-    "raided 2, paid 6",
+    "raided 3, paid 6",
     "took the purse, got 2 back",
-    "raided 2, paid 2",
+    "raided 3, paid 2",
     "raided 2, got 3 back",
     "raided 2",
   ]
-  expect tab.texts(css(".accounts b")) == ["−4", "+8", "0", "+2", "+2"]
-  expect tab.texts(css(".held")) == ["2", "14", "6", "8", "8"]
+  expect tab.texts(css(".accounts b")) == ["−3", "+8", "+1", "+2", "+2"]
+  expect tab.texts(css(".held")) == ["3", "14", "7", "8", "8"]
   tab.click("On to night 2")
-  expect tab.texts(css(".held")) == ["2", "14", "6", "8", "8"]
+  expect tab.texts(css(".held")) == ["3", "14", "7", "8", "8"]
   expect tab.texts(css(".purse")) == ["0"; 5]
 }
 
@@ -58,7 +58,7 @@ test "reloading during a run doesn't change the dice or pay twice" {
   for _ in 0..2 {
     tab.reload()
     wait(15s)
-    expect tab.texts(css(".held")) == ["2", "14", "6", "8", "8"]
+    expect tab.texts(css(".held")) == ["3", "14", "7", "8", "8"]
   }
 }
 

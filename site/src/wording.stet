@@ -1,7 +1,6 @@
 // The sentences that tell how an election, a run and a game came out.
 import ./council { Council }
 import ./game { Game }
-import ./larder { raid }
 import ./mice { Mouse }
 import ./report { Report }
 import ./reputation { Reputation }
@@ -50,7 +49,7 @@ pub fn revelation(report: Report) -> Text {
 pub fn receipt(report: Report, mouse: Mouse) -> Text {
   main = match (report.is_belled, mouse == report.runner) {
     (true, true) => "took the purse"
-    (true, false) => "raided {raid}"
+    (true, false) => "raided {report.council.larder.raid_by(mouse, report.runner)}"
     (false, true) => "mauled"
     (false, false) => "went hungry"
   }
