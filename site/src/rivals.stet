@@ -3,7 +3,7 @@ import ./cards { Speed, slowest, swiftest }
 import ./council { Statement, ballot_weight }
 import ./dice
 import ./game { Game, candles_left }
-import ./larder { Pledge, home_loss, raid, runner_loss }
+import ./larder { Pledge, home_loss, runner_loss }
 import ./mice { Mouse }
 import ./outlook { Outlook }
 import ./reputation { exposed_lie }
@@ -102,7 +102,7 @@ fn choose_claim(outlook: Outlook, whim: F64) -> Speed {
 // What it's worth to this mouse, in cheese, for `runner` to go.
 fn worth(outlook: Outlook, runner: Mouse) -> F64 {
   (me, larder) = (outlook.me, outlook.council.larder)
-  gain = if runner == me { larder.purse(me) } else { raid }
+  gain = if runner == me { larder.purse(me) } else { larder.raid_by(me, runner) }
   loss = if runner == me { runner_loss } else { home_loss }
   chance = outlook.guessed_chance(runner)
   chance * F64(gain) - (1.0 - chance) * (F64(loss) + dread(candles_left(outlook.reports)))

@@ -77,27 +77,27 @@ test "a game goes on just the same if a night's losing pledges were passes" (
   }
 }
 
-// How many of 200 games the player wins. However it plays, the cat and each rival win some.
-fn wins(habit: Habit, pledges: Pledging = :nothing) -> Int {
-  games = List.filled_by(200, seed => play_out(seed, Player { habit, pledges, votes: :as_nettle }))
-  expect 15 <= games.count(game => game.has_fallen()) <= 60
+// How many of 2,000 games the player wins. However it plays, the cat and each rival win some.
+fn wins(habit: Habit, pledges: Pledging = :nothing, votes: Voting = :as_nettle) -> Int {
+  winners = List.filled_by(2000, seed => play_out(seed, Player { habit, pledges, votes }).winners())
+  expect 150 <= winners.count(mice => mice.is_empty()) <= 600
   for rival in Mouse.all.filter(mouse => mouse != :you) {
-    expect 10 <= games.count(game => game.winners().has(rival)) <= 100
+    expect 100 <= winners.count(mice => mice.has(rival)) <= 1000
   }
 
-  games.count(game => game.winners().has(:you))
+  winners.count(mice => mice.has(:you))
 }
 
-// In 200 games, a difference of this many wins could be luck.
-const noise = 10
+// Two players do about as well if their wins are this close.
+const margin = 100
 
 test "of players who never pledge, the honest and the shrewd are level, and beat habitual liars" {
   set_time_limit(120s)
 
   (shirk, boast, honest, shrewd) = (wins(:shirk), wins(:boast), wins(:honest), wins(:shrewd))
-  expect 0 < shirk < 10 and [boast, honest, shrewd].all(won => 10 <= won <= 100)
-  expect (shrewd - honest).abs() <= noise
-  expect min(honest, shrewd) > max(shirk, boast) + noise
+  expect 0 < shirk < 50 and [boast, honest, shrewd].all(won => 100 <= won <= 1000)
+  expect (shrewd - honest).abs() <= margin
+  expect min(honest, shrewd) > max(shirk, boast) + margin
 }
 
 test "of players who pledge, the honest and the shrewd are level, and a shirker hardly ever wins" {
@@ -105,27 +105,19 @@ test "of players who pledge, the honest and the shrewd are level, and a shirker 
 
   (shirk, boast) = (wins(:shirk, pledges: :as_nettle), wins(:boast, pledges: :as_nettle))
   (honest, shrewd) = (wins(:honest, pledges: :as_nettle), wins(:shrewd, pledges: :as_nettle))
-  expect shirk < 5 and [boast, honest, shrewd].all(won => 10 <= won <= 100)
-  expect (shrewd - honest).abs() <= noise
-  expect min(honest, shrewd) > max(shirk, boast) + noise
-}
-
-// The share of 2,000 games won by an honest player who votes for the rival who looks swiftest.
-fn percent_won(pledges: Pledging) -> Int {
-  player = Player { habit: :honest, pledges, votes: :for_swiftest }
-  winners = List.filled_by(2000, seed => play_out(seed, player).winners())
-  expect 100 <= winners.count(mice => mice.is_empty()) <= 600
-  for mouse in Mouse.all { expect winners.count(mice => mice.has(mouse)) >= 40 }
-
-  winners.count(mice => mice.has(:you)) / 20
+  expect shirk < 50 and [boast, honest, shrewd].all(won => 100 <= won <= 1000)
+  expect (shrewd - honest).abs() <= margin
+  expect min(honest, shrewd) > max(shirk, boast) + margin
 }
 
 test "token pledges do about as well as none, and backing the swiftest clearly beats both" {
   set_time_limit(120s)
 
-  (token, miser) = (percent_won(:one_to_slowest), percent_won(:nothing))
-  expect (token - miser).abs() <= 5
-  expect percent_won(:one_to_swiftest) > max(token, miser) + 10
+  miser = wins(:honest, votes: :for_swiftest)
+  token = wins(:honest, pledges: :one_to_slowest, votes: :for_swiftest)
+  backer = wins(:honest, pledges: :one_to_swiftest, votes: :for_swiftest)
+  expect (token - miser).abs() <= margin
+  expect backer > max(token, miser) + 2 * margin
 }
 
 // The speaker's outlook, where it's too slow to want to go.
@@ -136,6 +128,17 @@ fn facing(take council: Council, take reports: List<Report> = []) -> Outlook {
 test "a rival backs the swiftest claim" {
   expect choose_pledge(facing(meeting([2, 4, 4, 6, 4]))) == Pledge { to: :nettle, amount: 2 }
   expect choose_ballot(facing(meeting([2, 4, 4, 6, 4], no_pledges))) == :nettle
+}
+
+test "a rival counts the larger raid when it weighs a ballot for the mouse that it has backed" {
+  passed = facing(meeting([2, 4, 4, 6, 4], no_pledges))
+  backed = facing(meeting([2, 4, 4, 6, 4], [offer(:you, 1), :pass, :pass, :pass, :pass]))
+  extra = worth(backed, :you) - worth(passed, :you)
+  expect (extra - backed.guessed_chance(:you)).abs() < 1e-9
+  expect worth(backed, :nettle) == worth(passed, :nettle)
+
+  // Loyalty alone wouldn't outweigh Nettle's claim.
+  expect choose_ballot(passed) == :nettle and choose_ballot(backed) == :you
 }
 
 test "a rival stops paying a mouse who was caught boasting" {
