@@ -1,8 +1,9 @@
 // On the first night of seed 4, the speeds are 3, 4, 6, 4 and 3, and only the player gets to the
 // cat.
-import test_tabs { css }
-import ./helpers { no_pledges }
-import ./playing { open_game, proceed, said }
+import test_tabs { BrowserTab, css }
+import ./council { Statement }
+import ./helpers { no_pledges, offer }
+import ./playing { nights_of, open_game, proceed, said }
 import ./save { Save }
 
 with test_tabs
@@ -33,4 +34,54 @@ test "sweat is drawn on the mice who are nervous" {
   sweating = Mouse.all.filter(mouse => tab.count(css(".seat.mouse-{mouse.name} .sweat")) == 1)
   expect sweating == Mouse.all.filter(mouse => played.is_sweating(mouse))
   expect not sweating.is_empty() and not sweating.has(:you)
+}
+
+fn miser_marks(tab: BrowserTab) -> List<Text> {
+  Mouse.all.map(mouse => tab.texts(css(".seat.mouse-{mouse.name} .miser")).join(""))
+}
+
+test "a plate marks a miser from its second stingy dawn, though it pledged to a loser" {
+  first = said([4, 4, 5, 2, 5], [offer(:sloe, 1), :pass, offer(:pip, 1), :pass, :pass], [:sloe; 5])
+
+  // Pip speaks first on the second night.
+  second = said([4; 5], [offer(:sloe, 1), offer(:pip, 1), :pass, :pass, :pass], [:sloe; 5])
+  tab = open_game(1, first + [:roll; 5] + [:rest] + second)
+  expect miser_marks(tab) == [""; 5]
+  proceed(tab)
+  expect miser_marks(tab) == ["", "", "Miser ×2", "Miser ×2", ""]
+  expect tab.texts(css(".mouse-you .marks p")) == ["Untested", "Miser ×2"]
+  expect tab.attribute(css(".mouse-you .miser"), "data-tip")
+    == "Hasn't run or backed the runner for 2 nights."
+}
+
+test "the mark stays until the dawn after the mouse helps, even if that run fails" {
+  (pledge, runner, mark) = each(
+    (Statement.pass, Mouse.you, ""),
+    (offer(:sloe, 1), Mouse.sloe, ""),
+    (offer(:pip, 12), Mouse.sloe, "Miser ×4"),
+  )
+
+  (seed, news) = each((1, "The cat is belled!"), (15, "The cat wakes!"))
+
+  // Nettle speaks first, and her pledge keeps even the player's 12 from electing Pip.
+  fourth = said([4; 5], [offer(:sloe, 5), :pass, :pass, :pass, pledge], [runner; 5])
+  tab = open_game(seed, nights_of(seed, [:sloe, :bramble, :pip]) + fourth)
+  expect tab.texts(css(".mouse-you .held")) == ["12"] and miser_marks(tab)[2] == "Miser ×3"
+  proceed(tab)
+  expect tab.is_visible(news) and miser_marks(tab)[2] == mark
+}
+
+test "a miser's mark fits its plate on a phone and up, and keeps the plates' rows level" {
+  set_time_limit(120s)
+
+  tab = open_game(1, nights_of(1, [:you, :you, :pip, :pip]))
+  expect tab.texts(css(".mouse-you .marks p")) == ["Two-faced", "Miser ×2"]
+  for width in [340, 390, 701, 768, 991, 1024, 1280] {
+    tab.resize(width, 700)
+    expect tab.is_visible(css(".mouse-you .miser"))
+    expect not tab.overflows_horizontally(css("html"))
+    expect not tab.overflows_horizontally(css(".mouse-you .plate"))
+    expect tab.bounding_box(css(".mouse-you .claimed")).y
+      == tab.bounding_box(css(".mouse-pip .claimed")).y
+  }
 }

@@ -14,7 +14,10 @@ header { display: flex; justify-content: space-between; align-items: center }
 h2 { margin: 0; font-size: 1.1rem; letter-spacing: 0 }
 .held { display: flex; align-items: center; gap: 0.25em; color: var(--cheese); font-size: 1.25rem; font-weight: bold }
 
-.repute { margin: -0.25rem 0 0.2rem; color: #b9a381; font-size: 0.85rem; font-style: italic; line-height: 1.2 }
+.marks { display: flex; flex-wrap: wrap; justify-content: space-between; gap: 0 0.2rem; margin: -0.25rem 0 0.2rem; font-size: 0.85rem }
+.marks p { margin: 0; font-style: italic; line-height: 1.2 }
+.miser { color: #ff9d88 }
+.repute { color: #b9a381 }
 .repute.trusted { color: #9fdba9 }
 .repute.tarnished { color: #ff9d88 }
 
@@ -47,14 +50,14 @@ dd { margin: 0 }
   .token.ballot { width: 0.85rem }
 }
 
-/* On a narrow plate, the tokens get a line of their own. */
+/* On a narrow plate, the miser's mark and the tokens get lines of their own. */
 @media (max-width: 700px) {
   .plate { padding: 0.2rem 0.25rem }
   header { flex-direction: column }
   h2, .figure { font-size: 0.95rem; line-height: 1.2 }
   .held { font-size: 1.05rem; line-height: 1.4 }
-  dt, .repute { font-size: 0.75rem }
-  .repute { text-align: center }
+  dt, .marks { font-size: 0.75rem }
+  .marks { display: block; min-height: 2.4em; text-align: center }
   dl > div { flex-wrap: wrap }
   .tokens { order: 1; gap: 1px; width: 100%; min-height: 0.95rem; align-items: start }
   .token { padding: 0 1px; font-size: 0.6rem; line-height: 0.85rem }

@@ -24,14 +24,21 @@ pub view Plate(game: Game, mouse: Mouse) {
 }
 
 view Repute(known: Reputation) {
-  <p
-    class="repute"
-    class.trusted={known.truths > 0}
-    class.tarnished={not known.lies.is_empty()}
-    data-tip={wording.record(known)}
-  >
-    {known.label()}
-  </p>
+  <div class="marks">
+    <p
+      class="repute"
+      class.trusted={known.truths > 0}
+      class.tarnished={not known.lies.is_empty()}
+      data-tip={wording.record(known)}
+    >
+      {known.label()}
+    </p>
+    if known.is_miser() {
+      <p class="miser" data-tip="Hasn't run or backed the runner for {known.stingy_nights} nights.">
+        "Miser ×{known.stingy_nights}"
+      </p>
+    }
+  </div>
 }
 
 view Standing(council: Council, mouse: Mouse) {

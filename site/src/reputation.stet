@@ -4,6 +4,9 @@ import ./mice { Mouse }
 import ./nights { Night }
 import ./report { Report }
 
+// A mouse is a miser once it has been stingy for this many nights in a row.
+pub const miser_nights = 2
+
 pub data Lie { night: Night, claimed: Speed, had: Speed }
 
 pub fn Lie.is_boast(self) -> Bool { @claimed > @had }
@@ -48,6 +51,8 @@ pub fn Reputation.new(reports: [Report], mouse: Mouse) -> Reputation {
 
   Reputation { truths, lies, stingy_nights }
 }
+
+pub fn Reputation.is_miser(self) -> Bool { @stingy_nights >= miser_nights }
 
 // How little the mouse's word is worth, from 0 to 1. A stranger starts at a third.
 pub fn Reputation.suspicion(self) -> F64 {

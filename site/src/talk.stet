@@ -80,7 +80,7 @@ fn doubt(council: Council, reports: [Report], mouse: Mouse, favorite: Mouse) -> 
 fn ballot_line(council: Council, mouse: Mouse, candidate: Mouse, known: Reputation) -> Text {
   if candidate == mouse { return volunteer_line(mouse) }
 
-  is_miser = known.stingy_nights >= 2 and council.larder.pledge_by(candidate) is none
+  is_miser = known.is_miser() and council.larder.pledge_by(candidate) is none
   if mouse != :you and known.lies.last() is some(lie) {
     liar_line(mouse, candidate.title, lie)
   } else if mouse != :you and is_miser {
