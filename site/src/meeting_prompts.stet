@@ -4,7 +4,7 @@ import ./choice { Choice }
 import ./council { Council, Statement, ballot_weight }
 import ./dice
 import ./game { Game }
-import ./larder { Pledge }
+import ./larder { Pledge, backer_raid, raid }
 import ./mice { Mouse }
 import ./pieces { Cards, Cheese, Name }
 import ./podium { Podium }
@@ -100,7 +100,10 @@ view PledgePrompt(council: Council, on.say: Statement) {
       </button>
       <button class="decline" on.click={on.say(:pass)}>"Pledge nothing"</button>
     </div>
-    <p class="aside">"Each piece buys a vote. You pay only if your candidate bells the cat."</p>
+    <p class="aside">
+      "Each piece buys a vote. You pay only if your candidate bells the cat, and then you raid "
+      "{backer_raid}, not {raid}. Unless one of you is sent, you count as stingy."
+    </p>
     <button class="primary" disabled={@chosen is none} on.click={pledge()}>
       if @chosen is some(chosen) {
         "Pledge {@amount} to {chosen.title}"

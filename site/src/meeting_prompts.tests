@@ -46,6 +46,14 @@ test "a pledge buys votes, and can't be more than the player holds" {
   expect tab.texts(css(".held")) == ["6"; 5]
 }
 
+test "the pledge prompt says what backing the runner earns" {
+  tab = open_game(1, said([4; 5], [:pass, :pass]))
+  expect tab.has_text(
+    css(".aside"),
+    "you raid 3, not 2. Unless one of you is sent, you count as stingy.",
+  )
+}
+
 test "a half-made pledge is dropped by pledging nothing, and doesn't become a ballot" {
   tab = open_game(1, said([6, 2, 3, 5, 4], [:pass, :pass]))
   choose(tab, "Pip")

@@ -3,9 +3,10 @@ import ./cards { slowest, swiftest, total_speed }
 import ./council { ballot_weight }
 import ./dice
 import ./game { candles }
-import ./larder { home_loss, raid, runner_loss, starting_cheese }
+import ./larder { backer_raid, home_loss, raid, runner_loss, starting_cheese }
 import ./nights { distance, last_night }
 import ./pieces { Die }
+import ./reputation { miser_nights }
 
 pub view Rulebook() {
   <div class="rulebook">
@@ -35,11 +36,17 @@ pub view Rulebook() {
       </svg>
     </Rule>
     <Rule title="If the cat is belled">
-      "The runner shows its cards and takes its purse. The others raid the pantry for {raid} each."
+      "The runner shows its cards and takes its purse. Each mouse who pledged to it raids the pantry "
+      "for {backer_raid}, whatever the size of its pledge. The others raid {raid} each."
     </Rule>
     <Rule title="If the cat wakes">
       "The runner loses {runner_loss} cheese and the others lose {home_loss}, as far as they have any. "
       "A candle goes out, and everyone must show their cards."
+    </Rule>
+    <Rule title="Misers">
+      "A mouse helps only by being sent, or by pledging any amount to the mouse who is, however the "
+      "run ends. After {miser_nights} nights in a row without helping, its plate marks it as a miser "
+      "and counts the nights, until it helps again."
     </Rule>
     <Rule title="Your rivals">
       "They never see your cards unless the rules expose them, and they never forget a lie that is "

@@ -1,7 +1,7 @@
 // What the panel shows once the ballots are in: the run, the reckoning at dawn, and the end.
 import ./cat { Cat }
 import ./game { Game, candles_left }
-import ./larder { home_loss, raid, runner_loss }
+import ./larder { backer_raid, home_loss, raid, runner_loss }
 import ./leaflets
 import ./mice { Mouse }
 import ./pieces { Cards, Cheese, Name }
@@ -24,7 +24,7 @@ pub view Run(game: Game, on.roll) {
     <p class="stakes">
       <b class="good">"If the cat is belled,"</b>
       " the runner takes a purse of {game.council.larder.purse(@runner)}, "
-      "and the rest raid the pantry for {raid} each."
+      "any backers raid the pantry for {backer_raid} each, and the rest for {raid}."
     </p>
     <p class="stakes">
       <b class="bad">"If it wakes,"</b>

@@ -12,7 +12,10 @@ test "a success pays the runner's pledges in full and returns the rest" {
   tab = open_game(1, said([4, 6, 4, 4, 4], pledges, [:pip; 5]))
   wait(1m)
   expect tab.is_visible("Pip must go.") and tab.is_visible("Elected with 18 votes.")
-  expect tab.has_text(css(".panel"), "a purse of 8,")
+  expect tab.has_text(
+    css(".panel"),
+    "a purse of 8, any backers raid the pantry for 3 each, and the rest for 2.",
+  )
   tab.click("Hand Pip the bell")
   expect tab.is_disabled("2 of 5 steps…")
   wait(15s)

@@ -16,6 +16,13 @@ test "the rules open and close" {
   expect tab.count(role(:dialog)) == 0
 }
 
+test "the rules give the larger raid, and say who's a miser" {
+  tab = open_tab("/")
+  tab.click("Rules")
+  expect tab.has_text(role(:dialog), "for 3, whatever the size of its pledge. The others raid 2")
+  expect tab.has_text(role(:dialog), "After 2 nights in a row without helping")
+}
+
 test "a game in progress is only abandoned once that's confirmed" {
   tab = open_game(4, nights_of(4, [:pip]))
   tab.click("New game")
