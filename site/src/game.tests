@@ -1,5 +1,8 @@
 import ./helpers { offer }
+import ./playing
+import ./reputation { Reputation }
 import ./rivals
+import ./save { Save }
 
 // Plays a night to its dawn. Everyone claims 4, pledges 1 to the runner if they can, and elects it.
 fn send(edit game: Game, runner: Mouse) {
@@ -28,6 +31,15 @@ test "a run rolls the true speed, settles the cheese and exposes the right cards
   } else {
     expect held == [5, 3, 5, 5, 5] and known.size == 5
   }
+}
+
+test "backing the runner pays only if it bells the cat, but counts as help either way" {
+  (seed, cheese) = each((1, [7, 8, 8, 8, 9]), (4, [5, 5, 5, 5, 3]))
+  pledges = [offer(:sloe, 2), :pass, offer(:sloe, 1), offer(:pip, 2), :pass]
+  var game = Save { seed, moves: playing.said([4; 5], pledges, [:sloe; 5]) }.replay()
+  while game.play(:roll) {}
+  expect Mouse.all.map(mouse => game.larder().held(mouse)) == cheese
+  expect Mouse.all.map(mouse => Reputation(game.reports, mouse).stingy_nights) == [0, 1, 0, 1, 0]
 }
 
 test "the third failure ends the game, and nobody wins" {

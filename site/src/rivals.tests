@@ -5,7 +5,9 @@ import ./larder { Larder }
 import ./nights { Night }
 import ./report { Report }
 import ./reputation { Reputation }
+import ./save { Save }
 import ./helpers { meeting, no_pledges, offer, past_night }
+import ./playing { said }
 
 type Habit = shirk | boast | honest | shrewd
 
@@ -75,6 +77,20 @@ test "a game goes on just the same if a night's losing pledges were passes" (
       expect Reputation(twin.reports, mouse) == Reputation(game.reports, mouse)
     }
   }
+}
+
+test "after a token pledge, the rivals hold the same second meeting as after a pass" (
+  seed: Int,
+  player: Player,
+) {
+  councils = [Statement.pass, offer(:pip, 1)].map(first => {
+    moves = said([4; 5], [:pass, :pass, first, :pass, :pass], [:sloe; 5])
+    var game = Save { seed, moves }.replay()
+    while game.reports.size < 2 { expect game.play(next_move(game, player)) }
+    game.council
+  })
+
+  expect councils[0] == councils[1]
 }
 
 // How many of 2,000 games the player wins. However it plays, the cat and each rival win some.

@@ -1,5 +1,7 @@
 import ./helpers { offer }
+import ./mice { Mouse }
 import ./playing { said }
+import ./nights
 
 test "a saved pledge that's refused doesn't hand the player a rival's pledge" {
   moves = said([4; 5], [offer(:pip, 7), :pass, :pass, offer(:sloe, 6), :pass])
@@ -26,4 +28,36 @@ test "the moves before a refused one are kept, and the next move replaces the re
   var save = copy seen
   save.add(:say(offer(:pip, 2)), seen)
   expect save.moves == said([4; 5], [offer(:pip, 2)])
+}
+
+// Whom each seat backs on each night.
+type Backing = [[Mouse; 5]; 7]
+
+test "a game from when every raid was 2 replays whole, even if all its cheese was pledged" (
+  seed: Int,
+  backing: Backing,
+) {
+  var game = Game(seed), old_cheese = [6; 5]
+  for backed in backing {
+    if game.stage == :over { break }
+    pledges = List.filled_by(5, turn => nights.speaker(game.council.night, turn)).map(mouse => {
+      (to, amount) = (backed[mouse.seat()], old_cheese[mouse.seat()])
+      if to != mouse and amount > 0 { offer(to, amount) } else { :pass }
+    })
+
+    for move in said([4; 5], pledges, backed) { expect game.play(move) }
+    while game.play(:roll) {}
+
+    (runner, larder) = (game.council.leader(), game.council.larder)
+    for seat, mouse in Mouse.all {
+      old_cheese[seat] += match (game.has_reached_cat(), mouse == runner) {
+        (true, true) => larder.purse(runner)
+        (true, false) => 2 - larder.promised(mouse, runner)
+        (false, true) => -min(old_cheese[seat], 3)
+        (false, false) => -min(old_cheese[seat], 1)
+      }
+    }
+
+    expect game.play(:rest)
+  }
 }

@@ -1,7 +1,9 @@
 import json
 import test_tabs { BrowserTab, css, open_tab, role, wait }
 import ./helpers { no_pledges }
-import ./playing { choose, nights_of, open_game, said, save_elsewhere, saved_by }
+import ./playing {
+  attend_meeting, choose, nights_of, open_game, proceed, said, save_elsewhere, saved_by,
+}
 
 with test_tabs
 
@@ -32,6 +34,41 @@ test "a game that an earlier version saved goes on, and doesn't come back once i
   tab.click("Start over")
   tab.reload()
   expect tab.texts(css(".claimed")) == ["–"; 5]
+}
+
+// This was written when every raid was 2, which left Bramble with 6 and the player with 7.
+const old_dawn = `{"seed":1,"moves":[{"say":{"declare":4}},{"say":{"declare":4}},`
+  + `{"say":{"declare":5}},{"say":{"declare":2}},{"say":{"declare":5}},`
+  + `{"say":{"pledge":{"to":"sloe","amount":2}}},{"say":"pass"},`
+  + `{"say":{"pledge":{"to":"sloe","amount":1}}},{"say":{"pledge":{"to":"pip","amount":2}}},`
+  + `{"say":"pass"},{"say":{"vote":"sloe"}},{"say":{"vote":"sloe"}},{"say":{"vote":"sloe"}},`
+  + `{"say":{"vote":"sloe"}},{"say":{"vote":"sloe"}},"roll","roll","roll","roll","roll"]}`
+
+test "a dawn that was saved before the larger raid opens with it, and plays on to the end" {
+  set_time_limit(120s)
+
+  tab = open_tab("/")
+  tab.store(:unsent, "who-bells-the-cat", old_dawn)
+  tab.reload()
+  expect tab.texts(css(".held")) == ["7", "8", "8", "8", "9"] and tab.count(css(".miser")) == 0
+  expect tab.texts(css(".accounts small")) == [
+    "raided 3, paid 2",
+    "raided 2",
+    "raided 3, paid 1",
+    "raided 2, got 2 back",
+    "took the purse",
+  ]
+
+  tab.click("On to night 2")
+  for night in 2..=7 {
+    expect tab.is_visible("Night {night} of 7")
+    attend_meeting(tab)
+    proceed(tab)
+    proceed(tab)
+    if tab.count(css(".flame")) == 0 { break }
+  }
+
+  expect tab.is_visible("Play again")
 }
 
 type Screen = welcome | listening | claiming | pledging | voting | sending | running | dawn | ending
