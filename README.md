@@ -22,7 +22,7 @@ If the cat is belled, the runner shows its cards and takes just its purse. Each 
 
 If the cat wakes, every pledge is returned, the runner loses 3 cheese and the others 1, everyone shows their cards, and one of three candles goes out. There's no debt, so a mouse with no cheese loses only the shared candle. When the last candle goes out, nobody wins. Mice who finish level share the win.
 
-A mouse has helped on a night only if it was sent, or pledged to the mouse who was sent. The amount doesn't matter, nor whether the run succeeded. Helping sets its count of stingy nights to 0, and any other night adds 1, even if it had nothing to pledge. From the dawn when the count reaches 2, its plate marks it as a miser and gives the count, until the dawn after it helps. A rival who votes for such a mouse calls it a miser only if it passed tonight too.
+A mouse has helped on a night only if it was sent, or pledged to the mouse who was sent. The amount doesn't matter, nor whether the run succeeded. Helping sets its count of stingy nights to 0, and any other night adds 1, even if it had nothing to pledge. From the dawn when the count reaches 2, its plate marks it as a miser and gives the count, as in "Miser ×2", until the dawn after it helps. A rival who votes for such a mouse calls it a miser only if it passed tonight too.
 
 Rivals discount what a known liar says. They like to send liars, misers and the rich, and to pay them little. They count the larger raid when they weigh a ballot for a mouse that they've backed. The ledger lists past claims, and shows every card once the game is over. The game is saved in your browser after each move, and reloading doesn't change a deal or a roll. All your tabs share that one game, and a tab that's out of date joins it instead of replacing it. A game that an earlier version saved opens at the same turn, with its cheese and counts worked out by today's rules.
 
@@ -39,6 +39,7 @@ These are proved, for every state of the game.
 |-|-|
 | Nobody can pledge more than they hold, or fall into debt. | `Larder` |
 | Pledged cheese is paid in full or returned. It's paid only when its candidate is elected and bells the cat, and none is lost on the way. | `Larder.after_success`, `Larder.after_failure`, `Game.play` |
+| When the cat is belled, each of the runner's backers raids 3, whatever it pledged, the others who stayed home raid 2, and the runner gets just its purse. A pledge to any other mouse leaves its maker with the same cheese as a pass, however the run ends. | `Larder.after_success`, `Larder.after_failure` |
 | A pledge stands until the run ends, and cheese moves at no other time. | `Game.play` |
 | A failure costs every mouse who has any cheese. | `Larder.after_failure` |
 | A statement is recorded as it was made, for the mouse whose turn it is, and changes no other claim, pledge or ballot. In its own round it's always accepted, unless it pledges less than 1, more than the mouse holds, or to the mouse itself. A refused move changes nothing. | `Council.hear`, `Game.play` |
@@ -52,6 +53,7 @@ These are proved, for every state of the game.
 | A rival always speaks on its turn, and what it says is never refused. | `next_statement` |
 | A night's report shows the runner's cards, or everyone's if the run failed, and holds no trace of the others. Once it's made, it never changes. | `Report.new`, `reports_keep_secrets`, `Game.play` |
 | Whenever a rival speaks, up to the seventh night, it remembers every lie that has been exposed. No other lie is ever on a mouse's record. | `Reputation.new`, `next_statement` |
+| A mouse's count of stingy nights is the number since it was last sent, or pledged to the mouse who was. A pledge to any other mouse counts as a pass does. | `Reputation.new` |
 | The third failure ends the game, and nothing else does before the seventh run. | `Game`, `Game.play` |
 | The winners are the mice with the most cheese. There's at least one once seven nights have passed with fewer than three failures, and otherwise none. | `Game.winners`, `Larder.best_fed` |
 | A save's moves are all replayed in order, up to any that the rules refuse. A new move is saved just when it's allowed and the save hasn't changed since it was chosen. | `Save.replay`, `Save.add` |
@@ -61,7 +63,7 @@ Here is where the proofs stop:
 
 - They're about calls that return, and don't rule out a panic.
 - They say which random numbers are used, and not that they're fair or that one stream is unrelated to another. That rests on Stet's generator.
-- They take the faces of the dice, the starting cheese, the raid, the losses and the distances from the code. Tests fix those numbers.
+- They take the faces of the dice, the starting cheese, the losses and the distances from the code. Tests fix those numbers.
 - They end at the rules and the save. None is about session.stet or the views.
 
 A saved game is checked as it's loaded. One that can't be read, or that has a speed outside 2 to 6, leads back to the welcome, or to a game that an earlier version saved. One with a move that breaks the rules goes on from just before that move.
@@ -71,9 +73,13 @@ These are only tested:
 - That the page passes the player's and the rivals' choices to these rules, along with the save that it had seen or the game that was given up.
 - That a deal uses the whole deck, that the dice are fair, and that the odds on the page are right.
 - That rivals act on what they remember: they doubt liars, like to send liars, misers and the rich, and pay less to a runner that they resent. One test has a lie on the first night decide a ballot on the seventh.
-- That a voter who calls its candidate a liar or a miser is right.
+- That a rival counts the larger raid in its ballot, and that rivals play later nights just the same after a losing pledge as after a pass.
+- That a voter who calls its candidate a liar or a miser is right, and that a plate marks a miser at the right dawns.
+- That a game which was saved before the larger raid still replays whole.
 - That whole games play through to their end.
-- The balance, over 200 games for each of eight simulated players. Whichever plays, the colony sometimes falls and each rival sometimes wins. Among players who pledge alike, one who boasts only when the odds are good does about as well as one who always tells the truth, and both beat one who always boasts or always shirks. A shirker who pledges as a rival would hardly ever wins, and an honest player wins more by never pledging than by pledging as a rival would. None of the eight makes the token pledges of question 1.
+- The balance, over 2,000 games for each of eleven simulated players. Whichever plays, the colony sometimes falls and each rival sometimes wins.
+  - An honest player who votes for the rival who looks swiftest wins 46% by pledging 1 to that rival, 22% by pledging 1 to the one who looks slowest, and 21% by never pledging.
+  - Among players who never pledge, or who pledge as a rival would, one who boasts only when the odds are good does about as well as one who always tells the truth. Both beat one who always boasts, and one who always shirks hardly ever wins.
 - All that the page shows, including that it keeps hidden cards hidden, and saving, reloading and playing in several tabs. A script kills Chromium to see that a move outlasts it.
 
 Of the sounds, only the choice between the bell and the yowl is tested.
