@@ -14,17 +14,21 @@ It's a page of HTML and SVG, written in Stet. Stet's pages are experimental, and
 Each night you're dealt two secret cards, which add up to a speed from 2 to 6. The mice then take turns, starting one seat further along each night.
 
 1. **Claim** any speed. The true speeds always total 20, so the claims may show that someone is lying. Liars also tend to sweat.
-2. **Pledge** cheese to one other mouse's purse, or pledge nothing. Each piece buys that mouse a vote. No mouse may pledge to itself.
+2. **Pledge** cheese to one other mouse's purse, or pledge nothing. Each piece buys that mouse a vote. No mouse may pledge to itself. Or **call** a bluff instead, as below.
 3. **Vote** for anyone, including yourself. A ballot is worth two votes. A tie goes to the swifter claim, and then to whoever spoke first.
 4. **Run.** The winner rolls a die for each point of its true speed, and needs 5 to 7 steps to reach the cat.
 
-If the cat is belled, the runner shows its cards and takes just its purse. Each mouse who pledged to it raids the pantry for 3, whatever the size of its pledge, and pays that pledge in full. The others raid 2 each, and every other pledge is returned.
+If the cat is belled, the runner shows its cards and takes its purse. If it claimed more than its speed and wasn't the one called, it also takes 2 from the pantry for its nerve, though its lie is remembered. Each mouse who pledged to it raids the pantry for 3, whatever the size of its pledge, and pays that pledge in full. The others raid 2 each, and every other pledge is returned.
 
 If the cat wakes, every pledge is returned, the runner loses 3 cheese and the others 1, everyone shows their cards, and one of three candles goes out. There's no debt, so a mouse with no cheese loses only the shared candle. When the last candle goes out, nobody wins. Mice who finish level share the win.
 
+On its turn to pledge, a mouse who holds at least 2 cheese may instead call another mouse's claim a bluff. There's at most one call a night, and for votes and misers it counts as a pass. The accused's cards turn face up for the rest of the night, and any difference from its claim is a lie. That lie or truth goes on its record at once, and counts only once. Pledges stand, the accused still takes its turns and can be sent, and ties still go by the claims as made.
+
+A liar pays its caller a forfeit of 2, and a mistaken caller pays the accused 2. It's paid at dawn, however the run ends, after every other gain and loss. A mouse who then holds less pays what it has, and owes nothing more. The seventh night's forfeit counts toward the win.
+
 A mouse has helped on a night only if it was sent, or pledged to the mouse who was sent. The amount doesn't matter, nor whether the run succeeded. Helping sets its count of stingy nights to 0, and any other night adds 1, even if it had nothing to pledge. From the dawn when the count reaches 2, its plate marks it as a miser and gives the count, as in "Miser ×2", until the dawn after it helps. A rival who votes for such a mouse calls it a miser only if it passed tonight too.
 
-Rivals discount what a known liar says. They like to send liars, misers and the rich, and to pay them little. They count the larger raid when they weigh a ballot for a mouse that they've backed. The ledger lists past claims, and shows every card once the game is over. The game is saved in your browser after each move, and reloading doesn't change a deal or a roll. All your tabs share that one game, and a tab that's out of date joins it instead of replacing it. A game that an earlier version saved opens at the same turn, with its cheese and counts worked out by today's rules.
+Rivals discount what a known liar says. They like to send liars, misers and the rich, and to pay them little. They count the larger raid when they weigh a ballot for a mouse that they've backed, and their own nerve when they weigh going themselves. They call you or each other when their own cards, the claims and the records make a lie likely enough, and they don't notice sweat. After a call, they go by the speed that was shown. A rival who has been caught lying lies less often, but never stops. The ledger lists past claims, calls and forfeits, and shows every card once the game is over. The game is saved in your browser after each move, and reloading doesn't change a deal or a roll. All your tabs share that one game, and a tab that's out of date joins it instead of replacing it. A game that an earlier version saved opens at the same turn, with its cheese and counts worked out by today's rules.
 
 ## Limits
 
