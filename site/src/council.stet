@@ -1,8 +1,8 @@
 // One night's meeting, which goes round three times: for claims, for pledges and for ballots. All
-// of it is said aloud, so there are no cards here.
+// of it is public, so the only cards that it keeps are those that a call has turned face up.
 import json { Json }
-import ./cards { Speed }
-import ./larder { Larder, Pledge }
+import ./cards { Hand, Speed }
+import ./larder { Larder, Pledge, call_stake }
 import ./mice { Mouse, mouse_count }
 import ./nights { Night }
 
@@ -12,13 +12,19 @@ pub const ballot_weight = 2
 const turns_a_night = 3 * mouse_count
 
 pub type Round = claims | pledges | ballots
-pub type Statement = declare(Speed) | pledge(Pledge) | pass | vote(Mouse)
+pub type Statement = declare(Speed) | pledge(Pledge) | call(Mouse) | pass | vote(Mouse)
 pub Statement is Json
+
+// One mouse has called another's claim a bluff. `hand` is the accused's.
+pub data Call { caller: Mouse, accused: Mouse, claimed: Speed, hand: Hand }
+
+pub fn Call.is_right(self) -> Bool { @claimed != @hand.speed() }
 
 pub type Council {
   pub readonly night: Night,
   pub readonly larder: Larder,
   claims: [Speed?; mouse_count] = [none; mouse_count],
+  pub readonly call: Call? = none,
   ballots: [Mouse?; mouse_count] = [none; mouse_count],
   pub readonly turns_taken: Size = 0,
 }
@@ -32,6 +38,13 @@ pub type Council {
   }
   claim every mouse: Mouse {
     (@ballots[mouse.seat()] is not none) == (@turns_taken > turn_for(@night, mouse, :ballots))
+  }
+  // A call is about another mouse's claim, and takes the place of the caller's pledge.
+  claim if @call is some(call) {
+    call.caller != call.accused
+      and @claims[call.accused.seat()] == call.claimed
+      and @turns_taken > turn_for(@night, call.caller, :pledges)
+      and @larder.pledge_by(call.caller) is none
   }
 
 // How many of the night's turns come before this mouse's turn in a round.
@@ -82,14 +95,25 @@ pub fn Council.has_spoken(self, mouse: Mouse, round: Round) -> Bool {
   @turns_taken > turn_for(@night, mouse, round)
 }
 
+// A mouse's cards, if tonight's call has turned them over.
+pub fn Council.face_up(self, mouse: Mouse) -> Hand? {
+  if @call is some(call) and call.accused == mouse { call.hand } else { none }
+}
+
+// Whether a mouse could call a bluff, if this were its turn to pledge.
+pub fn Council.may_call(self, mouse: Mouse) -> Bool {
+  @call is none and @larder.held(mouse) >= call_stake
+}
+
 // Hears the mouse whose turn it is. Returns false if what it says is out of order.
-pub fn Council.hear(edit self, statement: Statement) -> Bool {
+pub fn Council.hear(edit self, statement: Statement, hands: [Hand; mouse_count]) -> Bool {
   claim result or identical(self, old self)
   claim if old @is_closed() { not result }
   claim if result { @turns_taken == old @turns_taken + 1 }
 
-  // A statement is recorded just as it was said. In its own round, only a pledge can be refused: if
-  // it's to the speaker itself, for nothing, or for more than the speaker holds.
+  // A statement is recorded just as it was said. In its own round, a pledge is refused if it's to
+  // the speaker itself, for nothing, or for more than the speaker holds. A call is refused if it's
+  // of the speaker itself, if it's the night's second, or if the speaker holds less than 2.
   claim if old @speaker() is some(mouse) {
     match statement {
       :declare(speed) =>
@@ -99,6 +123,12 @@ pub fn Council.hear(edit self, statement: Statement) -> Bool {
             and pledge.to != mouse
             and 1 <= pledge.amount <= @larder.held(mouse))
         and (not result or @larder.pledge_by(mouse) == pledge)
+      :call(accused) => result
+          == (old @round() == :pledges
+            and accused != mouse
+            and old @call is none
+            and @larder.held(mouse) >= 2)
+        and (not result or (@call?.caller == mouse and @face_up(accused) == hands[accused.seat()]))
       :pass =>
         result == (old @round() == :pledges) and (not result or @larder.pledge_by(mouse) is none)
       :vote(candidate) =>
@@ -130,10 +160,21 @@ pub fn Council.hear(edit self, statement: Statement) -> Bool {
       and (statement is :vote(_) or @ballot_of(mouse) == (old self).ballot_of(mouse))
   }
 
+  // A call turns over no cards but the accused's, and nothing turns them back.
+  claim every mouse: Mouse {
+    statement == :call(mouse) or @face_up(mouse) == (old self).face_up(mouse)
+  }
+
+  claim if statement is not :call(_) or old @call is not none { @call == old @call }
+
   speaker = @speaker() else return false
   match (@round(), statement) {
     (:claims, :declare(speed)) => @claims[speaker.seat()] = speed
     (:pledges, :pledge(pledge)) => if not @larder.pledge(speaker, pledge) { return false }
+    (:pledges, :call(accused)) if accused != speaker and @may_call(speaker) => {
+      claimed = @claim_of(accused) else panic("everyone claims before anyone pledges")
+      @call = Call { caller: speaker, accused, claimed, hand: hands[accused.seat()] }
+    }
     (:pledges, :pass) => {}
     (:ballots, :vote(candidate)) => @ballots[speaker.seat()] = candidate
     else => return false
@@ -145,9 +186,20 @@ pub fn Council.hear(edit self, statement: Statement) -> Bool {
 
 // The council once it has heard a statement, unless it refuses it. A claim can't call `hear`
 // itself.
-pub fn Council.after_hearing(self, statement: Statement) -> Council? {
+pub fn Council.after_hearing(self, statement: Statement, hands: [Hand; mouse_count]) -> Council? {
   var heard = self
-  if heard.hear(statement) { heard } else { none }
+  if heard.hear(statement, hands) { heard } else { none }
+}
+
+// Rivals read the whole council, so no part of it may depend on cards that weren't called.
+pub proof fn councils_keep_secrets(
+  council: Council,
+  statement: Statement,
+  a: [Hand; mouse_count],
+  b: [Hand; mouse_count],
+) {
+  require if statement is :call(accused) { a[accused.seat()] == b[accused.seat()] }
+  claim identical(council.after_hearing(statement, a), council.after_hearing(statement, b))
 }
 
 pub fn Council.voters_for(self, candidate: Mouse) -> List<Mouse> {

@@ -1,4 +1,4 @@
-import ./helpers { meeting, no_pledges, offer }
+import ./helpers { fours, meeting, no_pledges, offer }
 
 test "a ballot is two votes, and enough cheese can outvote a majority" {
   closed = meeting(
@@ -29,17 +29,17 @@ test "each statement belongs to the mouse whose turn it was" {
 
 test "a statement is refused outside its round" {
   var open = meeting([4])
-  expect not open.hear(each(:pass, offer(:you, 1), :vote(:you)))
+  expect not open.hear(each(:pass, offer(:you, 1), :vote(:you)), fours)
   open = meeting([4; 5])
-  expect not open.hear(:declare(4)) and not open.hear(:vote(:you))
+  expect not open.hear(:declare(4), fours) and not open.hear(:vote(:you), fours)
   open = meeting([4; 5], no_pledges)
-  expect not open.hear(:pass) and not open.hear(offer(:you, 1))
+  expect not open.hear(:pass, fours) and not open.hear(offer(:you, 1), fours)
 }
 
 test "a refused pledge doesn't use up the turn" {
   var open = meeting([4; 5])
-  expect not open.hear(offer(:pip, 7))
-  expect open.hear(offer(:pip, 6))
+  expect not open.hear(offer(:pip, 7), fours)
+  expect open.hear(offer(:pip, 6), fours)
   expect open.larder.promised(:bramble, :pip) == 6
 }
 
@@ -48,4 +48,37 @@ test "votes bought with cheese tie with ballots, and a swift claim is no help to
   ballots = [Mouse.pip, :pip, :you, :bramble, :sloe]
   expect meeting([6, 3, 6, 4, 6], pledges, ballots).leader() == :nettle
   expect meeting([6, 4, 6, 4, 6], pledges, ballots).leader() == :pip
+}
+
+test "a call turns over just the accused's cards, buys no vote, and leaves the pledges standing" {
+  open = meeting([6, 4, 4, 4, 4], [offer(:sloe, 2), offer(:bramble, 1), :call(:bramble)])
+  expect open.call == Call { caller: :you, accused: :bramble, claimed: 6, hand: fours[0] }
+  expect Mouse.all.filter(mouse => open.face_up(mouse) is not none) == [:bramble]
+  expect Mouse.all.map(mouse => open.votes(mouse)) == [1, 0, 0, 0, 2]
+  expect Mouse.all.all(mouse => open.larder.held(mouse) == 6) and open.speaker() == :nettle
+}
+
+test "any difference from the claim makes a call right" {
+  claimed = each(2..=6)
+  expect meeting([4, claimed, 4, 4, 4], [:call(:pip)]).call?.is_right() == (claimed != 4)
+}
+
+test "a call is refused outside the pledges, of the caller itself, or after another" {
+  expect meeting([4]).after_hearing(:call(:bramble), fours) is none
+  expect meeting([4; 5], no_pledges).after_hearing(:call(:pip), fours) is none
+  expect meeting([4; 5]).after_hearing(:call(:bramble), fours) is none
+  expect meeting([4; 5], [:call(:sloe)]).after_hearing(:call(each(Mouse.all)), fours) is none
+}
+
+test "a mouse can call with 2 cheese, but not with 1" {
+  two = Larder().after_failure(:bramble).after_failure(:pip)
+  one = two.after_failure(:pip)
+  expect meeting([4; 5], larder: two).after_hearing(:call(:pip), fours) is not none
+  expect meeting([4; 5], larder: one).after_hearing(:call(:pip), fours) is none
+}
+
+test "the accused still pledges and votes, and wins a tie by the claim that it made" {
+  pledges = [:call(:sloe), :pass, :pass, :pass, offer(:pip, 2)]
+  closed = meeting([4, 4, 5, 4, 6], pledges, [:bramble, :you, :sloe, :pip, :sloe])
+  expect closed.votes(:pip) == 4 and closed.votes(:sloe) == 4 and closed.leader() == :sloe
 }

@@ -31,6 +31,8 @@ pub type Game {
     report.council.night == at + 1 and report.runner == report.council.leader()
   }
   claim every report in @reports { report.council.is_closed() }
+  // A call shows the cards that the accused really holds.
+  claim if @council.call is some(call) { call.hand == @hands[call.accused.seat()] }
   claim if @stage == :meeting { @rolled.is_empty() }
   claim if @stage == :running { @rolled.size < @hands[@council.leader().seat()].speed() }
   // The runner rolls its true speed, whatever it claimed.
@@ -99,6 +101,8 @@ pub spec fn Game.follows(self, seed: Int) -> Bool {
     and @hands == deal(@seed, @council.night)
     and every die, face in @rolled { face == throw(@seed, @council.night, die) }
 }
+
+pub spec fn Game.dealt(self) -> [Hand; mouse_count] { @hands }
 
 pub fn Game.hand(self, mouse: Mouse) -> Hand { @hands[mouse.seat()] }
 
@@ -180,7 +184,7 @@ pub fn Game.play(edit self, move: Move) -> Bool {
 
   // A statement reaches the council just as it was said, and only the council can refuse it.
   claim if move is :say(statement) {
-    if (old @council).after_hearing(statement) is some(heard) {
+    if (old @council).after_hearing(statement, old @hands) is some(heard) {
       result and @council == heard
     } else {
       not result
@@ -237,7 +241,7 @@ pub fn Game.play(edit self, move: Move) -> Bool {
 
   match (@stage, move) {
     (:meeting, :say(statement)) => {
-      if not @council.hear(statement) { return false }
+      if not @council.hear(statement, @hands) { return false }
       if @council.is_closed() { @stage = :running }
     }
     (:running, :roll) => @roll()

@@ -13,6 +13,9 @@ pub const backer_raid = 3
 pub const home_loss = 1
 pub const runner_loss = 3
 
+// A mouse must hold this much to call a bluff, and whoever loses the call forfeits as much.
+pub const call_stake = 2
+
 pub data Pledge { to: Mouse, amount: Int }
 pub Pledge is Json
 

@@ -13,7 +13,8 @@ pub type Report {
   shown: [Hand?; mouse_count],
 }
 
-// The run exposes the runner's cards. If it fails, the colony demands to see everyone's.
+// The run exposes the runner's cards, beside any that were called. If it fails, the colony demands
+// to see everyone's.
 pub fn Report.new(
   take council: Council,
   runner: Mouse,
@@ -23,7 +24,7 @@ pub fn Report.new(
   claim result.council == council and result.runner == runner and result.rolled == rolled
   claim result.is_belled == (rolled.sum() >= council.distance())
   claim every mouse: Mouse {
-    if mouse == runner or not result.is_belled {
+    if mouse == runner or council.call?.accused == mouse or not result.is_belled {
       result.shown_by(mouse) == hands[mouse.seat()]
     } else {
       result.shown_by(mouse) is none
@@ -33,7 +34,8 @@ pub fn Report.new(
   is_belled = rolled.sum() >= council.distance()
   var shown: [Hand?; mouse_count] = [none; mouse_count]
   for seat, mouse in Mouse.all {
-    if mouse == runner or not is_belled { shown[seat] = hands[seat] }
+    is_called = council.face_up(mouse) is not none
+    if mouse == runner or is_called or not is_belled { shown[seat] = hands[seat] }
   }
 
   Report { council, runner, rolled, is_belled, shown }
