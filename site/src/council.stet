@@ -2,7 +2,7 @@
 // of it is public, so the only cards that it keeps are those that a call has turned face up.
 import json { Json }
 import ./cards { Hand, Speed }
-import ./larder { Larder, Pledge, call_stake }
+import ./larder { Forfeit, Larder, Pledge, call_stake }
 import ./mice { Mouse, mouse_count }
 import ./nights { Night }
 
@@ -19,6 +19,14 @@ pub Statement is Json
 pub data Call { caller: Mouse, accused: Mouse, claimed: Speed, hand: Hand }
 
 pub fn Call.is_right(self) -> Bool { @claimed != @hand.speed() }
+
+pub fn Call.forfeit(self) -> Forfeit {
+  if @is_right() {
+    Forfeit { loser: @accused, winner: @caller }
+  } else {
+    Forfeit { loser: @caller, winner: @accused }
+  }
+}
 
 pub type Council {
   pub readonly night: Night,

@@ -4,7 +4,7 @@ import random
 import ./cards { Hand }
 import ./council { Council, Statement }
 import ./dice { Face }
-import ./larder { Larder }
+import ./larder { Forfeit, Larder }
 import ./mice { Mouse, mouse_count }
 import ./nights { Night, last_night }
 import ./report { Report }
@@ -42,6 +42,23 @@ pub type Game {
   claim if @stage == :over { failures(@reports) == 3 or @reports.size == 7 }
 
 spec fn failures(reports: [Report]) -> Int { reports.count(report => not report.is_belled) }
+
+// The larder that a night should leave, going by the cards that were dealt.
+spec fn settlement(council: Council, hands: [Hand; mouse_count], rolled: [Face]) -> Larder {
+  runner = council.leader()
+  settled = if rolled.sum() >= council.distance() {
+    council.larder.after_success(runner)
+  } else {
+    council.larder.after_failure(runner)
+  }
+
+  call = council.call else return settled
+  if council.claim_of(call.accused) == hands[call.accused.seat()].speed() {
+    settled.after_forfeit(Forfeit { loser: call.caller, winner: call.accused })
+  } else {
+    settled.after_forfeit(Forfeit { loser: call.accused, winner: call.caller })
+  }
+}
 
 pub fn Game.new(seed: Int) -> Game {
   claim result.follows(seed) and result.council == Council(1, Larder())
@@ -227,14 +244,9 @@ pub fn Game.play(edit self, move: Move) -> Bool {
     }
   }
 
-  // Cheese moves only as a run ends, and then by that night's pledges and dice.
+  // Cheese moves only as a run ends, and then by that night's council, cards and dice.
   claim if old @stage == :running and @stage == :dawn {
-    @larder()
-      == if @rolled.sum() >= @council.distance() {
-        before.after_success(@council.leader())
-      } else {
-        before.after_failure(@council.leader())
-      }
+    @larder() == settlement(@council, @hands, @rolled)
   } else {
     every mouse: Mouse { @larder().held(mouse) == before.held(mouse) }
   }

@@ -1,5 +1,6 @@
+import ./cards { Speed }
 import ./helpers { offer }
-import ./playing
+import ./playing { add_night, belling_seed, bramble_boasts, waking_seed }
 import ./reputation { Reputation }
 import ./rivals
 import ./save { Save }
@@ -40,6 +41,63 @@ test "backing the runner pays only if it bells the cat, but counts as help eithe
   while game.play(:roll) {}
   expect Mouse.all.map(mouse => game.larder().held(mouse)) == cheese
   expect Mouse.all.map(mouse => Reputation(game.reports, mouse).stingy_nights) == [0, 1, 0, 1, 0]
+}
+
+fn first_dawn(seed: Int, claims: [Speed], pledges: [Statement], runner: Mouse) -> Game {
+  var game = Game(seed)
+  for move in playing.said(claims, pledges, [runner; 5]) { expect game.play(move) }
+  while game.play(:roll) {}
+  game
+}
+
+fn cheese_in(game: Game) -> List<Int> { Mouse.all.map(mouse => game.larder().held(mouse)) }
+
+test "a liar pays its caller 2, and a mistaken caller pays the accused, and either call is stingy" {
+  (accused, cheese) = each((Mouse.bramble, [5, 8, 10, 7, 10]), (Mouse.sloe, [7, 8, 6, 7, 12]))
+  pledges = [offer(:sloe, 2), offer(:bramble, 1), :call(accused), offer(:sloe, 2), :pass]
+  game = first_dawn(belling_seed, bramble_boasts, pledges, :sloe)
+  expect cheese_in(game) == cheese
+  expect Reputation(game.reports, :you).stingy_nights == 1
+  expect Reputation(game.reports, :sloe).truths == 1
+  expect (game.reports[0].shown_by(:bramble) is none) == (accused == :sloe)
+}
+
+test "a liar who pledged all its cheese pays that in full, and its forfeit however the run ends" {
+  (seed, cheese) = each((belling_seed, [1, 8, 10, 8, 12]), (waking_seed, [3, 5, 7, 5, 3]))
+  pledges = [offer(:sloe, 6), :pass, :call(:bramble), :pass, :pass]
+  expect cheese_in(first_dawn(seed, bramble_boasts, pledges, :sloe)) == cheese
+}
+
+test "a loser pays what the run has left it, and owes nothing more" {
+  (runner, paid, nettle) = each((Mouse.sloe, 1, 9), (Mouse.you, 0, 8))
+
+  // Only the first of these runs succeeds.
+  var save = Save { seed: 243 }
+  add_night(edit save, :nettle, [(:you, offer(:nettle, 6))])
+  add_night(edit save, :nettle)
+  expect cheese_in(save.replay())[2..4] == [2, 9]
+  add_night(edit save, runner, [(:you, :call(:nettle))])
+
+  var game = save.replay()
+  expect cheese_in(game)[2..4] == [0, nettle] and game.reports[2].forfeit_paid() == paid
+  expect game.play(:rest) and cheese_in(game)[2..4] == [0, nettle]
+  expect game.council.may_call(:nettle) and not game.council.may_call(:you)
+}
+
+test "the seventh night's forfeit can win the game" {
+  // Only the first of these runs fails.
+  var save = Save { seed: 366 }
+  add_night(edit save, :pip)
+  add_night(edit save, :bramble, [(:nettle, offer(:bramble, 3))])
+  for runner in [Mouse.you, :nettle, :sloe, :pip] { add_night(edit save, runner) }
+
+  (said, cheese, winner) = each(
+    (Statement.pass, [18, 13, 15, 13, 13], Mouse.bramble),
+    (Statement.call(:bramble), [16, 13, 17, 13, 13], Mouse.you),
+  )
+
+  add_night(edit save, :sloe, [(:you, said)], liar: :bramble)
+  expect cheese_in(save.replay()) == cheese and save.replay().winners() == [winner]
 }
 
 test "the third failure ends the game, and nobody wins" {

@@ -19,6 +19,8 @@ pub const call_stake = 2
 pub data Pledge { to: Mouse, amount: Int }
 pub Pledge is Json
 
+pub data Forfeit { loser: Mouse, winner: Mouse }
+
 // Pledged cheese still counts as its owner's, until a run settles it.
 pub type Larder {
   cheese: [Int; mouse_count] = [starting_cheese; mouse_count],
@@ -132,6 +134,29 @@ pub fn Larder.after_failure(self, runner: Mouse) -> Larder {
     cheese[seat] = max(cheese[seat] - loss, 0)
   }
 
+  Larder { cheese }
+}
+
+// The larder once a forfeit is paid, as far as its loser can pay. That waits until the pledges are
+// settled, so that it can't take cheese that was promised to the runner.
+pub fn Larder.after_forfeit(self, forfeit: Forfeit) -> Larder {
+  proved require every mouse: Mouse { @pledge_by(mouse) is none }
+  proved require forfeit.loser != forfeit.winner
+  claim every mouse: Mouse { result.pledge_by(mouse) is none }
+  claim result.held(forfeit.loser) == max(@held(forfeit.loser) - 2, 0)
+
+  // At most 2 cheese moves, and only to the winner. None is made or lost.
+  claim 0 <= result.held(forfeit.winner) - @held(forfeit.winner) <= 2
+  claim every mouse: Mouse {
+    mouse == forfeit.loser or mouse == forfeit.winner or result.held(mouse) == @held(mouse)
+  }
+
+  claim Mouse.all.sum(mouse => result.held(mouse) - @held(mouse)) == 0
+
+  paid = min(call_stake, @held(forfeit.loser))
+  var cheese = @cheese
+  cheese[forfeit.loser.seat()] -= paid
+  cheese[forfeit.winner.seat()] += paid
   Larder { cheese }
 }
 

@@ -5,7 +5,16 @@ import ./cards { Speed }
 import ./council { Statement }
 import ./game { Move }
 import ./mice { Mouse }
+import ./nights
 import ./save { Save }
+
+// Both seeds deal speeds of 4, 3, 4, 4 and 5 on the first night. Whoever is sent bells the cat with
+// the first, and wakes it with the second.
+pub const belling_seed = 64
+pub const waking_seed = 297
+
+// With either seed, these claims are true but for Bramble's.
+pub const bramble_boasts: [Speed; 5] = [6, 3, 4, 4, 5]
 
 // Saves a game as another tab would. A tab that's frozen doesn't hear of it.
 pub fn save_elsewhere(tab: BrowserTab, save: Save, is_heard: Bool = true) {
@@ -48,6 +57,27 @@ pub fn nights_of(seed: Int, runners: [Mouse]) -> List<Move> {
   }
 
   save.moves
+}
+
+// Adds a night to a save, as far as its dawn. Everyone but `liar` tells the truth, and a mouse who
+// isn't in `pledges` passes.
+pub fn add_night(
+  edit save: Save,
+  runner: Mouse,
+  pledges: [(Mouse, Statement)] = [],
+  liar: Mouse? = none,
+) {
+  if save.replay().stage == :dawn { save.moves.push(:rest) }
+  dusk = save.replay()
+  order = List.filled_by(5, turn => nights.speaker(dusk.council.night, turn))
+  claims = order.map(mouse => {
+    speed = dusk.hand(mouse).speed()
+    Speed(if mouse != liar { speed } else if speed == 6 { 5 } else { 6 })
+  })
+
+  offers = order.map(mouse => pledges.first_where(pair => pair.0 == mouse)?.1 else Statement.pass)
+  save.moves += said(claims, offers, [runner; 5])
+  while save.replay().stage == :running { save.moves.push(:roll) }
 }
 
 // Plays the night's meeting, by boasting, pledging nothing and voting for Sloe.

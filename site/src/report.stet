@@ -63,12 +63,24 @@ pub fn Report.exaggeration(self, mouse: Mouse) -> Int? {
   claimed - hand.speed()
 }
 
-pub fn Report.larder_after(self) -> Larder {
+fn Report.larder_after_run(self) -> Larder {
   if @is_belled {
     @council.larder.after_success(@runner)
   } else {
     @council.larder.after_failure(@runner)
   }
+}
+
+// Any forfeit is paid last.
+pub fn Report.larder_after(self) -> Larder {
+  call = @council.call else return @larder_after_run()
+  @larder_after_run().after_forfeit(call.forfeit())
+}
+
+// How much the loser of the night's call really paid.
+pub fn Report.forfeit_paid(self) -> Int {
+  loser = (@council.call else return 0).forfeit().loser
+  @larder_after_run().held(loser) - @larder_after().held(loser)
 }
 
 pub fn Report.gain(self, mouse: Mouse) -> Int {
