@@ -51,6 +51,9 @@
   animation: pop 0.3s 0.9s ease-out backwards;
 }
 
+/* Cards that are called have no die to wait for. */
+.exposure.called { animation-delay: 0s }
+
 .stamp {
   position: absolute;
   bottom: -0.3rem;

@@ -1,10 +1,11 @@
 // The council under the floorboards: each mouse, how it looks and what it's saying.
+import ./cards { Hand }
+import ./council { Council }
 import ./game { Game }
 import ./mice { Mouse }
 import ./pieces { Cards }
 import ./plate { Plate }
 import ./portrait { Mood, Portrait }
-import ./report { Report }
 import ./talk
 import ./wording
 
@@ -36,17 +37,24 @@ view Likeness(game: Game, mouse: Mouse) {
   >
     <Portrait mouse={mouse} mood={mood_of(game, mouse)} is_sweating={@is_sweating}/>
     if @is_sweating { <span class="sr-only">"{mouse.title} is sweating."</span> }
-    if game.stage == :dawn and game.outcome() is some(report) {
-      <Exposure report={report} mouse={mouse}/>
+    if cards_on_show(game, mouse) is some(hand) {
+      <Exposure council={game.council} mouse={mouse} hand={hand}/>
     }
   </div>
 }
 
-view Exposure(report: Report, mouse: Mouse) {
-  hand = report.shown_by(mouse) else return
-  has_lied = report.exaggeration(mouse) != 0
+fn cards_on_show(game: Game, mouse: Mouse) -> Hand? {
+  match game.stage {
+    :meeting | :running => game.council.face_up(mouse)
+    :dawn => (try game.outcome()).shown_by(mouse)
+    :over => none
+  }
+}
 
-  <div class="exposure">
+view Exposure(council: Council, mouse: Mouse, hand: Hand) {
+  has_lied = council.claim_of(mouse) != hand.speed()
+
+  <div class="exposure" class.called={council.face_up(mouse) is not none}>
     <Cards hand={hand}/>
     <span class="stamp" class.lied={has_lied}>
       if has_lied { "Lied" } else { "True" }

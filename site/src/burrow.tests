@@ -2,8 +2,9 @@
 // cat.
 import test_tabs { BrowserTab, css }
 import ./council { Statement }
+import ./game { Move }
 import ./helpers { no_pledges, offer }
-import ./playing { nights_of, open_game, proceed, said }
+import ./playing { belling_seed, bramble_boasts, nights_of, open_game, proceed, said, waking_seed }
 import ./save { Save }
 
 with test_tabs
@@ -26,6 +27,36 @@ test "after a failure everyone's cards are shown and judged" {
   expect tab.attribute(css(".seat.mouse-nettle .cards"), "aria-label") == "Cards 1 and 3"
   expect tab.texts(css(".stamp")) == ["Lied", "True", "Lied", "True", "True"]
   expect tab.texts(css(".repute")) == ["Boaster", "Honest", "Shirker", "Honest", "Honest"]
+}
+
+test "a call shows the accused's cards and marks its plate at once, and moves no cheese" {
+  (accused, cards, stamp, repute) = each(
+    (Mouse.bramble, "Cards 3 and 1", "Lied", "Boaster"),
+    (Mouse.sloe, "Cards 2 and 3", "True", "Honest"),
+  )
+
+  pledges = [offer(:sloe, 2), offer(:bramble, 1), :call(accused)]
+  tab = open_game(belling_seed, said(bramble_boasts, pledges))
+  expect tab.attribute(css(".seat.mouse-{accused.name} .cards"), "aria-label") == cards
+  expect tab.texts(css(".stamp")) == [stamp]
+  expect tab.texts(css(".mouse-{accused.name} .repute")) == [repute]
+  expect tab.texts(css(".repute")).count(word => word == "Untested") == 4
+  expect tab.texts(css(".held")) == ["6"; 5] and tab.texts(css(".pledge")) == ["P1", "B2"]
+}
+
+test "called cards stay up all night, and count once though the run shows them again" {
+  (accused, record) = each(
+    (Mouse.bramble, "Night 1: claimed 6, had 4."),
+    (Mouse.nettle, "Cards shown on 1 night, and no lie found."),
+  )
+
+  elected = said(bramble_boasts, [:pass, :pass, :call(accused), :pass, :pass], [accused; 5])
+  moves: List<Move> = elected + [:roll; 4] + [:rest]
+  made = each(12, 16, 19, 20)
+  tab = open_game(each(belling_seed, waking_seed), moves[..made])
+  expect tab.count(css(".seat.mouse-{accused.name} .cards"))
+    == if made < moves.size { 1 } else { 0 }
+  expect tab.attribute(css(".mouse-{accused.name} .repute"), "data-tip") == record
 }
 
 test "sweat is drawn on the mice who are nervous" {

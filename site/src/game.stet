@@ -8,6 +8,7 @@ import ./larder { Forfeit, Larder }
 import ./mice { Mouse, mouse_count }
 import ./nights { Night, last_night }
 import ./report { Report }
+import ./reputation { Lie, Reputation }
 
 // Each failed run puts out a candle, and the colony falls with the last of them.
 pub const candles = 3
@@ -169,6 +170,26 @@ pub fn Game.has_reached_cat(self) -> Bool { @rolled.sum() >= @council.distance()
 // Tonight's report, once the run is over.
 pub fn Game.outcome(self) -> Report? {
   if @stage is :dawn | :over { @reports.last() } else { none }
+}
+
+pub fn Game.reputation(self, mouse: Mouse) -> Reputation {
+  // A call is on the record at once, and isn't counted again beside its night's report.
+  spec reported = Reputation(@reports, mouse)
+  spec night = @council.night
+  claim if @reports.size < night and @council.call is some(call) and call.accused == mouse {
+    had = @hand(mouse).speed()
+    result.stingy_nights == reported.stingy_nights and if @council.claim_of(mouse) == had {
+      result.truths == reported.truths + 1 and result.lies == reported.lies
+    } else {
+      result.truths == reported.truths
+        and result.lies == reported.lies + [Lie { night, claimed: call.claimed, had }]
+    }
+  } else {
+    result == reported
+  }
+
+  known = Reputation(@reports, mouse)
+  if @outcome() is none { known.with_call(@council, mouse) } else { known }
 }
 
 pub fn Game.larder(self) -> Larder {

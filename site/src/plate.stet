@@ -18,7 +18,7 @@ pub view Plate(game: Game, mouse: Mouse) {
       <h2>{mouse.title}</h2>
       <span class="held"><Cheese/>"{game.larder().held(mouse)}"</span>
     </header>
-    <Repute known={Reputation(game.reports, mouse)}/>
+    <Repute known={game.reputation(mouse)}/>
     <Standing council={game.council} mouse={mouse}/>
   </div>
 }

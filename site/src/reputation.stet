@@ -1,5 +1,6 @@
-// What the colony remembers of a mouse from earlier nights.
+// What the colony remembers of a mouse from earlier nights, and from tonight's call.
 import ./cards { Speed }
+import ./council { Council }
 import ./mice { Mouse }
 import ./nights { Night }
 import ./report { Report }
@@ -50,6 +51,17 @@ pub fn Reputation.new(reports: [Report], mouse: Mouse) -> Reputation {
   }
 
   Reputation { truths, lies, stingy_nights }
+}
+
+// The record with what tonight's call has shown. From dawn on, the night's report has that instead.
+pub fn Reputation.with_call(self, council: Council, mouse: Mouse) -> Reputation {
+  had = council.face_up(mouse)?.speed() else return self
+  claimed = council.claim_of(mouse) else panic("only a claim can be called")
+  if claimed == had {
+    Reputation { ..self, truths: @truths + 1 }
+  } else {
+    Reputation { ..self, lies: @lies + [Lie { night: council.night, claimed, had }] }
+  }
 }
 
 pub fn Reputation.is_miser(self) -> Bool { @stingy_nights >= miser_nights }
