@@ -112,6 +112,15 @@ test "the commentary follows the meeting and the run" {
   expect tab.texts(css(".commentary")) == ["Belled! Pip claimed 4, and it was true."]
 }
 
+test "the commentary gives a call with its answer, and leaves time to read them" {
+  tab = open_game(1, said([4; 5], [:pass, :pass, :call(:nettle)]))
+  wait(2500ms)
+  expect tab.texts(css(".commentary"))
+    == ["You: “That 4 is a bluff, Nettle.” Nettle: “2, then. Don't gloat, dear.”"]
+  wait(1s)
+  expect tab.texts(css(".speaking h2")) == ["Sloe"]
+}
+
 test "a crowded election fits a phone, a tablet and a laptop" {
   set_time_limit(120s)
 

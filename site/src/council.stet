@@ -108,6 +108,12 @@ pub fn Council.face_up(self, mouse: Mouse) -> Hand? {
   if @call is some(call) and call.accused == mouse { call.hand } else { none }
 }
 
+// Tonight's call, if nobody has spoken since.
+pub fn Council.fresh_call(self) -> Call? {
+  call = try @call
+  if @turns_taken == turn_for(@night, call.caller, :pledges) + 1 { call } else { none }
+}
+
 // Whether a mouse could call a bluff, if this were its turn to pledge.
 pub fn Council.may_call(self, mouse: Mouse) -> Bool {
   @call is none and @larder.held(mouse) >= call_stake

@@ -178,12 +178,13 @@ pub fn Game.reputation(self, mouse: Mouse) -> Reputation {
   spec night = @council.night
   claim if @reports.size < night and @council.call is some(call) and call.accused == mouse {
     had = @hand(mouse).speed()
-    result.stingy_nights == reported.stingy_nights and if @council.claim_of(mouse) == had {
-      result.truths == reported.truths + 1 and result.lies == reported.lies
-    } else {
-      result.truths == reported.truths
-        and result.lies == reported.lies + [Lie { night, claimed: call.claimed, had }]
-    }
+    result.stingy_nights == reported.stingy_nights
+      and if @council.claim_of(mouse) == had {
+        result.truths == reported.truths + 1 and result.lies == reported.lies
+      } else {
+        result.truths == reported.truths
+          and result.lies == reported.lies + [Lie { night, claimed: call.claimed, had }]
+      }
   } else {
     result == reported
   }

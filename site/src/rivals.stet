@@ -38,7 +38,9 @@ const ample_purse = 5
 pub fn next_statement(game: Game) -> Statement? {
   // The meeting never stalls on a rival: it speaks on its own turn alone, and is never refused.
   claim (result is not none) == (game.council.speaker() is some(mouse) and mouse != :you)
-  claim if result is some(statement) { game.council.after_hearing(statement, game.dealt()) is not none }
+  claim if result is some(statement) {
+    game.council.after_hearing(statement, game.dealt()) is not none
+  }
 
   // A rival decides on its true speed and all that's been said, with every exposed lie in mind.
   claim if result is some(statement) { last decide returned decided and decided == statement }

@@ -9,6 +9,9 @@ import ./sound
 const speaking_time = 900ms
 const rolling_time = 1200ms
 
+// A call leaves two remarks and a hand of cards to read.
+const call_time = 3s
+
 // There's no suspense in the dice that are left once the runner has reached the cat.
 const spare_die_time = 450ms
 
@@ -48,7 +51,7 @@ task move_along {
   restart on @saved.value
 
   if rivals.next_statement(@current) is some(statement) {
-    await sleep(speaking_time)
+    await sleep(if @current.council.fresh_call() is none { speaking_time } else { call_time })
     record(:say(statement))
   } else if @current.stage == :running and not @current.rolled.is_empty() {
     await sleep(if @current.has_reached_cat() { spare_die_time } else { rolling_time })

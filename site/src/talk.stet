@@ -1,7 +1,8 @@
 // What the mice say aloud. It's made only from what's public, so no wording gives a lie away.
 import ./cards { Speed }
-import ./council { Council }
+import ./council { Call, Council }
 import ./mice { Mouse }
+import ./nights { turn_of }
 import ./report { Report }
 import ./reputation { Lie, Reputation }
 
@@ -16,7 +17,18 @@ pub table greeting(mouse: Mouse) -> Str {
 // The latest thing that a mouse has said at this council. `reports` has the earlier nights.
 pub fn remark(council: Council, reports: [Report], mouse: Mouse) -> Text? {
   if council.ballot_of(mouse) is some(candidate) {
-    return ballot_line(council, mouse, candidate, Reputation(reports, candidate))
+    known = Reputation(reports, candidate).with_call(council, candidate)
+    return ballot_line(council, mouse, candidate, known)
+  }
+
+  if council.call is some(call) {
+    if mouse == call.caller {
+      return call_line(mouse, call.accused.mention(), call.claimed)
+    }
+
+    is_later = turn_of(council.night, mouse) > turn_of(council.night, call.caller)
+    has_spoken_since = is_later and council.has_spoken(mouse, :pledges)
+    if mouse == call.accused and not has_spoken_since { return retort(call) }
   }
 
   if council.has_spoken(mouse, :pledges) {
@@ -64,6 +76,31 @@ table pass_line(mouse: Mouse) -> Text {
   :sloe    => "I seem to have mislaid my purse."
 }
 
+table call_line(mouse: Mouse, name: Str, claimed: Speed) -> Text {
+  :bramble | _ | _ => "A {claimed}? I challenge {name} to prove it!"
+  :pip     | _ | _ => "Sorry, but could {name} show us that {claimed}?"
+  :you     | _ | _ => "That {claimed} is a bluff, {name}."
+  :nettle  | _ | _ => "A {claimed}, from {name}? Cards up, dear."
+  :sloe    | _ | _ => "I'll wager {name} can't show a {claimed}."
+}
+
+fn retort(call: Call) -> Text {
+  retort_line(call.accused, call.is_right(), call.hand.speed())
+}
+
+table retort_line(mouse: Mouse, has_lied: Bool, speed: Speed) -> Text {
+  :bramble | true  | _ => "All right, {speed}. But what a {speed}!"
+  :bramble | false | _ => "Behold, {speed}! How dare you!"
+  :pip     | true  | _ => "Eek! It's {speed}. I panicked."
+  :pip     | false | _ => "It really is {speed}. Sorry!"
+  :you     | true  | _ => "You've caught me. It's {speed}."
+  :you     | false | _ => "It's {speed}, just as I said."
+  :nettle  | true  | _ => "{speed}, then. Don't gloat, dear."
+  :nettle  | false | _ => "{speed}, as I said. The cheek of it!"
+  :sloe    | true  | _ => "{speed}. An audit, how tiresome."
+  :sloe    | false | _ => "{speed}. I'll send you the bill."
+}
+
 // A dig at a known boaster, if the mouse has passed it over for a candidate who claims no more.
 fn doubt(council: Council, reports: [Report], mouse: Mouse, favorite: Mouse) -> Text {
   for other in Mouse.all {
@@ -82,7 +119,8 @@ fn ballot_line(council: Council, mouse: Mouse, candidate: Mouse, known: Reputati
 
   is_miser = known.is_miser() and council.larder.pledge_by(candidate) is none
   if mouse != :you and known.lies.last() is some(lie) {
-    liar_line(mouse, candidate.title, lie)
+    when = if lie.night == council.night { "tonight" } else { "on night {lie.night}" }
+    liar_line(mouse, candidate.title, lie, when)
   } else if mouse != :you and is_miser {
     miser_line(mouse, candidate.mention(), known.stingy_nights)
   } else {
@@ -90,11 +128,11 @@ fn ballot_line(council: Council, mouse: Mouse, candidate: Mouse, known: Reputati
   }
 }
 
-table liar_line(rival: Mouse, name: Str, lie: Lie) -> Text {
-  :bramble | _ | _ => "{name} lied on night {lie.night}. To the front!"
-  :pip     | _ | _ => "{name} did fib on night {lie.night}. So, um, it's only fair."
-  :nettle  | _ | _ => "{name} said {lie.claimed} on night {lie.night}, and had {lie.had}. Off you go."
-  _        | _ | _ => "{name} sold us a {lie.had} as a {lie.claimed}. Time to settle up."
+table liar_line(rival: Mouse, name: Str, lie: Lie, when: Str) -> Text {
+  :bramble | _ | _ | _ => "{name} lied {when}. To the front!"
+  :pip     | _ | _ | _ => "{name} did fib {when}. So, um, it's only fair."
+  :nettle  | _ | _ | _ => "{name} said {lie.claimed} {when}, and had {lie.had}. Off you go."
+  _        | _ | _ | _ => "{name} sold us a {lie.had} as a {lie.claimed}. Time to settle up."
 }
 
 // A miser may have pledged on those nights, to mice who weren't sent.
@@ -121,8 +159,9 @@ table volunteer_line(mouse: Mouse) -> Text {
   :sloe    => "On these terms, I vote for myself."
 }
 
-// What a mouse says at dawn, if its cards have been turned over.
+// What a mouse says at dawn, if the run has turned its cards over.
 pub fn excuse(report: Report, mouse: Mouse) -> Text? {
+  if report.is_belled and mouse != report.runner { return none }
   excuse_line(mouse, (try report.exaggeration(mouse)) != 0, report.is_belled)
 }
 

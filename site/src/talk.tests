@@ -1,6 +1,6 @@
 import ./cards { Hand }
 import ./council { Statement }
-import ./helpers { meeting, no_pledges, offer, past_night }
+import ./helpers { fours, meeting, no_pledges, offer, past_night }
 
 test "a mouse is silent until its turn, and then says the speed that it claimed" {
   (mouse, speed, night) = (each(Mouse.all), each(2..=6), each(1, 2))
@@ -11,7 +11,7 @@ test "a mouse is silent until its turn, and then says the speed that it claimed"
 
 test "a rival who votes for a liar brings up the lie" {
   lied = [past_night([4, 4, 2, 4, 4], :you)]
-  closed = meeting([4; 5], no_pledges, [:you; 5])
+  closed = meeting([4; 5], no_pledges, [:you; 5], night: 2)
   expect remark(closed, lied, :nettle) == "You said 2 on night 1, and had 4. Off you go."
   expect remark(closed, lied, :sloe) == "You sold us a 4 as a 2. Time to settle up."
 }
@@ -52,6 +52,35 @@ test "a liar whose cards stayed hidden doesn't confess" {
   report = past_night([6, 2, 4, 4, 4], :bramble)
   expect excuse(report, :bramble) == "I was rounding!"
   expect excuse(report, :pip) is none
+}
+
+test "a caller names the accused and its claim, and the accused answers with its speed" {
+  (caller, accused, claimed) = (each(Mouse.all), each(Mouse.all), each(4, 6))
+  if caller == accused { return }
+
+  open = meeting([claimed; 5], no_pledges[..caller.seat()] + [Statement.call(accused)])
+  challenge = remark(open, [], caller) else ""
+  expect challenge.contains(accused.mention()) and challenge.contains("{claimed}")
+  expect remark(open, [], accused) == retort_line(accused, claimed == 6, 4)
+}
+
+test "the accused's answer lasts until its next turn" {
+  pledges = [Statement.pass, :pass, :call(each(Mouse.pip, Mouse.nettle)), :pass, :pass]
+  open = meeting([4; 5], pledges)
+  expect (remark(open, [], :pip) == "It really is 4. Sorry!") == pledges.has(:call(:pip))
+  expect remark(open, [], :nettle) == "Not a crumb tonight."
+  expect remark(meeting([4; 5], pledges, [:sloe; 2]), [], :pip) == "I vote for Sloe. Sorry!"
+}
+
+test "a voter brings up a lie that was called tonight" {
+  closed = meeting([4, 4, 2, 4, 4], [:call(:you), :pass, :pass, :pass, :pass], [:you; 5])
+  expect remark(closed, [], :nettle) == "You said 2 tonight, and had 4. Off you go."
+}
+
+test "a mouse who was called and stayed home doesn't take credit for the run" {
+  closed = meeting([4; 5], [:call(:pip), :pass, :pass, :pass, :pass], [:sloe; 5])
+  expect excuse(Report(closed, :sloe, [3; 4], fours), :pip) is none
+  expect excuse(Report(closed, :sloe, [0; 4], fours), :pip) == "I knew this would happen!"
 }
 
 // What the player did on one night.

@@ -93,5 +93,10 @@ pub fn commentary(game: Game) -> Text {
   if game.rolled.last() is some(face) { return "A {face}, which makes {game.rolled.sum()}." }
 
   speaker = game.council.last_speaker() else return "Night {game.council.night} falls."
-  "{speaker.title}: “{talk.remark(game.council, game.reports, speaker) else ""}”"
+  call = game.council.fresh_call() else return quotation(game, speaker)
+  "{quotation(game, speaker)} {quotation(game, call.accused)}"
+}
+
+fn quotation(game: Game, mouse: Mouse) -> Text {
+  "{mouse.title}: “{talk.remark(game.council, game.reports, mouse) else ""}”"
 }
