@@ -82,6 +82,8 @@
   .burrow { gap: 0 3px; padding: 0.8rem 4px 0.4rem }
   .air { display: none }
   .likeness { height: 21vw }
+  .exposure { width: min(4.8rem, 80%) }
+  .stamp { bottom: -0.45rem; font-size: 0.75rem }
 
   .commentary {
     grid-column: 1 / -1;

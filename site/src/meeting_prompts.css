@@ -26,6 +26,10 @@
 .stake output { min-width: 3.2rem; font-size: 1.3rem; font-weight: bold; text-align: center }
 .stake .decline { margin-left: auto }
 
+.call { display: flex; align-items: center; gap: 0.6rem }
+.call button { flex: 0 0 10.5rem; padding-inline: 0 }
+.call .aside { margin: 0; line-height: 1.15 }
+
 @media (max-width: 990px) {
   .hand { grid-template-columns: 4.2rem 1fr; padding-bottom: 0.4rem }
   .candidate { padding-block: 0.4rem }

@@ -4,7 +4,7 @@ import ./choice { Choice }
 import ./council { Council, Statement, ballot_weight }
 import ./dice
 import ./game { Game }
-import ./larder { Pledge, backer_raid, raid }
+import ./larder { Pledge, backer_raid, call_stake, raid }
 import ./mice { Mouse }
 import ./pieces { Cards, Cheese, Name }
 import ./podium { Podium }
@@ -16,7 +16,13 @@ pub view Meeting(game: Game, on.say: Statement) {
   <div class="hand">
     <Cards hand={game.hand(:you)}/>
     <p>
-      <strong>"Your secret speed is {@speed}."</strong>
+      <strong>
+        if game.council.face_up(:you) is none {
+          "Your secret speed is {@speed}."
+        } else {
+          "All can see that your speed is {@speed}."
+        }
+      </strong>
       " With {@speed} dice, you'd reach the cat "
       "{dice.percent(@speed, game.council.distance())}% of the time."
     </p>
@@ -85,6 +91,7 @@ view PledgePrompt(council: Council, on.say: Statement) {
   <ClaimsCheck total={council.total_claimed()}/>
   if @held == 0 {
     <p>"You haven't a crumb to pledge."</p>
+    <CallOffer council={council} chosen={@chosen} on.call={on.say(:call(value))}/>
     <button class="primary" on.click={on.say(:pass)}>"Pledge nothing"</button>
   } else {
     <Candidates
@@ -104,6 +111,7 @@ view PledgePrompt(council: Council, on.say: Statement) {
       "Each piece buys a vote. You pay only if your candidate bells the cat, and then you raid "
       "{backer_raid}, not {raid}. Unless one of you is sent, you count as stingy."
     </p>
+    <CallOffer council={council} chosen={@chosen} on.call={on.say(:call(value))}/>
     <button class="primary" disabled={@chosen is none} on.click={pledge()}>
       if @chosen is some(chosen) {
         "Pledge {@amount} to {chosen.title}"
@@ -112,6 +120,21 @@ view PledgePrompt(council: Council, on.say: Statement) {
       }
     </button>
   }
+}
+
+view CallOffer(council: Council, chosen: Mouse?, on.call: Mouse) {
+  <div class="call">
+    if council.may_call(:you) {
+      <button disabled={chosen is none} on.click={on.call(chosen else return)}>
+        if chosen is some(mouse) { "Call {mouse.title}'s bluff" } else { "Call a bluff" }
+      </button>
+      <p class="aside">"Win {call_stake} if it's a lie, or pay {call_stake} if not."</p>
+    } else if council.call is some(call) {
+      <p class="aside">"{call.caller.title} has made tonight's only call."</p>
+    } else {
+      <p class="aside">"You need {call_stake} cheese to call a bluff."</p>
+    }
+  </div>
 }
 
 view BallotPrompt(council: Council, on.say: Statement) {

@@ -1,7 +1,11 @@
 // On the first night of seed 1, the speeds are 4, 4, 5, 2 and 5, from left to right.
 import test_tabs { css, wait }
 import ./helpers { no_pledges, offer }
-import ./playing { choose, nights_of, open_game, proceed, said, save_elsewhere }
+import ./playing {
+  add_night, belling_seed, bramble_boasts, choose, nights_of, open_game, proceed, said,
+  save_elsewhere,
+}
+import ./mice { Mouse }
 import ./save { Save }
 
 with test_tabs
@@ -49,7 +53,7 @@ test "a pledge buys votes, and can't be more than the player holds" {
 test "the pledge prompt says what backing the runner earns" {
   tab = open_game(1, said([4; 5], [:pass, :pass]))
   expect tab.has_text(
-    css(".aside"),
+    css(".prompt > .aside"),
     "you raid 3, not 2. Unless one of you is sent, you count as stingy.",
   )
 }
@@ -80,8 +84,49 @@ test "a player with no cheese can only pledge nothing" {
   tab = open_game(1, spent + [:roll, :roll, :rest] + mauled + [:roll, :roll, :rest] + said([4; 5]))
   expect tab.texts(css(".held")) == ["7", "7", "0", "11", "7"]
   expect tab.texts(css(".panel button")) == ["Pledge nothing"]
+  expect tab.texts(css(".call")) == ["You need 2 cheese to call a bluff."]
   proceed(tab)
   expect tab.is_visible("Who bells the cat?")
+}
+
+test "the player chooses a mouse and then calls its bluff, and a reload keeps the call" {
+  tab = open_game(belling_seed, said(bramble_boasts, [offer(:sloe, 2), offer(:bramble, 1)]))
+  expect tab.is_disabled("Call a bluff") and tab.is_visible("Win 2 if it's a lie, or pay 2 if not.")
+  choose(tab, "Sloe")
+  choose(tab, "Bramble")
+  expect tab.count(css(".seat .cards")) == 0
+  tab.click("Call Bramble's bluff")
+  expect tab.texts(css(".mouse-bramble .stamp")) == ["Lied"]
+  expect tab.texts(css(".purse")) == ["1", "0", "0", "0", "2"]
+  before = tab.screen()
+  tab.reload()
+  expect tab.screen() == before
+}
+
+test "a player who has been called can't call, but may pledge all that they hold" {
+  tab = open_game(belling_seed, said([4, 3, 5, 4, 5], [:pass, :call(:you)]))
+  expect tab.texts(css(".mouse-you .stamp")) == ["Lied"]
+  expect tab.texts(css(".hand strong")) == ["All can see that your speed is 4."]
+  expect tab.texts(css(".call")) == ["Pip has made tonight's only call."]
+  for _ in 0..5 { tab.click("More cheese") }
+  choose(tab, "Sloe")
+  tab.click("Pledge 6 to Sloe")
+  expect tab.texts(css(".mouse-sloe .purse")) == ["6"]
+}
+
+test "a player who holds 2 is offered the call, and one who holds 1 is told why not" {
+  (failures, held, words) = each(
+    ([Mouse.nettle][..], "2", "Call a bluff"),
+    ([Mouse.nettle, Mouse.sloe][..], "1", "You need 2 cheese to call a bluff."),
+  )
+
+  var save = Save { seed: 243 }
+  add_night(edit save, :nettle, [(:you, offer(:nettle, 6))])
+  for runner in failures { add_night(edit save, runner) }
+  save.moves += [:rest] + said([4; 5])
+  while save.replay().council.speaker() != :you { save.moves.push(:say(:pass)) }
+  tab = open_game(243, save.moves)
+  expect tab.texts(css(".mouse-you .held")) == [held] and tab.has_text(css(".call"), words)
 }
 
 test "a ballot adds two votes, and can change who leads" {
