@@ -81,6 +81,12 @@ test "until the run, the page reads the same whatever the rivals hold" {
   expect words_shown(1, made) == words_shown(0, made)
 }
 
+test "a call gives away no cards but the accused's" {
+  moves = said([4, 6, 4, 2, 5], [:call(:you), :pass, offer(:pip, 1), :pass, :pass], [:pip; 5])
+  made = moves[..each(6, 7, 12, 15)]
+  expect words_shown(1, made) == words_shown(0, made)
+}
+
 test "a damaged save leads back to the welcome, and a new game can begin" {
   tab = open_tab("/")
   tab.store(

@@ -7,6 +7,7 @@ import ./dice { Face }
 import ./larder { Forfeit, Larder }
 import ./mice { Mouse, mouse_count }
 import ./nights { Night, last_night }
+import ./outlook { Outlook }
 import ./report { Report }
 import ./reputation { Lie, Reputation }
 
@@ -123,6 +124,11 @@ pub spec fn Game.follows(self, seed: Int) -> Bool {
 pub spec fn Game.dealt(self) -> [Hand; mouse_count] { @hands }
 
 pub fn Game.hand(self, mouse: Mouse) -> Hand { @hands[mouse.seat()] }
+
+// What a mouse knows during the meeting.
+pub fn Game.outlook(self, me: Mouse) -> Outlook {
+  Outlook { me, speed: @hand(me).speed(), council: @council, reports: @reports }
+}
 
 // A number from 0 to 1 that decides whether a rival feels like lying tonight.
 pub fn Game.whim(self, mouse: Mouse) -> F64 {

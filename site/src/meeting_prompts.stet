@@ -6,6 +6,7 @@ import ./dice
 import ./game { Game }
 import ./larder { Pledge, backer_raid, call_stake, raid }
 import ./mice { Mouse }
+import ./outlook { Outlook }
 import ./pieces { Cards, Cheese, Name }
 import ./podium { Podium }
 import ./portrait { Portrait }
@@ -34,8 +35,8 @@ pub view Meeting(game: Game, on.say: Statement) {
     } else {
       match game.council.round() {
         :claims => <ClaimPrompt council={game.council} speed={@speed} on.say={on.say(value)}/>
-        :pledges => <PledgePrompt council={game.council} on.say={on.say(value)}/>
-        :ballots => <BallotPrompt council={game.council} on.say={on.say(value)}/>
+        :pledges => <PledgePrompt outlook={game.outlook(:you)} on.say={on.say(value)}/>
+        :ballots => <BallotPrompt outlook={game.outlook(:you)} on.say={on.say(value)}/>
       }
     }
   </div>
@@ -78,24 +79,24 @@ fn claim_advice(chosen: Speed?, speed: Speed) -> Text {
   }
 }
 
-view PledgePrompt(council: Council, on.say: Statement) {
+view PledgePrompt(outlook: Outlook, on.say: Statement) {
   var chosen: Mouse? = none
   var amount = 1
-  live held = council.larder.held(:you)
+  live held = outlook.council.larder.held(:you)
 
   fn pledge() {
     on.say(:pledge(Pledge { to: @chosen else return, amount: @amount }))
   }
 
   <h2>"Whose purse will you fill?"</h2>
-  <ClaimsCheck total={council.total_claimed()}/>
+  <ClaimsCheck outlook={outlook}/>
   if @held == 0 {
     <p>"You haven't a crumb to pledge."</p>
-    <CallOffer council={council} chosen={@chosen} on.call={on.say(:call(value))}/>
+    <CallOffer council={outlook.council} chosen={@chosen} on.call={on.say(:call(value))}/>
     <button class="primary" on.click={on.say(:pass)}>"Pledge nothing"</button>
   } else {
     <Candidates
-      council={council}
+      outlook={outlook}
       offered={Mouse.all.filter(mouse => mouse != :you)}
       chosen={edit @chosen}
     />
@@ -111,7 +112,7 @@ view PledgePrompt(council: Council, on.say: Statement) {
       "Each piece buys a vote. You pay only if your candidate bells the cat, and then you raid "
       "{backer_raid}, not {raid}. Unless one of you is sent, you count as stingy."
     </p>
-    <CallOffer council={council} chosen={@chosen} on.call={on.say(:call(value))}/>
+    <CallOffer council={outlook.council} chosen={@chosen} on.call={on.say(:call(value))}/>
     <button class="primary" disabled={@chosen is none} on.click={pledge()}>
       if @chosen is some(chosen) {
         "Pledge {@amount} to {chosen.title}"
@@ -137,12 +138,12 @@ view CallOffer(council: Council, chosen: Mouse?, on.call: Mouse) {
   </div>
 }
 
-view BallotPrompt(council: Council, on.say: Statement) {
+view BallotPrompt(outlook: Outlook, on.say: Statement) {
   var chosen: Mouse? = none
 
   <h2>"Who bells the cat?"</h2>
-  <ClaimsCheck total={council.total_claimed()}/>
-  <Candidates council={council} offered={Mouse.all} chosen={edit @chosen}/>
+  <ClaimsCheck outlook={outlook}/>
+  <Candidates outlook={outlook} offered={Mouse.all} chosen={edit @chosen}/>
   <p class="aside">
     "Your ballot adds {ballot_weight} votes. A mouse who's sweating may be lying."
   </p>
@@ -155,27 +156,46 @@ view BallotPrompt(council: Council, on.say: Statement) {
   </button>
 }
 
-view ClaimsCheck(total: Int) {
+// It points only to lies that the player hasn't seen.
+view ClaimsCheck(outlook: Outlook) {
+  total = outlook.corrected_total()
+  has_seen_lie = Mouse.all.any(
+    mouse => outlook.known_speed(mouse) is some(speed) and speed != outlook.council.claim_of(mouse)
+  )
+
+  (someone, lies) = if has_seen_lie { ("Someone else", "other lies") } else { ("Someone", "lies") }
+
   <p class="check">
-    "Speeds total {total_speed}, and the claims total " <b>"{total}"</b>
+    "Speeds total {total_speed}, and the claims total "
+    if has_seen_lie { "{outlook.council.total_claimed()}, or " }
+    <b>"{total}"</b>
+    if has_seen_lie { " with the speeds you know" }
     if total > total_speed {
-      ". Someone is boasting."
+      ". {someone} is boasting."
     } else if total < total_speed {
-      ". Someone is shirking."
+      ". {someone} is shirking."
     } else {
-      ". Any lies cancel out."
+      ". Any {lies} cancel out."
     }
   </p>
 }
 
-view Candidates(council: Council, offered: [Mouse], edit chosen: Mouse?) {
+view Candidates(outlook: Outlook, offered: [Mouse], edit chosen: Mouse?) {
+  council = outlook.council
+
   <div class="candidates" role="radiogroup" aria-label="Candidates">
     for mouse in offered {
       claimed = council.claim_of(mouse) else continue
       <Choice label={mouse.title} is_chosen={@chosen == mouse} on.choose={@chosen = mouse}>
         <span class="candidate">
           <b><Name mouse={mouse}/></b>
-          <span class="odds">"{dice.percent(claimed, council.distance())}% if honest"</span>
+          <span class="odds">
+            if outlook.known_speed(mouse) is some(speed) {
+              "{dice.percent(speed, council.distance())}% with {speed} dice"
+            } else {
+              "{dice.percent(claimed, council.distance())}% if honest"
+            }
+          </span>
           <span class="tally">{council.votes(mouse).with_noun("vote", "votes")}</span>
         </span>
       </Choice>

@@ -30,8 +30,29 @@ test "the claims are added up and compared with the deck" {
     (4, "20. Any lies cancel out."),
     (5, "21. Someone is boasting."),
   )
-  tab = open_game(1, said([6, 2, 3, 5, last], [:pass, :pass]))
+  tab = open_game(1, said([6, 2, 5, 3, last], [:pass, :pass]))
   expect tab.texts(css(".check")) == ["Speeds total 20, and the claims total {verdict}"]
+}
+
+test "the total allows for the player's own lie, and for one that's been called" {
+  (claims, opening, total, verdict) = each(
+    ([4, 3, 5, 4, 5], Statement.pass, "21, or 20", "Any other lies cancel out."),
+    ([4, 3, 5, 4, 4], Statement.pass, "20, or 19", "Someone else is shirking."),
+    ([4, 3, 4, 4, 2], Statement.call(:sloe), "17, or 20", "Any other lies cancel out."),
+    ([6, 3, 5, 4, 2], Statement.call(:sloe), "20, or 22", "Someone else is boasting."),
+    ([4, 3, 6, 4, 5], Statement.call(:you), "22, or 20", "Any other lies cancel out."),
+  )
+
+  tab = open_game(belling_seed, said(claims.map(speed => Speed(speed)), [opening, :pass]))
+  expect tab.texts(css(".check"))
+    == ["Speeds total 20, and the claims total {total} with the speeds you know. {verdict}"]
+}
+
+test "the player's row and the accused's give their true odds" {
+  pledges = [Statement.pass, :pass, :call(:bramble), :pass, :pass]
+  tab = open_game(belling_seed, said([6, 2, 5, 4, 5], pledges, [:sloe; 2]))
+  expect tab.texts(css(".odds"))
+    == ["78% with 4 dice", "14% if honest", "78% with 4 dice", "78% if honest", "92% if honest"]
 }
 
 test "a pledge buys votes, and can't be more than the player holds" {

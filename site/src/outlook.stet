@@ -1,4 +1,5 @@
-// All that one mouse knows, and what it can work out from that. The only speed here is its own.
+// All that one mouse knows, and what it can work out from that. The only speeds here are its own,
+// and any that tonight's call has shown.
 import ./cards { Speed, slowest, swiftest, total_speed }
 import ./council { Council }
 import ./dice
@@ -11,6 +12,15 @@ pub data Outlook { me: Mouse, speed: Speed, council: Council, reports: List<Repo
 pub fn Outlook.others(self) -> List<Mouse> { Mouse.all.filter(mouse => mouse != @me) }
 
 pub fn Outlook.reputation(self, mouse: Mouse) -> Reputation { Reputation(@reports, mouse) }
+
+pub fn Outlook.known_speed(self, mouse: Mouse) -> Speed? {
+  if mouse == @me { @speed } else { @council.face_up(mouse)?.speed() }
+}
+
+// The total of the claims, once those that are known to be lies are put right.
+pub fn Outlook.corrected_total(self) -> Int {
+  Mouse.all.sum(mouse => @known_speed(mouse) else @council.claim_of(mouse) else 0)
+}
 
 // Another mouse's claim, less its usual exaggeration. The less it's trusted, the nearer that's
 // drawn to the average.

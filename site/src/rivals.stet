@@ -62,8 +62,7 @@ pub fn next_statement(game: Game) -> Statement? {
   me = try game.council.speaker()
   if me == :you { return none }
 
-  speed = game.hand(me).speed()
-  decide(Outlook { me, speed, council: game.council, reports: game.reports }, game.whim(me))
+  decide(game.outlook(me), game.whim(me))
 }
 
 // Two games that look the same to a rival get the same pledge or ballot from it, whatever the other
