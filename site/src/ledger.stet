@@ -1,13 +1,14 @@
-// A table of the nights so far: what each mouse claimed, and the truth wherever the player knows
-// it.
+// A table of the nights so far: each run and call, what each mouse claimed, and the truth wherever
+// the player knows it.
 import fields
 import extra/data_table
 import ./game { Game }
 import ./mice { Mouse }
 import ./nights { Night }
 import ./report { Report }
+import ./wording
 
-data Entry { night: Night, outcome: Text }
+data Entry { night: Night, outcome: Text, call: Text }
 Entry is fields.Fields
 
 pub view Ledger(game: Game) {
@@ -28,6 +29,8 @@ pub view Ledger(game: Game) {
         <Testimony game={game} report={report} mouse={mouse}/>
       } else if field == "night" {
         "Night {entry.night}"
+      } else if field == "call" {
+        <span class="challenge">{entry.call}</span>
       } else {
         {entry.outcome}
       }
@@ -39,6 +42,7 @@ fn columns() -> List<data_table.Column> {
   [
     data_table.column("night", "When", sortable: false),
     data_table.column("outcome", "The run", sortable: false),
+    data_table.column("call", "The call", sortable: false),
   ]
     + Mouse.all.map(
       mouse => data_table.column(mouse.name, mouse.title, sortable: false, has_data: false)
@@ -48,7 +52,11 @@ fn columns() -> List<data_table.Column> {
 fn entry_for(report: Report) -> Entry {
   purse = report.council.larder.purse(report.runner)
   deed = if report.is_belled { "belled it for {purse}" } else { "woke the cat" }
-  Entry { night: report.council.night, outcome: "{report.runner.title} {deed}" }
+  Entry {
+    night: report.council.night,
+    outcome: "{report.runner.title} {deed}",
+    call: wording.call_result(report),
+  }
 }
 
 view Testimony(game: Game, report: Report, mouse: Mouse) {

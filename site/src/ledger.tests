@@ -1,7 +1,8 @@
 // With seed 4, the speeds are 3, 4, 6, 4 and 3 on night 1, and 6, 3, 5, 3 and 3 on night 2.
 import test_tabs { css, open_tab }
 import ./helpers { offer }
-import ./playing { nights_of, open_game, said }
+import ./playing { add_night, nights_of, open_game, said }
+import ./save { Save }
 
 with test_tabs
 
@@ -40,4 +41,18 @@ test "the ledger gives each mouse's claim, and the purse that the runner took" {
     "Said 3 had 2, caught",
     "Said 2 hidden",
   ]
+}
+
+test "from each dawn on, the ledger says who called whom, and what was really paid" {
+  var save = Save { seed: 243 }
+  add_night(edit save, :nettle, [(:you, offer(:nettle, 6)), (:pip, :call(:sloe))], liar: :sloe)
+  add_night(edit save, :nettle)
+  add_night(edit save, :sloe, [(:you, :call(:nettle))])
+  tab = open_game(243, save.moves)
+  tab.click("Ledger")
+  expect tab.texts(css(".challenge"))
+    == ["Pip called Sloe. Sloe paid 2.", "Nobody called.", "You called Nettle. You paid 1."]
+
+  first_night = tab.texts(css(".testimony small"))
+  expect first_night[..2] == ["hidden", "hidden"] and first_night[4].ends_with("caught")
 }

@@ -30,6 +30,9 @@ pub view Run(game: Game, on.roll) {
       <b class="bad">"If it wakes,"</b>
       " the runner loses {runner_loss}, the rest lose {home_loss}, and a candle goes out."
     </p>
+    if game.council.call is some(call) {
+      <p class="stakes"><b>"Either way,"</b>" {wording.forfeit_due(call)}"</p>
+    }
     <button class="primary" disabled={not game.rolled.is_empty()} on.click={on.roll()}>
       if not game.rolled.is_empty() {
         "{min(game.rolled.sum(), game.council.distance())} of {game.council.distance()} steps…"

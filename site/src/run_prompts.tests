@@ -2,7 +2,9 @@
 // For seed 4, the speeds are 3, 4, 6, 4 and 3, and the dice are 1, 0, 0, 0, 2 and 3.
 import test_tabs { css, wait }
 import ./helpers { no_pledges, offer }
-import ./playing { nights_of, open_game, proceed, said }
+import ./mice { Mouse }
+import ./playing { add_night, belling_seed, bramble_boasts, nights_of, open_game, proceed, said }
+import ./save { Save }
 
 with test_tabs
 
@@ -44,6 +46,43 @@ test "a failure returns every pledge, costs everyone and names the liars" {
   expect tab.texts(css(".held")) == ["5", "3", "5", "5", "5"]
   expect tab.texts(css(".inquest"))
     == ["All cards are turned over. Bramble and you lied. A candle goes out, leaving 2."]
+}
+
+test "the stakes say who owes the forfeit, and the receipts show it paid" {
+  (accused, due, receipts) = each(
+    (
+      Mouse.bramble,
+      "Bramble must then pay you",
+      ["raided 3, paid 2, forfeited 2", "raided 2, won a forfeit of 2", "took the purse"],
+    ),
+    (
+      Mouse.sloe,
+      "you must then pay Sloe",
+      ["raided 3, paid 2", "raided 2, forfeited 2", "took the purse, won a forfeit of 2"],
+    ),
+  )
+
+  offers = [offer(:sloe, 2), offer(:bramble, 1), :call(accused), offer(:sloe, 2), :pass]
+  tab = open_game(belling_seed, said(bramble_boasts, offers, [:sloe; 5]))
+  expect tab.texts(css(".stakes"))[2..]
+    == ["Either way, {due} a forfeit of 2, or what's left if that's less."]
+  proceed(tab)
+  shown = tab.texts(css(".accounts small"))
+  expect shown[0] == receipts[0] and shown[2] == receipts[1] and shown[4] == receipts[2]
+}
+
+test "the receipts give just what a poor loser could pay" {
+  (runner, yours, nettles) = each(
+    (Mouse.sloe, "went hungry, forfeited 1", "went hungry, won a forfeit of 1"),
+    (Mouse.you, "mauled, had nothing to forfeit", "went hungry, won an empty forfeit"),
+  )
+
+  var save = Save { seed: 243 }
+  add_night(edit save, :nettle, [(:you, offer(:nettle, 6))])
+  add_night(edit save, :nettle)
+  add_night(edit save, runner, [(:you, :call(:nettle))])
+  shown = open_game(243, save.moves).texts(css(".accounts small"))
+  expect shown[2] == yours and shown[3] == nettles
 }
 
 test "a tied election says how it was settled" {

@@ -1,6 +1,7 @@
 // The sentences that tell how an election, a run and a game came out.
-import ./council { Council }
+import ./council { Call, Council }
 import ./game { Game }
+import ./larder { call_stake }
 import ./mice { Mouse }
 import ./report { Report }
 import ./reputation { Reputation }
@@ -35,6 +36,12 @@ pub fn election_result(council: Council) -> Text {
   }
 }
 
+pub fn forfeit_due(call: Call) -> Text {
+  forfeit = call.forfeit()
+  "{forfeit.loser.mention()} must then pay {forfeit.winner.mention()} a forfeit of {call_stake}, "
+    + "or what's left if that's less."
+}
+
 pub fn revelation(report: Report) -> Text {
   claimed = report.council.claim_of(report.runner) else panic("every runner has made a claim")
   had = report.rolled.size
@@ -47,6 +54,11 @@ pub fn revelation(report: Report) -> Text {
 
 // Why a mouse's cheese changed as it did, and what became of its pledge.
 pub fn receipt(report: Report, mouse: Mouse) -> Text {
+  for_run = run_receipt(report, mouse)
+  if forfeit_receipt(report, mouse) is some(for_call) { "{for_run}, {for_call}" } else { for_run }
+}
+
+fn run_receipt(report: Report, mouse: Mouse) -> Text {
   main = match (report.is_belled, mouse == report.runner) {
     (true, true) => "took the purse"
     (true, false) => "raided {report.council.larder.raid_by(mouse, report.runner)}"
@@ -57,6 +69,24 @@ pub fn receipt(report: Report, mouse: Mouse) -> Text {
   pledge = report.council.larder.pledge_by(mouse) else return main
   is_paid = report.is_belled and pledge.to == report.runner
   if is_paid { "{main}, paid {pledge.amount}" } else { "{main}, got {pledge.amount} back" }
+}
+
+fn forfeit_receipt(report: Report, mouse: Mouse) -> Text? {
+  (forfeit, paid) = ((try report.council.call).forfeit(), report.forfeit_paid())
+  if mouse == forfeit.loser {
+    if paid == 0 { "had nothing to forfeit" } else { "forfeited {paid}" }
+  } else if mouse == forfeit.winner {
+    if paid == 0 { "won an empty forfeit" } else { "won a forfeit of {paid}" }
+  } else {
+    none
+  }
+}
+
+// Who called whom, and what was paid.
+pub fn call_result(report: Report) -> Text {
+  call = report.council.call else return "Nobody called."
+  "{call.caller.title} called {call.accused.mention()}. "
+    + "{call.forfeit().loser.title} paid {report.forfeit_paid()}."
 }
 
 // The evidence behind a reputation.
