@@ -11,7 +11,9 @@ pub data Outlook { me: Mouse, speed: Speed, council: Council, reports: List<Repo
 
 pub fn Outlook.others(self) -> List<Mouse> { Mouse.all.filter(mouse => mouse != @me) }
 
-pub fn Outlook.reputation(self, mouse: Mouse) -> Reputation { Reputation(@reports, mouse) }
+pub fn Outlook.reputation(self, mouse: Mouse) -> Reputation {
+  Reputation(@reports, mouse).with_call(@council, mouse)
+}
 
 pub fn Outlook.known_speed(self, mouse: Mouse) -> Speed? {
   if mouse == @me { @speed } else { @council.face_up(mouse)?.speed() }
@@ -22,10 +24,17 @@ pub fn Outlook.corrected_total(self) -> Int {
   Mouse.all.sum(mouse => @known_speed(mouse) else @council.claim_of(mouse) else 0)
 }
 
+// The mice whose speeds this one doesn't know.
+fn Outlook.hidden(self) -> List<Mouse> { Mouse.all.filter(mouse => @known_speed(mouse) is none) }
+
+fn Outlook.hidden_total(self) -> Int {
+  total_speed - Mouse.all.sum(mouse => @known_speed(mouse) else 0)
+}
+
 // Another mouse's claim, less its usual exaggeration. The less it's trusted, the nearer that's
 // drawn to the average.
 fn Outlook.discounted_claim(self, mouse: Mouse) -> F64 {
-  average = F64(total_speed - @speed) / 4.0
+  average = F64(@hidden_total()) / F64(@hidden().size)
   claimed = @council.claim_of(mouse) else return average
   known = @reputation(mouse)
   average + (F64(claimed) - known.habit() - average) * (1.0 - known.suspicion())
@@ -33,10 +42,10 @@ fn Outlook.discounted_claim(self, mouse: Mouse) -> F64 {
 
 // The speeds have a known total, so any that's missing is pinned on the least trusted mice.
 pub fn Outlook.guessed_speed(self, mouse: Mouse) -> F64 {
-  if mouse == @me { return F64(@speed) }
+  if @known_speed(mouse) is some(speed) { return F64(speed) }
 
-  missing = F64(total_speed - @speed) - @others().sum(other => @discounted_claim(other))
-  all_suspicion = @others().sum(other => @reputation(other).suspicion())
+  missing = F64(@hidden_total()) - @hidden().sum(other => @discounted_claim(other))
+  all_suspicion = @hidden().sum(other => @reputation(other).suspicion())
   blame = @reputation(mouse).suspicion() / all_suspicion
   (@discounted_claim(mouse) + missing * blame).clamp(F64(slowest), F64(swiftest))
 }

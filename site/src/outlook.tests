@@ -19,3 +19,15 @@ test "a known boaster is thought slower, and a known shirker swifter" {
 test "when everyone plays slow, nobody is believed" {
   expect (nettle_hears([2; 5]).guessed_speed(:pip) - 4.0).abs() < 1e-9
 }
+
+test "a speed that's been shown is known, and the rest of the total is shared among the others" {
+  outlook = Outlook {
+    ..nettle_hears([]),
+    council: meeting([6, 4, 4, 4, 4], [:pass, :call(:bramble)]),
+  }
+
+  expect outlook.guessed_chance(:bramble) == dice.chance(4, 5)
+  expect outlook.reputation(:bramble).label() == "Boaster"
+  expect nettle_hears([6, 4, 4, 4, 4]).guessed_speed(:pip) < 3.9
+  expect (outlook.guessed_speed(:pip) - 4.0).abs() < 1e-9
+}

@@ -6,7 +6,7 @@ import ./nights { Night }
 import ./report { Report }
 import ./reputation { Reputation }
 import ./save { Save }
-import ./helpers { meeting, no_pledges, offer, past_night }
+import ./helpers { fours, meeting, no_pledges, offer, past_night }
 import ./playing { said }
 
 type Habit = shirk | boast | honest | shrewd
@@ -155,6 +155,19 @@ test "a rival counts the larger raid when it weighs a ballot for the mouse that 
 
   // Loyalty alone wouldn't outweigh Nettle's claim.
   expect choose_ballot(passed) == :nettle and choose_ballot(backed) == :you
+}
+
+test "after a call, a rival pledges and votes by the speed that was shown" {
+  (card, favorite) = each((3, Mouse.nettle), (1, Mouse.sloe))
+  var hands = copy fours
+  hands[Mouse.nettle.seat()] = Hand { first: card, second: card }
+
+  (claims, pledges) = (
+    [3, 2, 4, 6, 5].map(speed => Speed(speed)),
+    [Statement.call(:nettle), :pass, :pass, :pass, :pass],
+  )
+  expect choose_pledge(facing(meeting(claims, pledges[..1], hands: hands)))?.to == favorite
+  expect choose_ballot(facing(meeting(claims, pledges, [:you], hands: hands))) == favorite
 }
 
 test "a rival stops paying a mouse who was caught boasting" {
