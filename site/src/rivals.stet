@@ -31,6 +31,13 @@ table dread(candles: Int) -> F64 {
   else => 20.0
 }
 
+// How much of its deceit a mouse has left, once this many of its lies have been exposed.
+table brazenness(times_caught: Int) -> F64 {
+  0    => 1.0
+  1    => 0.6
+  else => 0.4
+}
+
 // A purse of this size looks full enough to the next mouse who's asked to add to it.
 const ample_purse = 5
 
@@ -87,8 +94,9 @@ fn decide(outlook: Outlook, whim: F64) -> Statement {
 
 fn choose_claim(outlook: Outlook, whim: F64) -> Speed {
   temper = temper_of(outlook.me)
-  nerve = if candles_left(outlook.reports) == 1 { 0.3 } else { 1.0 }
-  if whim >= temper.deceit * nerve { return outlook.speed }
+  daring = if candles_left(outlook.reports) == 1 { 0.3 } else { 1.0 }
+  times_caught = outlook.reputation(outlook.me).lies.size
+  if whim >= temper.deceit * daring * brazenness(times_caught) { return outlook.speed }
 
   wants_to_boast = match temper {
     :vain => true

@@ -141,6 +141,19 @@ fn facing(take council: Council, take reports: List<Report> = []) -> Outlook {
   Outlook { me: council.speaker() else panic("it's closed"), speed: 2, council, reports }
 }
 
+// On how many of 1,000 evenly spread whims a rival with a speed of 4 lies.
+fn lies_told(me: Mouse, reports: [Report]) -> Int {
+  outlook = Outlook { me, speed: 4, council: meeting([]), reports }
+  List.filled_by(1000, at => choose_claim(outlook, F64(at + 1) / 1001.0)).count(said => said != 4)
+}
+
+test "a rival who has been caught lying lies less often, but never stops" {
+  me = each(Mouse.bramble, :pip, :nettle, :sloe)
+  (caught, unseen) = (past_night([6; 5], me), past_night([6; 5], :you))
+  expect lies_told(me, [unseen]) == lies_told(me, [])
+  expect 0 < lies_told(me, List.filled(6, caught)) < lies_told(me, [caught]) < lies_told(me, [])
+}
+
 test "a rival backs the swiftest claim" {
   expect choose_pledge(facing(meeting([2, 4, 4, 6, 4]))) == Pledge { to: :nettle, amount: 2 }
   expect choose_ballot(facing(meeting([2, 4, 4, 6, 4], no_pledges))) == :nettle
