@@ -15,6 +15,13 @@ const deck: [Card; 10] = [1, 1, 1, 2, 2, 2, 2, 3, 3, 3]
 
 pub fn Hand.speed(self) -> Speed { @first + @second }
 
+// How many of the deck's 45 pairs of cards make a speed.
+pub table pairs_making(speed: Speed) -> Int {
+  2 or 6 => 3
+  3 or 5 => 12
+  else   => 15
+}
+
 pub fn deal(edit rng: Rng) -> [Hand; mouse_count] {
   claim result.sum(hand => hand.speed()) == total_speed
 
@@ -41,4 +48,11 @@ test "every deal uses the whole deck, so its speeds add up to 20" (seed: Int) {
   dealt = hands.map(hand => hand.first) + hands.map(hand => hand.second)
   expect dealt.sorted() == [1, 1, 1, 2, 2, 2, 2, 3, 3, 3]
   expect hands.sum(hand => hand.speed()) == total_speed
+}
+
+test "the pairs that make each speed are those of the deck" {
+  speed = each(2..=6)
+  var pairs = 0
+  for at, first in deck { pairs += deck[..at].count(second => first + second == speed) }
+  expect pairs_making(speed) == pairs
 }

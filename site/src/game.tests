@@ -157,19 +157,26 @@ test "most liars sweat, and few honest mice do" {
   expect 260 <= lying <= 340 and 45 <= honest <= 105
 }
 
-test "a rival says the same, whatever cards are slipped to another mouse" {
-  var game = Game(each(0..20))
-  while game.council.speaker() is some(speaker) {
-    said = rivals.next_statement(game)
-    for other in Mouse.all.filter(mouse => mouse != speaker) {
-      for (first, second) in [(1, 1), (1, 2), (2, 2), (3, 2), (3, 3)] {
-        var rigged = copy game
-        rigged.hands[other.seat()] = Hand { first, second }
-        expect rivals.next_statement(rigged) == said
+test "a rival says the same, whatever hidden cards are slipped to another mouse" {
+  var calls = 0
+  for seed in 0..40 {
+    var game = Game(seed)
+    while game.council.speaker() is some(speaker) {
+      said = rivals.next_statement(game)
+      if said is some(:call(_)) { calls += 1 }
+      for other in game.outlook(speaker).others() {
+        if game.council.face_up(other) is not none { continue }
+        for (first, second) in [(1, 1), (1, 2), (2, 2), (3, 2), (3, 3)] {
+          var rigged = copy game
+          rigged.hands[other.seat()] = Hand { first, second }
+          expect rivals.next_statement(rigged) == said
+        }
       }
-    }
 
-    by_the_player = [Statement.declare(4), :pass, :vote(:pip)][Int(game.council.round())]
-    expect game.play(:say(said else by_the_player))
+      by_the_player = [Statement.declare(4), :pass, :vote(:pip)][Int(game.council.round())]
+      expect game.play(:say(said else by_the_player))
+    }
   }
+
+  expect calls > 0
 }

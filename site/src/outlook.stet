@@ -1,6 +1,6 @@
 // All that one mouse knows, and what it can work out from that. The only speeds here are its own,
 // and any that tonight's call has shown.
-import ./cards { Speed, slowest, swiftest, total_speed }
+import ./cards { Speed, pairs_making, slowest, swiftest, total_speed }
 import ./council { Council }
 import ./dice
 import ./mice { Mouse }
@@ -57,4 +57,34 @@ pub fn Outlook.guessed_chance(self, mouse: Mouse) -> F64 {
   low = dice.chance(whole, @council.distance())
   high = dice.chance(whole + 1, @council.distance())
   low + (high - low) * (guess - F64(whole))
+}
+
+// The chance that a hidden mouse's claim is a lie. Each way that the hidden speeds could make up
+// their total is weighed by how often it's dealt, and by how well it explains the claims.
+pub fn Outlook.chance_of_lie(self, mouse: Mouse) -> F64 {
+  claimed = @council.claim_of(mouse) else panic("only a claim can be doubted")
+  own = @weigh_totals([mouse])
+  rest = @weigh_totals(@hidden().filter(other => other != mouse))
+
+  var weights = 0.0
+  for speed in slowest..=swiftest { weights += own[speed] * rest[@hidden_total() - speed] }
+  1.0 - own[claimed] * rest[@hidden_total() - claimed] / weights
+}
+
+// Item n is the weight of all the ways that these mice's speeds could add up to n.
+fn Outlook.weigh_totals(self, mice: [Mouse]) -> List<F64> {
+  var totals: List<F64> = [1.0]
+  for mouse in mice {
+    claimed = @council.claim_of(mouse) else panic("everyone claims before anyone calls")
+    known = @reputation(mouse)
+    var with_mouse = List.filled(totals.size + swiftest, 0.0)
+    for speed in slowest..=swiftest {
+      weight = F64(pairs_making(speed)) * known.likelihood(claimed, speed)
+      for total, so_far in totals { with_mouse[total + speed] += so_far * weight }
+    }
+
+    totals = with_mouse
+  }
+
+  totals
 }

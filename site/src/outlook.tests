@@ -31,3 +31,27 @@ test "a speed that's been shown is known, and the rest of the total is shared am
   expect nettle_hears([6, 4, 4, 4, 4]).guessed_speed(:pip) < 3.9
   expect (outlook.guessed_speed(:pip) - 4.0).abs() < 1e-9
 }
+
+test "the chance of a lie is what going through every deal gives" (
+  claims: [Speed; 5],
+  earlier: [Speed; 5],
+  speed: Speed,
+) {
+  outlook = Outlook { ..nettle_hears(claims, [past_night(earlier, :you, is_belled: false)]), speed }
+  var every_deal = 0.0, where_pip_lied = 0.0
+  for deal in 0..625 {
+    speeds = [1, 5, 25, 125].map(place => Speed(2 + deal / place % 5))
+    if speeds.sum() + speed != 20 { continue }
+
+    var weight = 1.0
+    for at, mouse in outlook.others() {
+      weight *= F64(pairs_making(speeds[at]))
+        * outlook.reputation(mouse).likelihood(claims[mouse.seat()], speeds[at])
+    }
+
+    every_deal += weight
+    if speeds[1] != claims[1] { where_pip_lied += weight }
+  }
+
+  expect (outlook.chance_of_lie(:pip) - where_pip_lied / every_deal).abs() < 1e-9
+}

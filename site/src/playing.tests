@@ -86,7 +86,7 @@ pub fn attend_meeting(tab: BrowserTab) {
   choose(tab, "Speed 6")
   proceed(tab)
   tab.click("Pledge nothing")
-  wait(5s)
+  wait(7s)
   choose(tab, "Sloe")
   proceed(tab)
 }

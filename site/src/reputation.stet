@@ -72,6 +72,15 @@ pub fn Reputation.suspicion(self) -> F64 {
   doubts / (doubts + 2.0 + F64(@truths))
 }
 
+// How likely the mouse seems to claim `claimed` if its speed is `speed`. It's expected to lie the
+// way that it has before, and has about two boasts and two shirks to choose from.
+pub fn Reputation.likelihood(self, claimed: Speed, speed: Speed) -> F64 {
+  if claimed == speed { return 1.0 - @suspicion() }
+
+  alike = @lies.count(lie => lie.is_boast() == (claimed > speed))
+  @suspicion() * F64(alike + 1) / F64(@lies.size + 2) / 2.0
+}
+
 // How much the mouse tends to add to its speed. One night alone counts for half.
 pub fn Reputation.habit(self) -> F64 {
   F64(@lies.sum(lie => lie.claimed - lie.had)) / F64(@truths + @lies.size + 1)

@@ -1,4 +1,5 @@
-// How a rival claims, pledges and votes. Each choice is made from its Outlook, and never the Game.
+// How a rival claims, pledges, calls and votes. Each choice is made from its Outlook, and never the
+// Game.
 import ./cards { Speed, slowest, swiftest }
 import ./council { Statement, ballot_weight }
 import ./dice
@@ -9,12 +10,13 @@ import ./outlook { Outlook }
 import ./reputation { exposed_lie }
 
 // `deceit` is how often a mouse tries a lie, and `generosity` is its usual pledge. `spite` weighs
-// its grudges, and `envy` the cheese by which another mouse would lead it.
-table Temper | deceit: F64 | generosity: Int | spite: F64 | envy: F64 {
-  vain       | 0.65        | 2               | 0.6        | 0.15
-  timid      | 0.65        | 1               | 0.4        | 0.1
-  stern      | 0.1         | 2               | 1.2        | 0.15
-  sly        | 0.55        | 2               | 0.6        | 0.3
+// its grudges, and `envy` the cheese by which another mouse would lead it. `certainty` is how
+// sure of a lie it must be to call it.
+table Temper | deceit: F64 | generosity: Int | spite: F64 | envy: F64 | certainty: F64 {
+  vain       | 0.65        | 2               | 0.6        | 0.15      | 0.88
+  timid      | 0.65        | 1               | 0.4        | 0.1       | 0.94
+  stern      | 0.1         | 2               | 1.2        | 0.15      | 0.92
+  sly        | 0.55        | 2               | 0.6        | 0.3       | 0.92
 }
 
 table temper_of(mouse: Mouse) -> Temper {
@@ -72,9 +74,9 @@ pub fn next_statement(game: Game) -> Statement? {
   decide(game.outlook(me), game.whim(me))
 }
 
-// Two games that look the same to a rival get the same pledge or ballot from it, whatever the other
-// mice hold and whatever the dice will be. They get the same claim too, whatever the others hold,
-// if they have the same seed or happen to give it the same whim.
+// Two games that look the same to a rival get the same pledge, call or ballot from it, whatever the
+// other mice hold and whatever the dice will be. They get the same claim too, whatever the others
+// hold, if they have the same seed or happen to give it the same whim.
 pub proof fn rivals_never_peek(a: Game, b: Game, rival: Mouse) {
   require a.council.speaker() == rival and a.hand(rival) == b.hand(rival)
   require identical(a.council, b.council) and identical(a.reports, b.reports)
@@ -87,6 +89,7 @@ pub proof fn rivals_never_peek(a: Game, b: Game, rival: Mouse) {
 fn decide(outlook: Outlook, whim: F64) -> Statement {
   match outlook.council.round() {
     :claims => :declare(choose_claim(outlook, whim))
+    :pledges if choose_call(outlook) is some(accused) => :call(accused)
     :pledges => if choose_pledge(outlook) is some(pledge) { :pledge(pledge) } else { :pass }
     :ballots => :vote(choose_ballot(outlook))
   }
@@ -106,6 +109,13 @@ fn choose_claim(outlook: Outlook, whim: F64) -> Speed {
   }
 
   if wants_to_boast { min(outlook.speed + 2, swiftest) } else { max(outlook.speed - 2, slowest) }
+}
+
+fn choose_call(outlook: Outlook) -> Mouse? {
+  if not outlook.council.may_call(outlook.me) { return none }
+
+  suspect = try outlook.others().max_by(mouse => outlook.chance_of_lie(mouse))
+  if outlook.chance_of_lie(suspect) >= temper_of(outlook.me).certainty { suspect } else { none }
 }
 
 // What it's worth to this mouse, in cheese, for `runner` to go.

@@ -18,8 +18,7 @@ type Voting = as_nettle | for_swiftest
 data Player { habit: Habit, pledges: Pledging, votes: Voting }
 
 fn player_says(game: Game, player: Player) -> Statement {
-  speed = game.hand(:you).speed()
-  outlook = Outlook { me: :you, speed, council: game.council, reports: game.reports }
+  (speed, outlook) = (game.hand(:you).speed(), game.outlook(:you))
   is_good_bet = dice.chance(speed, game.council.distance()) >= 0.75
   by_looks = outlook.others().sorted_by(mouse => outlook.guessed_speed(mouse))
   (slowest_rival, swiftest_rival) = (by_looks[0], by_looks[3])
@@ -31,7 +30,7 @@ fn player_says(game: Game, player: Player) -> Statement {
     (:pledges, _) if game.council.larder.held(:you) == 0 => :pass
     (:pledges, _) => match player.pledges {
       :nothing => :pass
-      :as_nettle => decide(outlook, 1.0)
+      :as_nettle => if choose_pledge(outlook) is some(pledge) { :pledge(pledge) } else { :pass }
       :one_to_slowest => offer(slowest_rival, 1)
       :one_to_swiftest => offer(swiftest_rival, 1)
     }
@@ -111,7 +110,7 @@ test "of players who never pledge, the honest and the shrewd are level, and beat
   set_time_limit(120s)
 
   (shirk, boast, honest, shrewd) = (wins(:shirk), wins(:boast), wins(:honest), wins(:shrewd))
-  expect 0 < shirk < 50 and [boast, honest, shrewd].all(won => 100 <= won <= 1000)
+  expect 0 < shirk < 50 and 0 < boast < 100 and [honest, shrewd].all(won => 100 <= won <= 1000)
   expect (shrewd - honest).abs() <= margin
   expect min(honest, shrewd) > max(shirk, boast) + margin
 }
@@ -121,7 +120,7 @@ test "of players who pledge, the honest and the shrewd are level, and a shirker 
 
   (shirk, boast) = (wins(:shirk, pledges: :as_nettle), wins(:boast, pledges: :as_nettle))
   (honest, shrewd) = (wins(:honest, pledges: :as_nettle), wins(:shrewd, pledges: :as_nettle))
-  expect shirk < 50 and [boast, honest, shrewd].all(won => 100 <= won <= 1000)
+  expect shirk < 50 and 0 < boast < 100 and [honest, shrewd].all(won => 100 <= won <= 1000)
   expect (shrewd - honest).abs() <= margin
   expect min(honest, shrewd) > max(shirk, boast) + margin
 }
@@ -168,6 +167,27 @@ test "a rival counts the larger raid when it weighs a ballot for the mouse that 
 
   // Loyalty alone wouldn't outweigh Nettle's claim.
   expect choose_ballot(passed) == :nettle and choose_ballot(backed) == :you
+}
+
+test "a rival calls a known boaster when the total points to it, and not when the claims add up" {
+  (boaster, claims) = each((Mouse.you, [2, 4, 6, 5, 5]), (Mouse.sloe, [2, 4, 5, 5, 6]))
+  tonight = meeting(claims.map(speed => Speed(speed)))
+  caught = List.filled(2, past_night([6; 5], boaster))
+  expect decide(Outlook { ..facing(tonight, caught), speed: 5 }, 0.0) == :call(boaster)
+  expect choose_call(facing(meeting([2, 4, 6, 4, 4]), caught)) is none
+  expect choose_call(facing(tonight)) is none
+}
+
+test "against an honest player, rivals make one to three calls a game, and most are right" {
+  player = Player { habit: :honest, pledges: :one_to_swiftest, votes: :for_swiftest }
+  reports = List.filled_by(500, seed => play_out(seed, player)).flat_map(game => game.reports)
+  calls = reports.filter_map(report => report.council.call)
+  expect 500 <= calls.size <= 1500
+  expect 60 <= 100 * calls.count(call => call.is_right()) / calls.size <= 95
+  for mouse in Mouse.all {
+    expect calls.any(call => call.accused == mouse)
+    expect calls.any(call => call.caller == mouse) == (mouse != :you)
+  }
 }
 
 test "after a call, a rival pledges and votes by the speed that was shown" {
