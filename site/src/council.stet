@@ -108,6 +108,11 @@ pub fn Council.face_up(self, mouse: Mouse) -> Hand? {
   if @call is some(call) and call.accused == mouse { call.hand } else { none }
 }
 
+// Whether a mouse with this speed would earn the reward for nerve by belling the cat.
+pub fn Council.is_uncalled_boast(self, mouse: Mouse, speed: Speed) -> Bool {
+  @face_up(mouse) is none and @claim_of(mouse) is some(claimed) and claimed > speed
+}
+
 // Tonight's call, if nobody has spoken since.
 pub fn Council.fresh_call(self) -> Call? {
   call = try @call

@@ -48,8 +48,9 @@ spec fn failures(reports: [Report]) -> Int { reports.count(report => not report.
 // The larder that a night should leave, going by the cards that were dealt.
 spec fn settlement(council: Council, hands: [Hand; mouse_count], rolled: [Face]) -> Larder {
   runner = council.leader()
+  is_boast = council.claim_of(runner) is some(claimed) and claimed > hands[runner.seat()].speed()
   settled = if rolled.sum() >= council.distance() {
-    council.larder.after_success(runner)
+    council.larder.after_success(runner, has_nerve: is_boast and council.call?.accused != runner)
   } else {
     council.larder.after_failure(runner)
   }
@@ -125,7 +126,7 @@ pub spec fn Game.dealt(self) -> [Hand; mouse_count] { @hands }
 
 pub fn Game.hand(self, mouse: Mouse) -> Hand { @hands[mouse.seat()] }
 
-// What a mouse knows during the meeting.
+// What a mouse knows, until the run ends.
 pub fn Game.outlook(self, me: Mouse) -> Outlook {
   Outlook { me, speed: @hand(me).speed(), council: @council, reports: @reports }
 }

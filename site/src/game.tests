@@ -28,7 +28,8 @@ test "a run rolls the true speed, settles the cheese and exposes the right cards
   expect report.exaggeration(:pip) == 4 - game.hand(:pip).speed()
   expect known.all(mouse => game.known_hand(report, mouse) == game.hand(mouse))
   if report.rolled.sum() >= 5 {
-    expect held == [8, 10, 8, 8, 8] and known == [:pip, :you]
+    pips = if game.hand(:pip).speed() < 4 { 12 } else { 10 }
+    expect held == [8, pips, 8, 8, 8] and known == [:pip, :you]
   } else {
     expect held == [5, 3, 5, 5, 5] and known.size == 5
   }
@@ -98,6 +99,27 @@ test "the seventh night's forfeit can win the game" {
 
   add_night(edit save, :sloe, [(:you, said)], liar: :bramble)
   expect cheese_in(save.replay()) == cheese and save.replay().winners() == [winner]
+}
+
+test "a runner takes 2 for nerve only if it boasted and wasn't called, and a lie counts once" {
+  (claimed, said, cheese, lies) = each(
+    (6, Statement.pass, [11, 8, 8, 7, 8], 1),
+    (5, Statement.pass, [11, 8, 8, 7, 8], 1),
+    (4, Statement.pass, [9, 8, 8, 7, 8], 0),
+    (3, Statement.pass, [9, 8, 8, 7, 8], 1),
+    (6, Statement.call(:bramble), [7, 8, 10, 7, 8], 1),
+    (6, Statement.call(:pip), [11, 10, 6, 7, 8], 1),
+  )
+
+  pledges = [:pass, offer(:bramble, 1), said, offer(:bramble, 2), :pass]
+  game = first_dawn(belling_seed, [claimed, 3, 4, 4, 5], pledges, :bramble)
+  expect cheese_in(game) == cheese and game.reputation(:bramble).lies.size == lies
+}
+
+test "a boaster who stays home, or wakes the cat, takes nothing for nerve" {
+  at_home = first_dawn(belling_seed, bramble_boasts, [:pass; 5], :sloe)
+  mauled = first_dawn(waking_seed, bramble_boasts, [:pass; 5], :bramble)
+  expect cheese_in(at_home) == [8, 8, 8, 8, 6] and cheese_in(mauled) == [3, 5, 5, 5, 5]
 }
 
 test "the third failure ends the game, and nobody wins" {

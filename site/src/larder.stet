@@ -9,6 +9,9 @@ pub const starting_cheese = 6
 pub const raid = 2
 pub const backer_raid = 3
 
+// A runner whose boast comes off takes this from the pantry, besides its purse.
+pub const nerve_reward = 2
+
 // A failed run costs each mouse who stayed home the first of these, and the runner the second.
 pub const home_loss = 1
 pub const runner_loss = 3
@@ -81,12 +84,13 @@ pub fn Larder.raid_by(self, mouse: Mouse, runner: Mouse) -> Int {
 }
 
 // The larder once `runner` has belled the cat.
-pub fn Larder.after_success(self, runner: Mouse) -> Larder {
+pub fn Larder.after_success(self, runner: Mouse, has_nerve: Bool = false) -> Larder {
+  spec for_nerve = if has_nerve { 2 } else { 0 }
   claim every mouse: Mouse { result.pledge_by(mouse) is none }
 
   // Each pledge to the runner is paid in full, and every other is returned. Only the runner's
   // backers get the larger raid, whatever they pledged.
-  claim result.held(runner) == @held(runner) + @purse(runner)
+  claim result.held(runner) == @held(runner) + @purse(runner) + for_nerve
   claim every mouse: Mouse {
     if mouse != runner {
       if @pledge_by(mouse) is some(pledge) and pledge.to == runner {
@@ -99,12 +103,12 @@ pub fn Larder.after_success(self, runner: Mouse) -> Larder {
 
   // No cheese is lost or made on its way to the runner. The pantry gives one more for each backer.
   spec backers = Mouse.all.count(mouse => @pledge_by(mouse)?.to == runner)
-  claim Mouse.all.sum(mouse => result.held(mouse) - @held(mouse)) == 4 * 2 + backers
+  claim Mouse.all.sum(mouse => result.held(mouse) - @held(mouse)) == 4 * 2 + backers + for_nerve
 
   var cheese = @cheese
   for seat, mouse in Mouse.all {
     cheese[seat] += if mouse == runner {
-      @purse(runner)
+      @purse(runner) + (if has_nerve { nerve_reward } else { 0 })
     } else {
       @raid_by(mouse, runner) - @promised(mouse, runner)
     }

@@ -103,7 +103,7 @@ test "a player with no cheese can only pledge nothing" {
   spent = said([4; 5], [:pass, :pass, offer(:nettle, 6), :pass, :pass], [:nettle; 5])
   mauled = said([4; 5], no_pledges, [:you; 5])
   tab = open_game(1, spent + [:roll, :roll, :rest] + mauled + [:roll, :roll, :rest] + said([4; 5]))
-  expect tab.texts(css(".held")) == ["7", "7", "0", "11", "7"]
+  expect tab.texts(css(".held")) == ["7", "7", "0", "13", "7"]
   expect tab.texts(css(".panel button")) == ["Pledge nothing"]
   expect tab.texts(css(".call")) == ["You need 2 cheese to call a bluff."]
   proceed(tab)

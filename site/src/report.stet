@@ -63,9 +63,14 @@ pub fn Report.exaggeration(self, mouse: Mouse) -> Int? {
   claimed - hand.speed()
 }
 
+// Whether the runner's boast came off.
+pub fn Report.has_nerve(self) -> Bool {
+  @is_belled and @shown_by(@runner) is some(hand) and @council.is_uncalled_boast(@runner, hand.speed())
+}
+
 fn Report.larder_after_run(self) -> Larder {
   if @is_belled {
-    @council.larder.after_success(@runner)
+    @council.larder.after_success(@runner, has_nerve: @has_nerve())
   } else {
     @council.larder.after_failure(@runner)
   }

@@ -4,7 +4,7 @@ import ./cards { Speed, slowest, swiftest }
 import ./council { Statement, ballot_weight }
 import ./dice
 import ./game { Game, candles_left }
-import ./larder { Pledge, home_loss, runner_loss }
+import ./larder { Pledge, home_loss, nerve_reward, runner_loss }
 import ./mice { Mouse }
 import ./outlook { Outlook }
 import ./reputation { exposed_lie }
@@ -121,7 +121,8 @@ fn choose_call(outlook: Outlook) -> Mouse? {
 // What it's worth to this mouse, in cheese, for `runner` to go.
 fn worth(outlook: Outlook, runner: Mouse) -> F64 {
   (me, larder) = (outlook.me, outlook.council.larder)
-  gain = if runner == me { larder.purse(me) } else { larder.raid_by(me, runner) }
+  for_nerve = if outlook.council.is_uncalled_boast(me, outlook.speed) { nerve_reward } else { 0 }
+  gain = if runner == me { larder.purse(me) + for_nerve } else { larder.raid_by(me, runner) }
   loss = if runner == me { runner_loss } else { home_loss }
   chance = outlook.guessed_chance(runner)
   chance * F64(gain) - (1.0 - chance) * (F64(loss) + dread(candles_left(outlook.reports)))

@@ -110,7 +110,7 @@ test "of players who never pledge, the honest and the shrewd are level, and beat
   set_time_limit(120s)
 
   (shirk, boast, honest, shrewd) = (wins(:shirk), wins(:boast), wins(:honest), wins(:shrewd))
-  expect 0 < shirk < 50 and 0 < boast < 100 and [honest, shrewd].all(won => 100 <= won <= 1000)
+  expect shirk < 50 and 0 < boast < 100 and [honest, shrewd].all(won => 100 <= won <= 1000)
   expect (shrewd - honest).abs() <= margin
   expect min(honest, shrewd) > max(shirk, boast) + margin
 }
@@ -167,6 +167,15 @@ test "a rival counts the larger raid when it weighs a ballot for the mouse that 
 
   // Loyalty alone wouldn't outweigh Nettle's claim.
   expect choose_ballot(passed) == :nettle and choose_ballot(backed) == :you
+}
+
+test "a rival counts its nerve when it weighs going itself, unless it's been called" {
+  honest = facing(meeting([2, 4, 4, 6, 4], no_pledges))
+  boasting = facing(meeting([4, 4, 4, 6, 4], no_pledges))
+  called = facing(meeting([4, 4, 4, 6, 4], [:pass, :call(:bramble), :pass, :pass, :pass]))
+  extra = worth(boasting, :bramble) - worth(honest, :bramble)
+  expect (extra - 2.0 * dice.chance(2, 5)).abs() < 1e-9
+  expect worth(called, :bramble) == worth(honest, :bramble)
 }
 
 test "a rival calls a known boaster when the total points to it, and not when the claims add up" {

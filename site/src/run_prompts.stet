@@ -23,8 +23,9 @@ pub view Run(game: Game, on.roll) {
     </Podium>
     <p class="stakes">
       <b class="good">"If the cat is belled,"</b>
-      " the runner takes a purse of {game.council.larder.purse(@runner)}, "
-      "any backers raid the pantry for {backer_raid} each, and the rest for {raid}."
+      " the runner takes a purse of {game.council.larder.purse(@runner)}"
+      {wording.nerve_at_stake(game.outlook(:you))}
+      ", any backers raid the pantry for {backer_raid} each, and the rest for {raid}."
     </p>
     <p class="stakes">
       <b class="bad">"If it wakes,"</b>

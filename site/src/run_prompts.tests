@@ -5,6 +5,7 @@ import ./helpers { no_pledges, offer }
 import ./mice { Mouse }
 import ./playing { add_night, belling_seed, bramble_boasts, nights_of, open_game, proceed, said }
 import ./save { Save }
+import ./council { Statement }
 
 with test_tabs
 
@@ -16,7 +17,8 @@ test "a success pays the runner's pledges in full and returns the rest" {
   expect tab.is_visible("Pip must go.") and tab.is_visible("Elected with 18 votes.")
   expect tab.has_text(
     css(".panel"),
-    "a purse of 8, any backers raid the pantry for 3 each, and the rest for 2.",
+    "a purse of 8 (plus 2 for nerve, if it boasted), "
+      + "any backers raid the pantry for 3 each, and the rest for 2.",
   )
   tab.click("Hand Pip the bell")
   expect tab.is_disabled("2 of 5 steps…")
@@ -25,15 +27,15 @@ test "a success pays the runner's pledges in full and returns the rest" {
   expect tab.has_text(css(".revelation"), "The dice made 8, and 5 were needed.")
   expect tab.texts(css(".accounts small")) == [
     "raided 3, paid 6",
-    "took the purse, got 2 back",
+    "took the purse and 2 for nerve, got 2 back",
     "raided 3, paid 2",
     "raided 2, got 3 back",
     "raided 2",
   ]
-  expect tab.texts(css(".accounts b")) == ["−3", "+8", "+1", "+2", "+2"]
-  expect tab.texts(css(".held")) == ["3", "14", "7", "8", "8"]
+  expect tab.texts(css(".accounts b")) == ["−3", "+10", "+1", "+2", "+2"]
+  expect tab.texts(css(".held")) == ["3", "16", "7", "8", "8"]
   tab.click("On to night 2")
-  expect tab.texts(css(".held")) == ["3", "14", "7", "8", "8"]
+  expect tab.texts(css(".held")) == ["3", "16", "7", "8", "8"]
   expect tab.texts(css(".purse")) == ["0"; 5]
 }
 
@@ -69,6 +71,21 @@ test "the stakes say who owes the forfeit, and the receipts show it paid" {
   proceed(tab)
   shown = tab.texts(css(".accounts small"))
   expect shown[0] == receipts[0] and shown[2] == receipts[1] and shown[4] == receipts[2]
+}
+
+test "the stakes promise or rule out nerve only by what the player knows" {
+  (runner, claimed, opening, extra) = each(
+    (Mouse.nettle, 6, Statement.pass, " (plus 2 for nerve, if it boasted)"),
+    (Mouse.nettle, 4, Statement.pass, " (plus 2 for nerve, if it boasted)"),
+    (Mouse.nettle, 2, Statement.pass, ""),
+    (Mouse.nettle, 6, Statement.call(:nettle), ""),
+    (Mouse.you, 5, Statement.call(:nettle), " (plus 2 for nerve)"),
+    (Mouse.you, 5, Statement.call(:you), ""),
+    (Mouse.you, 4, Statement.pass, ""),
+  )
+
+  tab = open_game(belling_seed, said([claimed; 5], [opening] + no_pledges[1..], [runner; 5]))
+  expect tab.has_text(css(".panel"), "a purse of 0{extra}, any backers")
 }
 
 test "the receipts give just what a poor loser could pay" {

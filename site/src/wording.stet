@@ -1,8 +1,10 @@
 // The sentences that tell how an election, a run and a game came out.
+import ./cards { slowest }
 import ./council { Call, Council }
 import ./game { Game }
-import ./larder { call_stake }
+import ./larder { call_stake, nerve_reward }
 import ./mice { Mouse }
+import ./outlook { Outlook }
 import ./report { Report }
 import ./reputation { Reputation }
 import ./talk
@@ -36,6 +38,14 @@ pub fn election_result(council: Council) -> Text {
   }
 }
 
+// What the runner may take besides its purse. That reads the same whatever a rival is hiding.
+pub fn nerve_at_stake(outlook: Outlook) -> Text {
+  runner = outlook.council.leader()
+  known = outlook.known_speed(runner)
+  if not outlook.council.is_uncalled_boast(runner, known else slowest) { return "" }
+  " (plus {nerve_reward} for nerve{if known is none { ", if it boasted" } else { "" }})"
+}
+
 pub fn forfeit_due(call: Call) -> Text {
   forfeit = call.forfeit()
   "{forfeit.loser.mention()} must then pay {forfeit.winner.mention()} a forfeit of {call_stake}, "
@@ -60,6 +70,7 @@ pub fn receipt(report: Report, mouse: Mouse) -> Text {
 
 fn run_receipt(report: Report, mouse: Mouse) -> Text {
   main = match (report.is_belled, mouse == report.runner) {
+    (true, true) if report.has_nerve() => "took the purse and {nerve_reward} for nerve"
     (true, true) => "took the purse"
     (true, false) => "raided {report.council.larder.raid_by(mouse, report.runner)}"
     (false, true) => "mauled"
