@@ -65,7 +65,9 @@ pub fn Report.exaggeration(self, mouse: Mouse) -> Int? {
 
 // Whether the runner's boast came off.
 pub fn Report.has_nerve(self) -> Bool {
-  @is_belled and @shown_by(@runner) is some(hand) and @council.is_uncalled_boast(@runner, hand.speed())
+  @is_belled
+    and @shown_by(@runner) is some(hand)
+    and @council.is_uncalled_boast(@runner, hand.speed())
 }
 
 fn Report.larder_after_run(self) -> Larder {

@@ -9,13 +9,34 @@ import ./save { Save }
 import ./helpers { fours, meeting, no_pledges, offer, past_night }
 import ./playing { said }
 
-type Habit = shirk | boast | honest | shrewd
+// A bold player boasts by 1 when it's swift, until it's caught.
+type Habit = shirk | boast | honest | shrewd | bold
 
 // The swiftest and the slowest are the rivals who look so to the player.
 type Pledging = nothing | as_nettle | one_to_slowest | one_to_swiftest
 type Voting = as_nettle | for_swiftest
+type Calling = nobody | on_evidence | at_random | bramble
 
-data Player { habit: Habit, pledges: Pledging, votes: Voting }
+data Player { habit: Habit, pledges: Pledging, votes: Voting, calls: Calling = :nobody }
+
+// Whether a mouse is sweating, and has made the kind of claim that would put the total out.
+fn looks_guilty(game: Game, mouse: Mouse) -> Bool {
+  claimed = game.council.claim_of(mouse) else return false
+  excess = game.outlook(:you).corrected_total() - 20
+  game.is_sweating(mouse) and ((excess > 0 and claimed >= 4) or (excess < 0 and claimed <= 4))
+}
+
+fn player_calls(game: Game, calling: Calling) -> Mouse? {
+  if not game.council.may_call(:you) { return none }
+
+  rivals = Mouse.all.filter(mouse => mouse != :you)
+  match calling {
+    :nobody => none
+    :on_evidence => rivals.first_where(mouse => looks_guilty(game, mouse))
+    :at_random => rivals[(4.0 * game.whim(:you)).floor().to_int_clamped(0, 3)]
+    :bramble => Mouse.bramble
+  }
+}
 
 fn player_says(game: Game, player: Player) -> Statement {
   (speed, outlook) = (game.hand(:you).speed(), game.outlook(:you))
@@ -27,6 +48,11 @@ fn player_says(game: Game, player: Player) -> Statement {
     (:claims, :boast) => :declare(6)
     (:claims, :honest) => :declare(speed)
     (:claims, :shrewd) => :declare(if is_good_bet { max(speed, 5) } else { speed })
+    (:claims, :bold) => {
+      will_boast = is_good_bet and outlook.reputation(:you).lies.is_empty()
+      :declare(if will_boast { min(speed + 1, 6) } else { speed })
+    }
+    (:pledges, _) if player_calls(game, player.calls) is some(accused) => :call(accused)
     (:pledges, _) if game.council.larder.held(:you) == 0 => :pass
     (:pledges, _) => match player.pledges {
       :nothing => :pass
@@ -93,8 +119,14 @@ test "after a token pledge, the rivals hold the same second meeting as after a p
 }
 
 // How many of 2,000 games the player wins. However it plays, the cat and each rival win some.
-fn wins(habit: Habit, pledges: Pledging = :nothing, votes: Voting = :as_nettle) -> Int {
-  winners = List.filled_by(2000, seed => play_out(seed, Player { habit, pledges, votes }).winners())
+fn wins(
+  habit: Habit,
+  pledges: Pledging = :nothing,
+  votes: Voting = :as_nettle,
+  calls: Calling = :nobody,
+) -> Int {
+  winners =
+    List.filled_by(2000, seed => play_out(seed, Player { habit, pledges, votes, calls }).winners())
   expect 150 <= winners.count(mice => mice.is_empty()) <= 600
   for rival in Mouse.all.filter(mouse => mouse != :you) {
     expect 100 <= winners.count(mice => mice.has(rival)) <= 1000
@@ -133,6 +165,27 @@ test "token pledges do about as well as none, and backing the swiftest clearly b
   backer = wins(:honest, pledges: :one_to_swiftest, votes: :for_swiftest)
   expect (token - miser).abs() <= margin
   expect backer > max(token, miser) + 2 * margin
+}
+
+fn wins_as_backer(habit: Habit, calls: Calling = :nobody) -> Int {
+  wins(habit, pledges: :one_to_swiftest, votes: :for_swiftest, calls: calls)
+}
+
+test "calling on the evidence clearly beats never calling, which beats calling blindly" {
+  set_time_limit(120s)
+
+  quiet = wins_as_backer(:honest)
+  expect wins_as_backer(:honest, calls: :on_evidence) > quiet + 3 * margin
+  expect quiet > wins_as_backer(:honest, calls: :at_random) + margin
+  expect quiet > wins_as_backer(:honest, calls: :bramble) + margin
+}
+
+test "a small boast at the right time beats the truth, which beats always claiming 6" {
+  set_time_limit(120s)
+
+  honest = wins_as_backer(:honest)
+  expect wins_as_backer(:bold) > honest + margin
+  expect honest > wins_as_backer(:boast) + margin
 }
 
 // The speaker's outlook, where it's too slow to want to go.

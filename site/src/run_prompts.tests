@@ -1,11 +1,11 @@
 // On the first night of seed 1, the speeds are 4, 4, 5, 2 and 5, and the dice are 2, 3, 2, 1 and 2.
 // For seed 4, the speeds are 3, 4, 6, 4 and 3, and the dice are 1, 0, 0, 0, 2 and 3.
 import test_tabs { css, wait }
+import ./council { Statement }
 import ./helpers { no_pledges, offer }
 import ./mice { Mouse }
 import ./playing { add_night, belling_seed, bramble_boasts, nights_of, open_game, proceed, said }
 import ./save { Save }
-import ./council { Statement }
 
 with test_tabs
 
