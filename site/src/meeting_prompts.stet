@@ -4,7 +4,7 @@ import ./choice { Choice }
 import ./council { Council, Statement, ballot_weight }
 import ./dice
 import ./game { Game }
-import ./larder { Pledge, backer_raid, call_stake, raid }
+import ./larder { Pledge, backer_raid, call_stake, nerve_reward, raid }
 import ./mice { Mouse }
 import ./outlook { Outlook }
 import ./pieces { Cards, Cheese, Name }
@@ -71,11 +71,13 @@ fn claim_advice(chosen: Speed?, speed: Speed) -> Text {
   claimed =
     chosen else return "Sound swift, and they may pay you to go. Sound slow, and you may stay home."
   if claimed > speed {
-    "A boast draws pledges. But if you're sent, you roll only {speed} dice, and they'll all see it."
+    "A boast draws pledges, and {nerve_reward} more for nerve if you bell the cat. But you roll only "
+      + "{speed} dice, and they'll all see it. If you're called, you pay {call_stake} and get nothing for nerve."
   } else if claimed < speed {
-    "Playing slow may keep you home. But if the run fails, everyone's cards are turned over."
+    "Playing slow may keep you home. But you pay {call_stake} if you're called, and if the run fails, "
+      + "everyone's cards are turned over."
   } else {
-    "The truth earns their trust, if they get to see your cards."
+    "The truth earns their trust, if they get to see your cards. Anyone who calls it pays you {call_stake}."
   }
 }
 

@@ -24,6 +24,19 @@ test "the player sees their own cards and odds, and makes a claim" {
   expect tab.is_visible("Nettle has the floor…")
 }
 
+test "the advice on a claim gives what nerve and a call would be worth" {
+  tab = open_game(1, said([6, 2]))
+  for (speed, words) in [
+    (6, "2 more for nerve if you bell the cat"),
+    (6, "If you're called, you pay 2 and get nothing for nerve."),
+    (5, "Anyone who calls it pays you 2."),
+    (4, "you pay 2 if you're called"),
+  ] {
+    choose(tab, "Speed {speed}")
+    expect tab.has_text(css(".advice"), words)
+  }
+}
+
 test "the claims are added up and compared with the deck" {
   (last, verdict) = each(
     (3, "19. Someone is shirking."),

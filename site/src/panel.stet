@@ -55,7 +55,7 @@ view Welcome() {
     </p>
     <ol>
       <li><b>"Claim"</b>" a speed. Your cards are secret, so you may lie."</li>
-      <li><b>"Pledge"</b>" cheese to buy votes for a candidate."</li>
+      <li><b>"Pledge"</b>" cheese to buy votes for a candidate, or call a bluff."</li>
       <li>
         <b>"Vote."</b>
         " The winner rolls its true speed, and collects its pledges if it bells the cat."

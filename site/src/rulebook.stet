@@ -3,7 +3,7 @@ import ./cards { slowest, swiftest, total_speed }
 import ./council { ballot_weight }
 import ./dice
 import ./game { candles }
-import ./larder { backer_raid, home_loss, raid, runner_loss, starting_cheese }
+import ./larder { backer_raid, call_stake, home_loss, nerve_reward, raid, runner_loss, starting_cheese }
 import ./nights { distance, last_night }
 import ./pieces { Die }
 import ./reputation { miser_nights }
@@ -21,6 +21,12 @@ pub view Rulebook() {
     <Rule title="2. Pledge">
       "You may pledge to one other mouse's purse, up to all that you hold. Each piece buys that mouse "
       "a vote. You pay in full if it's elected and bells the cat. Otherwise your pledge is returned."
+    </Rule>
+    <Rule title="Or call a bluff">
+      "If you hold at least {call_stake} cheese, you may call another mouse's claim instead. There's "
+      "one call a night, and for votes and misers it counts as a pass. The accused's cards turn face "
+      "up for the night, and any difference from its claim is a lie, which goes on its record at "
+      "once. Pledges stand, it can still be sent, and ties go by the claims as made."
     </Rule>
     <Rule title="3. Vote">
       "Your ballot is worth {ballot_weight} votes, and you may vote for yourself. The mouse with the "
@@ -43,6 +49,15 @@ pub view Rulebook() {
       "The runner loses {runner_loss} cheese and the others lose {home_loss}, as far as they have any. "
       "A candle goes out, and everyone must show their cards."
     </Rule>
+    <Rule title="Nerve">
+      "A runner who claimed more than its speed, wasn't the one called, and bells the cat takes "
+      "{nerve_reward} from the pantry besides its purse. Its lie is still exposed and remembered."
+    </Rule>
+    <Rule title="The forfeit">
+      "A liar pays its caller {call_stake}, and a mistaken caller pays the accused {call_stake}. "
+      "That's paid at dawn, even the last, however the run ends, and after every other gain and loss. "
+      "A mouse who then holds less pays what it has, and owes nothing more."
+    </Rule>
     <Rule title="Misers">
       "A mouse helps only by being sent, or by pledging any amount to the mouse who is, however the "
       "run ends. After {miser_nights} nights in a row without helping, its plate marks it as a miser "
@@ -50,8 +65,9 @@ pub view Rulebook() {
     </Rule>
     <Rule title="Your rivals">
       "They never see your cards unless the rules expose them, and they never forget a lie that is "
-      "exposed. They like to send liars, misers and the rich, and to pay them little. Watch for "
-      "sweat: a lying rival often shows it, and an honest one only sometimes."
+      "exposed. They like to send liars, misers and the rich, and to pay them little. They may "
+      "call you or each other, and they lie less once they've been caught. Watch for sweat, which "
+      "only you notice: a lying rival often shows it, and an honest one only sometimes."
     </Rule>
   </div>
 }

@@ -23,6 +23,14 @@ test "the rules give the larger raid, and say who's a miser" {
   expect tab.has_text(role(:dialog), "After 2 nights in a row without helping")
 }
 
+test "the rules give the call, the forfeit and nerve" {
+  tab = open_tab("/")
+  tab.click("Rules")
+  expect tab.has_text(role(:dialog), "If you hold at least 2 cheese, you may call")
+  expect tab.has_text(role(:dialog), "pays its caller 2, and a mistaken caller pays the accused 2.")
+  expect tab.has_text(role(:dialog), "bells the cat takes 2 from the pantry besides its purse.")
+}
+
 test "a game in progress is only abandoned once that's confirmed" {
   tab = open_game(4, nights_of(4, [:pip]))
   tab.click("New game")
