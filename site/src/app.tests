@@ -2,7 +2,9 @@ import test_tabs { css, open_tab, wait }
 import ./game { Move }
 import ./helpers { offer }
 import ./mice { Mouse }
-import ./playing { attend_meeting, open_game, proceed, said, save_elsewhere, saved_by }
+import ./playing {
+  attend_meeting, belling_seed, choose, open_game, proceed, said, save_elsewhere, saved_by,
+}
 import ./rivals
 import ./save { Save }
 
@@ -136,6 +138,21 @@ test "a crowded election fits a phone, a tablet and a laptop" {
     tab.resize(width, 700)
     expect not tab.overflows_horizontally(css("html"))
     expect not tab.overflows_horizontally(css(".mouse-sloe .plate"))
+  }
+}
+
+test "the call, its stakes and its receipts fit a phone and a laptop" {
+  set_time_limit(120s)
+
+  pledges = [offer(:sloe, 2), :pass, :pass, :call(:you), offer(:bramble, 6)]
+  moves = said([6, 3, 5, 4, 5], pledges, [:bramble; 5]) + [:roll; 4]
+  made = each(7, 12, 15, 19)
+  tab = open_game(belling_seed, moves[..made])
+  if made == 7 { choose(tab, "Bramble") }
+  for width in [340, 390, 1024] {
+    tab.resize(width, 700)
+    expect not tab.overflows_horizontally(css("html"))
+    expect not tab.overflows_horizontally(css(".panel"))
   }
 }
 

@@ -29,10 +29,11 @@ pub view Ledger(game: Game) {
         <Testimony game={game} report={report} mouse={mouse}/>
       } else if field == "night" {
         "Night {entry.night}"
-      } else if field == "call" {
-        <span class="challenge">{entry.call}</span>
       } else {
-        {entry.outcome}
+        <div>
+          <span>{entry.outcome}</span>
+          <small class="challenge">{entry.call}</small>
+        </div>
       }
     }
   </data_table.Table>
@@ -42,7 +43,6 @@ fn columns() -> List<data_table.Column> {
   [
     data_table.column("night", "When", sortable: false),
     data_table.column("outcome", "The run", sortable: false),
-    data_table.column("call", "The call", sortable: false),
   ]
     + Mouse.all.map(
       mouse => data_table.column(mouse.name, mouse.title, sortable: false, has_data: false)

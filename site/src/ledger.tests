@@ -1,6 +1,7 @@
 // With seed 4, the speeds are 3, 4, 6, 4 and 3 on night 1, and 6, 3, 5, 3 and 3 on night 2.
-import test_tabs { css, open_tab }
+import test_tabs { css, open_tab, role }
 import ./helpers { offer }
+import ./mice { Mouse }
 import ./playing { add_night, nights_of, open_game, said }
 import ./save { Save }
 
@@ -55,4 +56,22 @@ test "from each dawn on, the ledger says who called whom, and what was really pa
 
   first_night = tab.texts(css(".testimony small"))
   expect first_night[..2] == ["hidden", "hidden"] and first_night[4].ends_with("caught")
+}
+
+test "a ledger with a call on all seven nights keeps every mouse in view" {
+  set_time_limit(120s)
+
+  var save = Save { seed: 366 }
+  for runner in [Mouse.pip, :bramble, :you, :nettle, :sloe, :pip, :sloe] {
+    add_night(edit save, runner, [(:nettle, :call(:bramble))], liar: runner)
+  }
+
+  tab = open_game(366, save.moves)
+  tab.click("Ledger")
+  for width in [340, 390, 768, 1024, 1280] {
+    tab.resize(width, 700)
+    sheet = tab.bounding_box(role(:dialog))
+    sloes = tab.bounding_box(css("tbody tr:first-child td:last-child .testimony"))
+    expect sloes.x + sloes.width <= sheet.x + sheet.width
+  }
 }

@@ -3,7 +3,9 @@ import ./cards { slowest, swiftest, total_speed }
 import ./council { ballot_weight }
 import ./dice
 import ./game { candles }
-import ./larder { backer_raid, call_stake, home_loss, nerve_reward, raid, runner_loss, starting_cheese }
+import ./larder {
+  backer_raid, call_stake, home_loss, nerve_reward, raid, runner_loss, starting_cheese,
+}
 import ./nights { distance, last_night }
 import ./pieces { Die }
 import ./reputation { miser_nights }
