@@ -33,10 +33,11 @@ test "the moves before a refused one are kept, and the next move replaces the re
 // Whom each seat backs on each night.
 type Backing = [[Mouse; 5]; 7]
 
-test "a game from when every raid was 2 replays whole, even if all its cheese was pledged" (
+test "a game from before nerve, or the larger raid, replays whole with all its cheese pledged" (
   seed: Int,
   backing: Backing,
 ) {
+  backers_raid = each(2, 3)
   var game = Game(seed), old_cheese = [6; 5]
   for backed in backing {
     if game.stage == :over { break }
@@ -52,7 +53,9 @@ test "a game from when every raid was 2 replays whole, even if all its cheese wa
     for seat, mouse in Mouse.all {
       old_cheese[seat] += match (game.has_reached_cat(), mouse == runner) {
         (true, true) => larder.purse(runner)
-        (true, false) => 2 - larder.promised(mouse, runner)
+        (true, false) if larder.is_backing(mouse, runner) =>
+          backers_raid - larder.promised(mouse, runner)
+        (true, false) => 2
         (false, true) => -min(old_cheese[seat], 3)
         (false, false) => -min(old_cheese[seat], 1)
       }

@@ -59,6 +59,29 @@ test "a dawn that was saved before the larger raid opens with it, and plays on t
     "took the purse",
   ]
 
+  play_on_from_first_dawn(tab)
+}
+
+// This was written before there were calls or nerve, which left Bramble with 9.
+const old_boast = `{"seed":64,"moves":[{"say":{"declare":6}},{"say":{"declare":3}},`
+  + `{"say":{"declare":4}},{"say":{"declare":4}},{"say":{"declare":5}},`
+  + `{"say":"pass"},{"say":{"pledge":{"to":"bramble","amount":1}}},{"say":"pass"},`
+  + `{"say":{"pledge":{"to":"bramble","amount":2}}},{"say":"pass"},`
+  + `{"say":{"vote":"bramble"}},{"say":{"vote":"bramble"}},{"say":{"vote":"bramble"}},`
+  + `{"say":{"vote":"bramble"}},{"say":{"vote":"bramble"}},"roll","roll","roll","roll"]}`
+
+test "a dawn that was saved before nerve opens with it, and plays on to the end with calls" {
+  set_time_limit(120s)
+
+  tab = open_tab("/")
+  tab.store(:unsent, "who-bells-the-cat", old_boast)
+  tab.reload()
+  expect tab.texts(css(".held")) == ["11", "8", "8", "7", "8"]
+  play_on_from_first_dawn(tab)
+  expect saved_by(tab).moves.any(move => move is :say(:call(_)))
+}
+
+fn play_on_from_first_dawn(tab: BrowserTab) {
   tab.click("On to night 2")
   for night in 2..=7 {
     expect tab.is_visible("Night {night} of 7")
