@@ -105,6 +105,8 @@ pub fn Council.has_spoken(self, mouse: Mouse, round: Round) -> Bool {
 
 // A mouse's cards, if tonight's call has turned them over.
 pub fn Council.face_up(self, mouse: Mouse) -> Hand? {
+  claim result == if @call?.accused == mouse { @call?.hand } else { none }
+
   if @call is some(call) and call.accused == mouse { call.hand } else { none }
 }
 

@@ -4,7 +4,7 @@ import random
 import ./cards { Hand }
 import ./council { Council, Statement }
 import ./dice { Face }
-import ./larder { Forfeit, Larder }
+import ./larder { Larder }
 import ./mice { Mouse, mouse_count }
 import ./nights { Night, last_night }
 import ./outlook { Outlook }
@@ -44,24 +44,6 @@ pub type Game {
   claim if @stage == :over { failures(@reports) == 3 or @reports.size == 7 }
 
 spec fn failures(reports: [Report]) -> Int { reports.count(report => not report.is_belled) }
-
-// The larder that a night should leave, going by the cards that were dealt.
-spec fn settlement(council: Council, hands: [Hand; mouse_count], rolled: [Face]) -> Larder {
-  runner = council.leader()
-  is_boast = council.claim_of(runner) is some(claimed) and claimed > hands[runner.seat()].speed()
-  settled = if rolled.sum() >= council.distance() {
-    council.larder.after_success(runner, has_nerve: is_boast and council.call?.accused != runner)
-  } else {
-    council.larder.after_failure(runner)
-  }
-
-  call = council.call else return settled
-  if council.claim_of(call.accused) == hands[call.accused.seat()].speed() {
-    settled.after_forfeit(Forfeit { loser: call.caller, winner: call.accused })
-  } else {
-    settled.after_forfeit(Forfeit { loser: call.accused, winner: call.caller })
-  }
-}
 
 pub fn Game.new(seed: Int) -> Game {
   claim result.follows(seed) and result.council == Council(1, Larder())
@@ -275,7 +257,7 @@ pub fn Game.play(edit self, move: Move) -> Bool {
 
   // Cheese moves only as a run ends, and then by that night's council, cards and dice.
   claim if old @stage == :running and @stage == :dawn {
-    @larder() == settlement(@council, @hands, @rolled)
+    @larder() == Report(@council, @council.leader(), @rolled, @hands).larder_after()
   } else {
     every mouse: Mouse { @larder().held(mouse) == before.held(mouse) }
   }

@@ -24,18 +24,21 @@ pub fn Report.new(
   claim result.council == council and result.runner == runner and result.rolled == rolled
   claim result.is_belled == (rolled.sum() >= council.distance())
   claim every mouse: Mouse {
-    if mouse == runner or council.call?.accused == mouse or not result.is_belled {
+    if mouse == runner or not result.is_belled {
       result.shown_by(mouse) == hands[mouse.seat()]
     } else {
-      result.shown_by(mouse) is none
+      result.shown_by(mouse) == council.face_up(mouse)
     }
   }
 
   is_belled = rolled.sum() >= council.distance()
   var shown: [Hand?; mouse_count] = [none; mouse_count]
   for seat, mouse in Mouse.all {
-    is_called = council.face_up(mouse) is not none
-    if mouse == runner or is_called or not is_belled { shown[seat] = hands[seat] }
+    shown[seat] = if mouse == runner or not is_belled {
+      hands[seat]
+    } else {
+      council.face_up(mouse)
+    }
   }
 
   Report { council, runner, rolled, is_belled, shown }
@@ -71,6 +74,16 @@ pub fn Report.has_nerve(self) -> Bool {
 }
 
 fn Report.larder_after_run(self) -> Larder {
+  // Nerve is for a runner who claimed more than its speed, wasn't the one called, and got there.
+  spec is_boast = @exaggeration(@runner) is some(excess) and excess > 0
+  spec is_called = @council.call?.accused == @runner
+  claim result
+    == if @is_belled {
+      @council.larder.after_success(@runner, has_nerve: is_boast and not is_called)
+    } else {
+      @council.larder.after_failure(@runner)
+    }
+
   if @is_belled {
     @council.larder.after_success(@runner, has_nerve: @has_nerve())
   } else {
@@ -78,8 +91,29 @@ fn Report.larder_after_run(self) -> Larder {
   }
 }
 
-// Any forfeit is paid last.
 pub fn Report.larder_after(self) -> Larder {
+  spec settled = @larder_after_run()
+  claim every mouse: Mouse { result.pledge_by(mouse) is none }
+
+  // Last of all, a liar pays its caller, or a mistaken caller pays the accused, as far as it can.
+  claim if @council.call is some(call) {
+    has_lied = @council.claim_of(call.accused) != call.hand.speed()
+    won = if has_lied {
+      min(settled.held(call.accused), 2)
+    } else {
+      -min(settled.held(call.caller), 2)
+    }
+
+    result.held(call.caller) == settled.held(call.caller) + won
+      and result.held(call.accused) == settled.held(call.accused) - won
+  }
+
+  claim every mouse: Mouse {
+    @council.call?.caller == mouse
+      or @council.call?.accused == mouse
+      or result.held(mouse) == settled.held(mouse)
+  }
+
   call = @council.call else return @larder_after_run()
   @larder_after_run().after_forfeit(call.forfeit())
 }

@@ -68,6 +68,10 @@ pub fn next_statement(game: Game) -> Statement? {
     }
   }
 
+  claim before decide(outlook, _) {
+    every mouse: Mouse { outlook.reputation(mouse) == game.reputation(mouse) }
+  }
+
   me = try game.council.speaker()
   if me == :you { return none }
 
