@@ -13,7 +13,7 @@ It's a page of HTML and SVG, written in Stet. Stet's pages are experimental, and
 
 Each night you're dealt two secret cards, which add up to a speed from 2 to 6. The mice then take turns, starting one seat further along each night.
 
-1. **Claim** any speed. The true speeds always total 20, so the claims may show that someone is lying. Liars also tend to sweat.
+1. **Claim** any speed. The true speeds always total 20, so the claims may show that someone is lying. The page adds them up, allowing for the speeds that you know. Liars also tend to sweat.
 2. **Pledge** cheese to one other mouse's purse, or pledge nothing. Each piece buys that mouse a vote. No mouse may pledge to itself. Or **call** a bluff instead, as below.
 3. **Vote** for anyone, including yourself. A ballot is worth two votes. A tie goes to the swifter claim, and then to whoever spoke first.
 4. **Run.** The winner rolls a die for each point of its true speed, and needs 5 to 7 steps to reach the cat.
@@ -33,6 +33,7 @@ Rivals discount what a known liar says. They like to send liars, misers and the 
 ## Limits
 
 - Rivals don't foresee ties, so a ballot may go to a mouse who can at best draw level and lose the tie.
+- A version from before calls can't read a save that has one. After a rollback, or in a tab that hasn't been reloaded, it offers a new game or an older one, and playing that replaces the save.
 - The save holds the game's seed. A player who reads it could work out the cards, and only cheats themselves.
 
 ## The rules that it keeps
@@ -43,19 +44,24 @@ These are proved, for every state of the game.
 |-|-|
 | Nobody can pledge more than they hold, or fall into debt. | `Larder` |
 | Pledged cheese is paid in full or returned. It's paid only when its candidate is elected and bells the cat, and none is lost on the way. | `Larder.after_success`, `Larder.after_failure`, `Game.play` |
-| When the cat is belled, each of the runner's backers raids 3, whatever it pledged, the others who stayed home raid 2, and the runner gets just its purse. A pledge to any other mouse leaves its maker with the same cheese as a pass, however the run ends. | `Larder.after_success`, `Larder.after_failure` |
+| When the cat is belled, each of the runner's backers raids 3, whatever it pledged, the others who stayed home raid 2, and the runner gets its purse. A pledge to any other mouse leaves its maker with the same cheese as a pass, however the run ends. | `Larder.after_success`, `Larder.after_failure` |
+| The runner takes 2 more for nerve just when it claimed more than its speed, wasn't the one called, and belled the cat. | `Report.larder_after_run`, `Larder.after_success` |
+| After the run's gains and losses, a liar pays its caller 2, or a mistaken caller pays the accused 2. One who holds less pays what it has. The forfeit makes and loses no cheese, and touches nobody else's. | `Report.larder_after`, `Larder.after_forfeit`, `Game.play` |
 | A pledge stands until the run ends, and cheese moves at no other time. | `Game.play` |
-| A failure costs every mouse who has any cheese. | `Larder.after_failure` |
-| A statement is recorded as it was made, for the mouse whose turn it is, and changes no other claim, pledge or ballot. In its own round it's always accepted, unless it pledges less than 1, more than the mouse holds, or to the mouse itself. A refused move changes nothing. | `Council.hear`, `Game.play` |
+| A failure costs every mouse who has any cheese, though a forfeit may then make it good. | `Larder.after_failure` |
+| A statement is recorded as it was made, for the mouse whose turn it is, and changes no other claim, pledge or ballot. In its own round it's always accepted, unless it pledges less than 1, more than the mouse holds, or to the mouse itself, or is a call that the next rule refuses. A refused move changes nothing. | `Council.hear`, `Game.play` |
+| A call is accepted just when it's the mouse's turn to pledge, it holds at least 2, it names another mouse, and nobody has called tonight. The caller has no pledge that night. | `Council.hear`, `Council` |
+| A call turns over the accused's real cards for the rest of the night, and leaves no trace of anyone else's. | `Council.hear`, `Game`, `councils_keep_secrets` |
+| The lie or truth that a call shows is on the record at once, and counts only once. | `Game.reputation`, `Reputation.new` |
 | Someone has the floor until the last ballot is in, and every mouse has claimed and voted before anyone is sent. | `Council.speaker`, `Council`, `Game` |
 | A mouse has two votes for each ballot, and one for each piece of cheese pledged to it. | `Council.votes`, `Larder.purse` |
 | Each election has exactly one winner, and nobody has more votes. A tie goes to the swifter claim, and then to whoever spoke first. Nobody is sent without a ballot or a pledge. | `Council.leader` |
 | Each finished night has one run, by that winner, with as many dice as its true speed. | `Game`, `Game.play`, `Game.runner` |
 | The five speeds total 20. The cards stay as dealt all night, and no move changes a deal or what a die will show. | `game.deal`, `Game.play`, `Save.replay` |
-| A rival's pledge and ballot depend only on its own cards, what has been said tonight, everyone's cheese, and the reports of earlier nights. Its claim depends on those and on its whim, a random number. Changing anyone else's cards changes none of the three. | `rivals_never_peek` |
+| A rival's pledge, call and ballot depend only on its own cards, what has been said and shown tonight, everyone's cheese, and the reports of earlier nights. Its claim depends on those and on its whim, a random number. Changing anyone else's hidden cards changes none of them. | `rivals_never_peek` |
 | A whim comes from a stream of random numbers of its own, and never from the cards or from the stream that shuffled them. | `Game.whim`, `game.deal`, `luck_is_never_shared` |
 | A rival always speaks on its turn, and what it says is never refused. | `next_statement` |
-| A night's report shows the runner's cards, or everyone's if the run failed, and holds no trace of the others. Once it's made, it never changes. | `Report.new`, `reports_keep_secrets`, `Game.play` |
+| A night's report shows the runner's cards and any that were called, or everyone's if the run failed, and holds no trace of the others. Once it's made, it never changes. | `Report.new`, `reports_keep_secrets`, `Game.play` |
 | Whenever a rival speaks, up to the seventh night, it remembers every lie that has been exposed. No other lie is ever on a mouse's record. | `Reputation.new`, `next_statement` |
 | A mouse's count of stingy nights is the number since it was last sent, or pledged to the mouse who was. A pledge to any other mouse counts as a pass does. | `Reputation.new` |
 | The third failure ends the game, and nothing else does before the seventh run. | `Game`, `Game.play` |
@@ -75,14 +81,17 @@ A saved game is checked as it's loaded. One that can't be read, or that has a sp
 These are only tested:
 
 - That the page passes the player's and the rivals' choices to these rules, along with the save that it had seen or the game that was given up.
-- That a deal uses the whole deck, that the dice are fair, and that the odds on the page are right.
+- That a deal uses the whole deck, that the dice are fair, and that the odds and the total on the page are right.
 - That rivals act on what they remember: they doubt liars, like to send liars, misers and the rich, and pay less to a runner that they resent. One test has a lie on the first night decide a ballot on the seventh.
-- That a rival counts the larger raid in its ballot, and that rivals play later nights just the same after a losing pledge as after a pass.
+- That rivals call on good evidence, go by a speed that's been shown, and lie less once they're caught. Against an honest player who never calls, they make about 2.2 calls a game, and nine in ten are right.
+- That a rival counts the larger raid and its own nerve in its ballot, and that rivals play later nights just the same after a losing pledge as after a pass.
 - That a voter who calls its candidate a liar or a miser is right, and that a plate marks a miser at the right dawns.
-- That a game which was saved before the larger raid still replays whole.
+- That a game which was saved before the larger raid, or before calls and nerve, still replays whole.
 - That whole games play through to their end.
-- The balance, over 2,000 games for each of eleven simulated players. Whichever plays, the colony sometimes falls and each rival sometimes wins.
-  - An honest player who votes for the rival who looks swiftest wins 46% by pledging 1 to that rival, 22% by pledging 1 to the one who looks slowest, and 21% by never pledging.
+- The balance, over 2,000 games for each of sixteen simulated players. Whichever plays, the colony sometimes falls and each rival sometimes wins.
+  - An honest player who never calls, and votes for the rival who looks swiftest, wins 31% by pledging 1 to that rival, 15% by pledging 1 to the one who looks slowest, and 14% by never pledging.
+  - That 31% becomes 57% by calling when both the sweat and the total point to a mouse, 15% by always calling Bramble, and 10% by calling at random.
+  - It becomes 38% by boasting by 1 when the odds are at least 75%, until caught, and 2% by always claiming 6.
   - Among players who never pledge, or who pledge as a rival would, one who boasts only when the odds are good does about as well as one who always tells the truth. Both beat one who always boasts, and one who always shirks hardly ever wins.
 - All that the page shows, including that it keeps hidden cards hidden, and saving, reloading and playing in several tabs. A script kills Chromium to see that a move outlasts it.
 
