@@ -15,7 +15,7 @@ Each night you're dealt two secret cards, which add up to a speed from 2 to 6. T
 
 1. **Claim** any speed. The true speeds always total 20, so the claims may show that someone is lying. The page adds them up, allowing for the speeds that you know. Liars also tend to sweat.
 2. **Pledge** cheese to one other mouse's purse, or pledge nothing. Each piece buys that mouse a vote. No mouse may pledge to itself. Or **call** a bluff instead, as below.
-3. **Vote** for anyone, including yourself. A ballot is worth two votes. A tie goes to the swifter claim, and then to whoever spoke first.
+3. **Vote** for anyone, including yourself. A ballot is worth two votes, or four if you **shout** it, as below. A tie goes to the swifter claim, and then to whoever spoke first.
 4. **Run.** The winner rolls a die for each point of its true speed, and needs 5 to 7 steps to reach the cat.
 
 If the cat is belled, the runner shows its cards and takes its purse. If it claimed more than its speed and wasn't the one called, it also takes 2 from the pantry for its nerve, though its lie is remembered. Each mouse who pledged to it raids the pantry for 3, whatever the size of its pledge, and pays that pledge in full. The others raid 2 each, and every other pledge is returned.
@@ -25,6 +25,8 @@ If the cat wakes, every pledge is returned, the runner loses 3 cheese and the ot
 On its turn to pledge, a mouse who holds at least 2 cheese may instead call another mouse's claim a bluff. There's at most one call a night, and for votes and misers it counts as a pass. The accused's cards turn face up for the rest of the night, and any difference from its claim is a lie. That lie or truth goes on its record at once, and counts only once. Pledges stand, the accused still takes its turns and can be sent, and ties still go by the claims as made.
 
 A liar pays its caller a forfeit of 2, and a mistaken caller pays the accused 2. It's paid at dawn, however the run ends, after every other gain and loss. A mouse who then holds less pays what it has, and owes nothing more. The seventh night's forfeit counts toward the win.
+
+You may shout your ballot, for any candidate, yourself included. It's then worth 4 votes and costs 1 cheese, which leaves your plate as the ballot is cast. That cheese goes to no mouse and into no purse, and you never get it back. It has to be a piece that you haven't pledged, since a pledge must be paid in full. A shout doesn't make you a backer or count as helping, and ties are settled as usual. Your receipt at dawn counts it in your change over the night. Rivals never shout, and those who vote after you see the 4 votes.
 
 A mouse has helped on a night only if it was sent, or pledged to the mouse who was sent. The amount doesn't matter, nor whether the run succeeded. Helping sets its count of stingy nights to 0, and any other night adds 1, even if it had nothing to pledge. From the dawn when the count reaches 2, its plate marks it as a miser and gives the count, as in "Miser ×2", until the dawn after it helps. A rival who votes for such a mouse calls it a miser only if it passed tonight too.
 
