@@ -83,6 +83,14 @@ test "rivals only make moves that are allowed, so every game ends" (seed: Int, p
   expect play_out(seed, player).is_decided()
 }
 
+// These totals are from the version before shouts.
+test "games in which the player never shouts end with the cheese that they always did" {
+  player = Player { habit: :bold, pledges: :as_nettle, votes: :as_nettle, calls: :on_evidence }
+  larders = List.filled_by(300, seed => play_out(seed, player).larder())
+  expect Mouse.all.map(mouse => larders.sum(larder => larder.held(mouse)))
+    == [4508, 4277, 6254, 4781, 4718]
+}
+
 test "a game goes on just the same if a night's losing pledges were passes" (
   seed: Int,
   player: Player,
