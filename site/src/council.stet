@@ -2,17 +2,28 @@
 // of it is public, so the only cards that it keeps are those that a call has turned face up.
 import json { Json }
 import ./cards { Hand, Speed }
-import ./larder { Forfeit, Larder, Pledge, call_stake }
+import ./larder { Forfeit, Larder, Pledge, call_stake, shout_price }
 import ./mice { Mouse, mouse_count }
 import ./nights { Night }
 
 // A ballot is worth this many votes, and each piece of pledged cheese buys one more.
 pub const ballot_weight = 2
 
+// A ballot that's shouted is worth this many instead.
+pub const shout_weight = 4
+
 const turns_a_night = 3 * mouse_count
 
 pub type Round = claims | pledges | ballots
-pub type Statement = declare(Speed) | pledge(Pledge) | call(Mouse) | pass | vote(Mouse)
+
+pub type Statement =
+  | declare(Speed)
+  | pledge(Pledge)
+  | call(Mouse)
+  | pass
+  | vote(Mouse)
+  | shout(Mouse)
+
 pub Statement is Json
 
 // One mouse has called another's claim a bluff. `hand` is the accused's.
@@ -34,6 +45,7 @@ pub type Council {
   claims: [Speed?; mouse_count] = [none; mouse_count],
   pub readonly call: Call? = none,
   ballots: [Mouse?; mouse_count] = [none; mouse_count],
+  shouter: Mouse? = none,
   pub readonly turns_taken: Size = 0,
 }
   claim @turns_taken <= turns_a_night
@@ -54,6 +66,8 @@ pub type Council {
       and @turns_taken > turn_for(@night, call.caller, :pledges)
       and @larder.pledge_by(call.caller) is none
   }
+  // Only the player shouts, and only as their one ballot of the night.
+  claim if @shouter is some(mouse) { mouse == :you and @ballots[mouse.seat()] is not none }
 
 // How many of the night's turns come before this mouse's turn in a round.
 fn turn_for(night: Night, mouse: Mouse, round: Round) -> Int {
@@ -72,6 +86,13 @@ pub fn Council.distance(self) -> Int { nights.distance(@night) }
 pub fn Council.claim_of(self, mouse: Mouse) -> Speed? { @claims[mouse.seat()] }
 
 pub fn Council.ballot_of(self, mouse: Mouse) -> Mouse? { @ballots[mouse.seat()] }
+
+pub fn Council.has_shouted(self, mouse: Mouse) -> Bool { @shouter == mouse }
+
+// How many votes a mouse's ballot is worth.
+pub fn Council.weight_of(self, voter: Mouse) -> Int {
+  if @has_shouted(voter) { shout_weight } else { ballot_weight }
+}
 
 pub fn Council.total_claimed(self) -> Int { @claims.sum(speed => speed else 0) }
 
@@ -126,6 +147,11 @@ pub fn Council.may_call(self, mouse: Mouse) -> Bool {
   @call is none and @larder.held(mouse) >= call_stake
 }
 
+// Whether a mouse could shout, if this were its turn to vote.
+pub fn Council.may_shout(self, mouse: Mouse) -> Bool {
+  mouse == :you and @larder.unpledged(mouse) >= shout_price
+}
+
 // Hears the mouse whose turn it is. Returns false if what it says is out of order.
 pub fn Council.hear(edit self, statement: Statement, hands: [Hand; mouse_count]) -> Bool {
   claim result or identical(self, old self)
@@ -134,7 +160,8 @@ pub fn Council.hear(edit self, statement: Statement, hands: [Hand; mouse_count])
 
   // A statement is recorded just as it was said. In its own round, a pledge is refused if it's to
   // the speaker itself, for nothing, or for more than the speaker holds. A call is refused if it's
-  // of the speaker itself, if it's the night's second, or if the speaker holds less than 2.
+  // of the speaker itself, if it's the night's second, or if the speaker holds less than 2. A shout
+  // is refused if it's a rival's, or if the player holds nothing beyond their pledge.
   claim if old @speaker() is some(mouse) {
     match statement {
       :declare(speed) =>
@@ -154,11 +181,24 @@ pub fn Council.hear(edit self, statement: Statement, hands: [Hand; mouse_count])
         result == (old @round() == :pledges) and (not result or @larder.pledge_by(mouse) is none)
       :vote(candidate) =>
         result == (old @round() == :ballots) and (not result or @ballot_of(mouse) == candidate)
+      :shout(candidate) => result
+          == (old @round() == :ballots
+            and mouse == :you
+            and (old self).larder.held(mouse) > (@larder.pledge_by(mouse)?.amount else 0))
+        and (not result or (@ballot_of(mouse) == candidate and @has_shouted(mouse)))
     }
   }
 
   claim @night == old @night
-  claim every mouse: Mouse { @larder.held(mouse) == (old self).larder.held(mouse) }
+
+  // A shout costs the player 1, and nothing else that's said moves any cheese.
+  claim every mouse: Mouse {
+    if result and statement is :shout(_) and mouse == :you {
+      @larder.held(mouse) == (old self).larder.held(mouse) - 1
+    } else {
+      @larder.held(mouse) == (old self).larder.held(mouse)
+    }
+  }
 
   // A pledge can't be taken back, and nobody can speak for another mouse.
   claim every mouse: Mouse {
@@ -178,7 +218,8 @@ pub fn Council.hear(edit self, statement: Statement, hands: [Hand; mouse_count])
     (statement is :declare(_) or @claim_of(mouse) == (old self).claim_of(mouse))
       and (statement is :pledge(_)
         or @larder.pledge_by(mouse) == (old self).larder.pledge_by(mouse))
-      and (statement is :vote(_) or @ballot_of(mouse) == (old self).ballot_of(mouse))
+      and (statement is :vote(_) | :shout(_) or @ballot_of(mouse) == (old self).ballot_of(mouse))
+      and (statement is :shout(_) or @has_shouted(mouse) == (old self).has_shouted(mouse))
   }
 
   // A call turns over no cards but the accused's, and nothing turns them back.
@@ -198,6 +239,11 @@ pub fn Council.hear(edit self, statement: Statement, hands: [Hand; mouse_count])
     }
     (:pledges, :pass) => {}
     (:ballots, :vote(candidate)) => @ballots[speaker.seat()] = candidate
+    (:ballots, :shout(candidate)) if @may_shout(speaker) => {
+      @larder.pay_for_shout(speaker)
+      @ballots[speaker.seat()] = candidate
+      @shouter = speaker
+    }
     else => return false
   }
 
@@ -229,9 +275,11 @@ pub fn Council.voters_for(self, candidate: Mouse) -> List<Mouse> {
 
 pub fn Council.votes(self, candidate: Mouse) -> Int {
   spec ballots = Mouse.all.count(voter => @ballot_of(voter) == candidate)
-  claim result == 2 * ballots + @larder.purse(candidate)
+  spec for_shout = if @has_shouted(:you) and @ballot_of(:you) == candidate { 2 } else { 0 }
+  claim result == 2 * ballots + for_shout + @larder.purse(candidate)
 
-  ballot_weight * @ballots.count(ballot => ballot == candidate) + @larder.purse(candidate)
+  Mouse.all.sum(voter => if @ballot_of(voter) == candidate { @weight_of(voter) } else { 0 })
+    + @larder.purse(candidate)
 }
 
 // A tie goes to the swifter claim, and then to whoever spoke first.

@@ -82,3 +82,36 @@ test "the accused still pledges and votes, and wins a tie by the claim that it m
   closed = meeting([4, 4, 5, 4, 6], pledges, [:bramble, :you, :sloe, :pip, :sloe])
   expect closed.votes(:pip) == 4 and closed.votes(:sloe) == 4 and closed.leader() == :sloe
 }
+
+// Bramble and Pip have voted for Nettle, and it's the player's turn.
+fn before_players_ballot(pledge: Statement = :pass, larder: Larder = Larder()) -> Council {
+  meeting([4; 5], [:pass, :pass, pledge, :pass, :pass], [:nettle; 2], larder: larder)
+}
+
+test "a shout is four votes for any candidate, and costs the player 1 that goes to nobody" {
+  candidate = each(Mouse.all)
+  var open = before_players_ballot()
+  expect open.hear(:shout(candidate), fours) and open.speaker() == :nettle
+  expect open.votes(candidate) == if candidate == :nettle { 8 } else { 4 }
+  expect Mouse.all.sum(mouse => open.votes(mouse)) == 8
+  expect Mouse.all.map(mouse => open.larder.held(mouse)) == [6, 6, 5, 6, 6]
+  expect Mouse.all.all(mouse => open.larder.purse(mouse) == 0)
+}
+
+test "a shout is refused outside the ballots, and from a rival" {
+  expect meeting([4; 2]).after_hearing(:shout(:pip), fours) is none
+  expect meeting([4; 5], [:pass; 2]).after_hearing(:shout(:pip), fours) is none
+  cast = List.filled(each(0, 1, 3, 4, 5), Mouse.pip)
+  expect meeting([4; 5], no_pledges, cast).after_hearing(:shout(:pip), fours) is none
+}
+
+test "a shout can't be paid for with pledged cheese, or with none, but a plain ballot is free" {
+  empty = Larder().after_failure(:you).after_failure(:you)
+  expect before_players_ballot(pledge: offer(:sloe, 5)).after_hearing(:shout(:sloe), fours)
+    is not none
+
+  var open =
+    each(before_players_ballot(pledge: offer(:pip, 6)), before_players_ballot(larder: empty))
+  expect not open.hear(:shout(:sloe), fours)
+  expect open.hear(:vote(:sloe), fours) and open.votes(:sloe) == 2
+}

@@ -255,9 +255,14 @@ pub fn Game.play(edit self, move: Move) -> Bool {
     }
   }
 
-  // Cheese moves only as a run ends, and then by that night's council, cards and dice.
+  // Cheese moves as a run ends, by that night's council, cards and dice. At any other time, all
+  // that moves is the 1 that the player pays for a shout.
   claim if old @stage == :running and @stage == :dawn {
     @larder() == Report(@council, @council.leader(), @rolled, @hands).larder_after()
+  } else if result and move is :say(:shout(_)) {
+    every mouse: Mouse {
+      @larder().held(mouse) == before.held(mouse) - (if mouse == :you { 1 } else { 0 })
+    }
   } else {
     every mouse: Mouse { @larder().held(mouse) == before.held(mouse) }
   }

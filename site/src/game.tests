@@ -1,6 +1,6 @@
 import ./cards { Speed }
 import ./helpers { offer }
-import ./playing { add_night, belling_seed, bramble_boasts, waking_seed }
+import ./playing { add_night, belling_seed, bramble_boasts, shouted, waking_seed }
 import ./reputation { Reputation }
 import ./rivals
 import ./save { Save }
@@ -120,6 +120,61 @@ test "a boaster who stays home, or wakes the cat, takes nothing for nerve" {
   at_home = first_dawn(belling_seed, bramble_boasts, [:pass; 5], :sloe)
   mauled = first_dawn(waking_seed, bramble_boasts, [:pass; 5], :bramble)
   expect cheese_in(at_home) == [8, 8, 8, 8, 6] and cheese_in(mauled) == [3, 5, 5, 5, 5]
+}
+
+fn dawn_after(seed: Int, moves: [Move]) -> Game {
+  var game = Game(seed)
+  for move in moves { expect game.play(move) }
+  while game.play(:roll) {}
+  game
+}
+
+fn votes_in(game: Game) -> List<Int> { Mouse.all.map(mouse => game.council.votes(mouse)) }
+
+const split_ballots = [Mouse.nettle, :nettle, :sloe, :sloe, :bramble]
+
+test "a shout turns an election, isn't given back however the run ends, and isn't help" {
+  (seed, cheese) = each((belling_seed, [8, 8, 7, 8, 6]), (waking_seed, [5, 5, 4, 5, 3]))
+  pledges = [offer(:nettle, 1), :pass, :pass, :pass, :pass]
+  plain = dawn_after(seed, playing.said([4, 3, 4, 4, 5], pledges, split_ballots))
+  expect plain.runner() == :nettle and votes_in(plain) == [2, 0, 0, 5, 4]
+
+  var game = dawn_after(seed, shouted(pledges, split_ballots))
+  expect game.runner() == :sloe and votes_in(game) == [2, 0, 0, 5, 6]
+  expect game.council.larder.purse(:sloe) == 0 and cheese_in(game) == cheese
+  expect game.reputation(:you).stingy_nights == 1
+  expect game.play(:rest) and cheese_in(game) == cheese and not game.council.has_shouted(:you)
+}
+
+test "a shout that only ties goes by the claims, and one that loses is still paid for" {
+  (amount, runner, votes, cheese) = each(
+    (2, Mouse.sloe, [2, 0, 0, 6, 6], [8, 8, 7, 8, 6]),
+    (3, Mouse.nettle, [2, 0, 0, 7, 6], [6, 8, 7, 9, 8]),
+  )
+
+  pledges = [offer(:nettle, amount), :pass, :pass, :pass, :pass]
+  game = dawn_after(belling_seed, shouted(pledges, split_ballots))
+  expect game.runner() == runner and votes_in(game) == votes and cheese_in(game) == cheese
+}
+
+test "a backer who shouts pays its pledge in full, even if that's all that it has left" {
+  (amount, cheese) = each((2, [8, 8, 6, 8, 8]), (5, [8, 8, 3, 8, 11]))
+  pledges = [:pass, :pass, offer(:sloe, amount), :pass, :pass]
+  game = dawn_after(belling_seed, shouted(pledges, [:sloe; 5]))
+  expect game.council.votes(:sloe) == 12 + amount and game.council.larder.purse(:sloe) == amount
+  expect cheese_in(game) == cheese
+}
+
+test "the player can shout themselves into the run" {
+  (seed, held) = each((belling_seed, 9), (waking_seed, 2))
+  pledges = [offer(:you, 2), offer(:you, 2), :pass, :pass, :pass]
+  ballots = [Mouse.sloe, :sloe, :you, :sloe, :nettle]
+  plain = dawn_after(seed, playing.said([4, 3, 4, 4, 5], pledges, ballots))
+  expect plain.runner() == :sloe and votes_in(plain) == [0, 0, 6, 2, 6]
+
+  game = dawn_after(seed, shouted(pledges, ballots))
+  expect game.runner() == :you and votes_in(game) == [0, 0, 8, 2, 6]
+  expect game.larder().held(:you) == held
 }
 
 test "the third failure ends the game, and nobody wins" {

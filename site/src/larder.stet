@@ -19,6 +19,9 @@ pub const runner_loss = 3
 // A mouse must hold this much to call a bluff, and whoever loses the call forfeits as much.
 pub const call_stake = 2
 
+// A shouted ballot costs this much, which goes to nobody.
+pub const shout_price = 1
+
 pub data Pledge { to: Mouse, amount: Int }
 pub Pledge is Json
 
@@ -76,6 +79,17 @@ pub fn Larder.pledge(edit self, from: Mouse, pledge: Pledge) -> Bool {
   if pledge.amount < 1 or pledge.amount > @held(from) { return false }
   @pledges[from.seat()] = pledge
   true
+}
+
+// The cheese that a mouse is free to spend, since a pledge may have to be paid in full.
+pub fn Larder.unpledged(self, mouse: Mouse) -> Int {
+  @held(mouse) - (@pledge_by(mouse)?.amount else 0)
+}
+
+pub fn Larder.pay_for_shout(edit self, mouse: Mouse) {
+  proved require @unpledged(mouse) >= shout_price
+
+  @cheese[mouse.seat()] -= shout_price
 }
 
 // What a mouse who stays home takes from the pantry, if `runner` bells the cat.

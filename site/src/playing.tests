@@ -39,6 +39,13 @@ pub fn said(claims: [Speed], pledges: [Statement] = [], ballots: [Mouse] = []) -
     + ballots.map(candidate => Move.say(:vote(candidate)))
 }
 
+// The moves of an honest first night with either seed above, on which the player shouts.
+pub fn shouted(pledges: [Statement], ballots: [Mouse]) -> List<Move> {
+  var moves = said([4, 3, 4, 4, 5], pledges, ballots)
+  moves[12] = :say(:shout(ballots[2]))
+  moves
+}
+
 // Presses the main button, and waits until the game needs the player again.
 pub fn proceed(tab: BrowserTab) {
   tab.click(css(".panel .primary"))

@@ -273,6 +273,15 @@ test "after a call, a rival pledges and votes by the speed that was shown" {
   expect choose_ballot(facing(meeting(claims, pledges, [:you], hands: hands))) == favorite
 }
 
+test "a rival who votes after a shout sees its four votes" {
+  (ballot, choice) = each((Statement.vote(:you), Mouse.nettle), (Statement.shout(:you), Mouse.you))
+  var open = meeting([4, 2, 4, 6, 4], no_pledges, [:you, :pip])
+  expect open.hear(ballot, fours) and open.hear(:vote(:nettle), fours)
+
+  // Sloe's ballot could bring Nettle level with 4 votes, but not with 6.
+  expect choose_ballot(facing(open)) == choice
+}
+
 test "a rival stops paying a mouse who was caught boasting" {
   tonight = meeting([2, 3, 6, 5, 4])
   expect choose_pledge(facing(tonight, [past_night([4; 5], :you)]))?.to == :you
