@@ -4,7 +4,9 @@ import test_tabs { BrowserTab, css }
 import ./council { Statement }
 import ./game { Move }
 import ./helpers { no_pledges, offer }
-import ./playing { belling_seed, bramble_boasts, nights_of, open_game, proceed, said, waking_seed }
+import ./playing {
+  belling_seed, bramble_boasts, nights_of, open_game, proceed, said, shouted, waking_seed,
+}
 import ./save { Save }
 
 with test_tabs
@@ -57,6 +59,16 @@ test "called cards stay up all night, and count once though the run shows them a
   expect tab.count(css(".seat.mouse-{accused.name} .cards"))
     == if made < moves.size { 1 } else { 0 }
   expect tab.attribute(css(".mouse-{accused.name} .repute"), "data-tip") == record
+}
+
+test "a shout's token stands out from the plain ballots, and is labeled as 4 votes" {
+  tab = open_game(belling_seed, shouted(no_pledges, [:sloe, :pip, :sloe]))
+  expect tab.texts(css(".seat.mouse-sloe .ballot")) == ["B", "4"]
+  expect tab.texts(css(".shouted")) == ["4"]
+  expect tab.attribute(css(".shouted"), "aria-label") == "4 votes from you, shouted"
+  expect tab.attribute(css(".ballot.mouse-bramble"), "aria-label") == "2 votes from Bramble"
+  expect tab.texts(css(".votes")) == ["0", "2", "0", "0", "6"]
+  expect tab.texts(css(".commentary")) == ["You: “Hear me, all of you! Send Sloe!”"]
 }
 
 test "sweat is drawn on the mice who are nervous" {

@@ -94,6 +94,11 @@ pub fn Council.weight_of(self, voter: Mouse) -> Int {
   if @has_shouted(voter) { shout_weight } else { ballot_weight }
 }
 
+// What a mouse held as the night began, which is before it paid for any shout.
+pub fn Council.held_at_dusk(self, mouse: Mouse) -> Int {
+  @larder.held(mouse) + (if @has_shouted(mouse) { shout_price } else { 0 })
+}
+
 pub fn Council.total_claimed(self) -> Int { @claims.sum(speed => speed else 0) }
 
 // Whether the last ballot has been cast.

@@ -39,6 +39,7 @@ dd { margin: 0 }
 }
 
 .token.ballot { width: 1.05rem; padding: 0; border-radius: 50% }
+.token.shouted { background: var(--cheese); color: var(--ink); box-shadow: 0 0 0 1px var(--cloth), 0 0 7px var(--cheese) }
 
 @keyframes land { from { translate: 0 -30px; scale: 2.2; opacity: 0 } }
 

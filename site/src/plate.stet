@@ -1,5 +1,5 @@
 // The name plate under a mouse, with its cheese and its standing in tonight's election.
-import ./council { Council, ballot_weight }
+import ./council { Council }
 import ./game { Game }
 import ./mice { Mouse }
 import ./pieces { Cheese }
@@ -62,7 +62,7 @@ view Standing(council: Council, mouse: Mouse) {
     <div>
       <dt>"Votes"</dt>
       <dd class="tokens">
-        for voter in council.voters_for(mouse) { <BallotToken voter={voter}/> }
+        for voter in council.voters_for(mouse) { <BallotToken council={council} voter={voter}/> }
       </dd>
       <dd class="figure votes">"{council.votes(mouse)}"</dd>
     </div>
@@ -82,15 +82,18 @@ view PledgeToken(backer: Mouse, amount: Int) {
   </span>
 }
 
-view BallotToken(voter: Mouse) {
-  live meaning = "{ballot_weight} votes from {voter.mention()}"
+view BallotToken(council: Council, voter: Mouse) {
+  live is_shouted = council.has_shouted(voter)
+  live meaning = "{council.weight_of(voter)} votes from {voter.mention()}"
+    + if @is_shouted { ", shouted" } else { "" }
 
   <span
     class="token ballot mouse-{voter.name}"
+    class.shouted={@is_shouted}
     role="img"
     aria-label={@meaning}
     data-tip={@meaning}
   >
-    {voter.title.first_bytes(1)}
+    if @is_shouted { "{council.weight_of(voter)}" } else { {voter.title.first_bytes(1)} }
   </span>
 }

@@ -73,6 +73,7 @@ pub fn add_night(
   runner: Mouse,
   pledges: [(Mouse, Statement)] = [],
   liar: Mouse? = none,
+  is_shouted: Bool = false,
 ) {
   if save.replay().stage == :dawn { save.moves.push(:rest) }
   dusk = save.replay()
@@ -83,7 +84,11 @@ pub fn add_night(
   })
 
   offers = order.map(mouse => pledges.first_where(pair => pair.0 == mouse)?.1 else Statement.pass)
-  save.moves += said(claims, offers, [runner; 5])
+  save.moves += said(claims, offers)
+  for mouse in order {
+    save.moves.push(:say(if is_shouted and mouse == :you { :shout(runner) } else { :vote(runner) }))
+  }
+
   while save.replay().stage == :running { save.moves.push(:roll) }
 }
 

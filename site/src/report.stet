@@ -124,6 +124,7 @@ pub fn Report.forfeit_paid(self) -> Int {
   @larder_after_run().held(loser) - @larder_after().held(loser)
 }
 
+// A mouse's change over the whole night.
 pub fn Report.gain(self, mouse: Mouse) -> Int {
-  @larder_after().held(mouse) - @council.larder.held(mouse)
+  @larder_after().held(mouse) - @council.held_at_dusk(mouse)
 }

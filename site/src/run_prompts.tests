@@ -4,7 +4,10 @@ import test_tabs { css, wait }
 import ./council { Statement }
 import ./helpers { no_pledges, offer }
 import ./mice { Mouse }
-import ./playing { add_night, belling_seed, bramble_boasts, nights_of, open_game, proceed, said }
+import ./playing {
+  add_night, belling_seed, bramble_boasts, nights_of, open_game, proceed, said, shouted,
+  waking_seed,
+}
 import ./save { Save }
 
 with test_tabs
@@ -100,6 +103,48 @@ test "the receipts give just what a poor loser could pay" {
   add_night(edit save, runner, [(:you, :call(:nettle))])
   shown = open_game(243, save.moves).texts(css(".accounts small"))
   expect shown[2] == yours and shown[3] == nettles
+}
+
+test "a receipt names the shout, and counts it in the night's change" {
+  (seed, receipt, gains) = each(
+    (belling_seed, "raided 2, spent 1 on a shout", "+2 +2 +1 +2 0"),
+    (waking_seed, "went hungry, spent 1 on a shout", "−1 −1 −2 −1 −3"),
+  )
+
+  offers = [offer(:nettle, 1), :pass, :pass, :pass, :pass]
+  tab = open_game(seed, shouted(offers, [:nettle, :nettle, :sloe, :sloe, :bramble]))
+  expect tab.is_visible("Sloe must go.") and tab.is_visible("Elected with 6 votes.")
+  proceed(tab)
+  expect tab.texts(css(".accounts small")).filter(text => text.contains("shout")) == [receipt]
+  expect tab.texts(css(".accounts small"))[2] == receipt
+  expect tab.texts(css(".accounts b")).join(" ") == gains
+}
+
+test "a backer's receipt names the raid, the pledge and the shout" {
+  tab = open_game(belling_seed, shouted([:pass, :pass, offer(:sloe, 2), :pass, :pass], [:sloe; 5]))
+  proceed(tab)
+  expect tab.texts(css(".accounts small"))[2] == "raided 3, paid 2, spent 1 on a shout"
+  expect tab.texts(css(".accounts b")) == ["+2", "+2", "0", "+2", "+2"]
+}
+
+test "a mistaken caller who shouts forfeits from what the shout and the run have left" {
+  // With both seeds the first run succeeds and the second fails.
+  (seed, yours, nettles, receipt, gain) = each(
+    (10, "1", "13", "raided 2, spent 1 on a shout, forfeited 2", "−1"),
+    (243, "0", "8", "went hungry, spent 1 on a shout, had nothing to forfeit", "−2"),
+  )
+
+  var save = Save { seed }
+  add_night(edit save, :nettle, [(:you, offer(:nettle, 6))])
+  add_night(edit save, :nettle)
+  add_night(edit save, :sloe, [(:you, :call(:nettle))], is_shouted: true)
+  at_vote = save.replay().council.larder
+  expect at_vote.held(:you) == 1 and at_vote.held(:nettle) == 9
+
+  tab = open_game(seed, save.moves)
+  expect tab.texts(css(".held"))[2..4] == [yours, nettles]
+  expect tab.texts(css(".accounts small"))[2] == receipt
+    and tab.texts(css(".accounts b"))[2] == gain
 }
 
 test "a tied election says how it was settled" {

@@ -115,6 +115,7 @@ fn doubt(council: Council, reports: [Report], mouse: Mouse, favorite: Mouse) -> 
 }
 
 fn ballot_line(council: Council, mouse: Mouse, candidate: Mouse, known: Reputation) -> Text {
+  if council.has_shouted(mouse) { return shout_line(candidate) }
   if candidate == mouse { return volunteer_line(mouse) }
 
   is_miser = known.is_miser() and council.larder.pledge_by(candidate) is none
@@ -149,6 +150,12 @@ table vote_line(mouse: Mouse, name: Str) -> Text {
   :you     | _ => "I vote for {name}."
   :nettle  | _ => "It had better be {name}."
   :sloe    | _ => "I choose {name}. Nothing personal."
+}
+
+// Only the player shouts.
+table shout_line(candidate: Mouse) -> Text {
+  :you => "Hear me, all of you! Send ME!"
+  else => "Hear me, all of you! Send {candidate.title}!"
 }
 
 table volunteer_line(mouse: Mouse) -> Text {

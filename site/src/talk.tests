@@ -77,6 +77,17 @@ test "a voter brings up a lie that was called tonight" {
   expect remark(closed, [], :nettle) == "You said 2 tonight, and had 4. Off you go."
 }
 
+test "the player's shout names its candidate, and the rivals' ballots stay as quiet as ever" {
+  (candidate, line) = each(
+    (Mouse.sloe, "Hear me, all of you! Send Sloe!"),
+    (Mouse.you, "Hear me, all of you! Send ME!"),
+  )
+
+  var open = meeting([4; 5], no_pledges, [:sloe; 2])
+  expect open.hear(:shout(candidate), fours)
+  expect remark(open, [], :you) == line and remark(open, [], :pip) == "I vote for Sloe. Sorry!"
+}
+
 test "a mouse who was called and stayed home doesn't take credit for the run" {
   closed = meeting([4; 5], [:call(:pip), :pass, :pass, :pass, :pass], [:sloe; 5])
   expect excuse(Report(closed, :sloe, [3; 4], fours), :pip) is none

@@ -2,7 +2,7 @@
 import ./cards { slowest }
 import ./council { Call, Council }
 import ./game { Game }
-import ./larder { call_stake, nerve_reward }
+import ./larder { call_stake, nerve_reward, shout_price }
 import ./mice { Mouse }
 import ./outlook { Outlook }
 import ./report { Report }
@@ -64,8 +64,10 @@ pub fn revelation(report: Report) -> Text {
 
 // Why a mouse's cheese changed as it did, and what became of its pledge.
 pub fn receipt(report: Report, mouse: Mouse) -> Text {
-  for_run = run_receipt(report, mouse)
-  if forfeit_receipt(report, mouse) is some(for_call) { "{for_run}, {for_call}" } else { for_run }
+  var text = run_receipt(report, mouse)
+  if report.council.has_shouted(mouse) { text += ", spent {shout_price} on a shout" }
+  if forfeit_receipt(report, mouse) is some(for_call) { text += ", {for_call}" }
+  text
 }
 
 fn run_receipt(report: Report, mouse: Mouse) -> Text {
