@@ -3,7 +3,7 @@ import ./game { Move }
 import ./helpers { offer }
 import ./mice { Mouse }
 import ./playing {
-  attend_meeting, belling_seed, choose, open_game, proceed, said, save_elsewhere, saved_by,
+  attend_meeting, belling_seed, choose, open_game, proceed, said, save_elsewhere, saved_by, shouted,
 }
 import ./rivals
 import ./save { Save }
@@ -153,6 +153,27 @@ test "the call, its stakes and its receipts fit a phone and a laptop" {
     tab.resize(width, 700)
     expect not tab.overflows_horizontally(css("html"))
     expect not tab.overflows_horizontally(css(".panel"))
+  }
+}
+
+test "the shout, its token and its receipt fit a phone and a laptop" {
+  set_time_limit(120s)
+
+  moves = shouted([:pass, :call(:you), offer(:sloe, 5), :pass, :pass], [:sloe; 5]) + [:roll; 5]
+  made = each(12, 20)
+  tab = open_game(belling_seed, moves[..made])
+  if made == 12 {
+    choose(tab, "You")
+    tab.click(css(".shout input"))
+  }
+
+  wait(1s)
+  for width in [340, 390, 1024] {
+    tab.resize(width, 700)
+    expect tab.is_visible(css(if made == 12 { ".shout label" } else { ".shouted" }))
+    expect not tab.overflows_horizontally(css("html"))
+    expect not tab.overflows_horizontally(css(".panel"))
+    expect not tab.overflows_horizontally(css(".mouse-sloe .plate"))
   }
 }
 

@@ -30,6 +30,9 @@
 .call button { flex: 0 0 10.5rem; padding-inline: 0 }
 .call .aside { margin: 0; line-height: 1.15 }
 
+.shout label { align-items: center; min-height: 2.4rem; font-size: 1rem }
+.shout .aside { margin: 0 }
+
 @media (max-width: 990px) {
   .hand { grid-template-columns: 4.2rem 1fr; padding-bottom: 0.4rem }
   .candidate { padding-block: 0.4rem }

@@ -1,10 +1,10 @@
 // What the panel shows during the meeting: the player's cards, and their three choices.
 import ./cards { Speed, slowest, swiftest, total_speed }
 import ./choice { Choice }
-import ./council { Council, Statement, ballot_weight }
+import ./council { Council, Statement, ballot_weight, shout_weight }
 import ./dice
 import ./game { Game }
-import ./larder { Pledge, backer_raid, call_stake, nerve_reward, raid }
+import ./larder { Pledge, backer_raid, call_stake, nerve_reward, raid, shout_price }
 import ./mice { Mouse }
 import ./outlook { Outlook }
 import ./pieces { Cards, Cheese, Name }
@@ -142,20 +142,45 @@ view CallOffer(council: Council, chosen: Mouse?, on.call: Mouse) {
 
 view BallotPrompt(outlook: Outlook, on.say: Statement) {
   var chosen: Mouse? = none
+  var is_shouting = false
+
+  fn cast() {
+    candidate = @chosen else return
+    on.say(if @is_shouting { :shout(candidate) } else { :vote(candidate) })
+  }
 
   <h2>"Who bells the cat?"</h2>
   <ClaimsCheck outlook={outlook}/>
   <Candidates outlook={outlook} offered={Mouse.all} chosen={edit @chosen}/>
   <p class="aside">
-    "Your ballot adds {ballot_weight} votes. A mouse who's sweating may be lying."
+    "Your ballot adds {if @is_shouting { shout_weight } else { ballot_weight }} votes. "
+    "A mouse who's sweating may be lying."
   </p>
-  <button class="primary" disabled={@chosen is none} on.click={on.say(:vote(@chosen else return))}>
-    match @chosen {
-      some(:you) => "Volunteer"
-      some(rival) => "Vote for {rival.title}"
-      none => "Choose a candidate"
+  <ShoutOffer council={outlook.council} is_on={edit @is_shouting}/>
+  <button class="primary" disabled={@chosen is none} on.click={cast()}>
+    match (@chosen, @is_shouting) {
+      (some(:you), false) => "Volunteer"
+      (some(:you), true) => "Volunteer with a shout"
+      (some(rival), false) => "Vote for {rival.title}"
+      (some(rival), true) => "Shout for {rival.title}"
+      (none, _) => "Choose a candidate"
     }
   </button>
+}
+
+view ShoutOffer(council: Council, edit is_on: Bool) {
+  <div class="shout">
+    if council.may_shout(:you) {
+      <label>
+        <input type="checkbox" role="switch" checked={edit @is_on}/>
+        "Shout: {shout_weight} votes for {shout_price} cheese"
+      </label>
+    } else if council.larder.held(:you) == 0 {
+      <p class="aside">"A shout costs {shout_price} cheese, and you have none."</p>
+    } else {
+      <p class="aside">"A shout costs {shout_price} cheese, and all of yours is pledged."</p>
+    }
+  </div>
 }
 
 // It points only to lies that the player hasn't seen.

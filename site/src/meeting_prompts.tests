@@ -174,6 +174,76 @@ test "a ballot adds two votes, and can change who leads" {
   expect tab.texts(css(".leading .ballot")) == ["P", "Y"]
 }
 
+const shout_switch = "Shout: 4 votes for 1 cheese"
+
+test "the prompt offers a shout at its price, and the button says which ballot it casts" {
+  (candidate, plain, loud) = each(
+    (Mouse.sloe, "Vote for Sloe", "Shout for Sloe"),
+    (Mouse.you, "Volunteer", "Volunteer with a shout"),
+  )
+
+  tab = open_game(1, said([4; 5], no_pledges, [:pip; 2]))
+  choose(tab, candidate.title)
+  expect not tab.is_checked(shout_switch) and tab.texts(css(".panel .primary")) == [plain]
+  expect tab.has_text(css(".prompt > .aside"), "Your ballot adds 2 votes.")
+  tab.click(shout_switch)
+  expect tab.has_text(css(".prompt > .aside"), "Your ballot adds 4 votes.")
+  expect tab.texts(css(".held")) == ["6"; 5]
+  tab.click(loud)
+  expect tab.texts(css(".held")) == ["6", "6", "5", "6", "6"]
+  expect tab.texts(css(".mouse-{candidate.name} .votes")) == ["4"]
+}
+
+test "a reload keeps a shout, the next night's starts off, and trying the switch costs nothing" {
+  set_time_limit(120s)
+
+  pledges = [offer(:nettle, 1), :pass, :pass, :pass, :pass]
+  tab = open_game(belling_seed, said([4, 3, 4, 4, 5], pledges, [:nettle; 2]))
+  tab.click(shout_switch)
+  choose(tab, "Sloe")
+  tab.click("Shout for Sloe")
+  if each(true, false) { tab.reload() }
+  expect tab.texts(css(".mouse-you .held")) == ["5"]
+  expect tab.attribute(css(".seat.mouse-sloe .ballot"), "aria-label") == "4 votes from you, shouted"
+
+  wait(5s)
+  proceed(tab)
+  proceed(tab)
+  choose(tab, "Speed 4")
+  proceed(tab)
+  tab.click("Pledge nothing")
+  wait(10s)
+  expect tab.is_visible("Night 2 of 7") and not tab.is_checked(shout_switch)
+  tab.click(shout_switch)
+  tab.click(shout_switch)
+  choose(tab, "Sloe")
+  tab.click("Vote for Sloe")
+  expect tab.texts(css(".mouse-you .held")) == ["7"]
+  expect tab.attribute(css(".ballot.mouse-you"), "aria-label") == "2 votes from you"
+}
+
+test "a player whose last cheese has gone is told why they can't shout, and still votes" {
+  var save = Save { seed: 243 }
+  add_night(edit save, :nettle, [(:you, offer(:nettle, 6))])
+  add_night(edit save, :nettle)
+  add_night(edit save, :sloe, [(:you, :call(:nettle))], is_shouted: true)
+  tab = open_game(243, save.moves + [:rest] + said([4; 5], no_pledges, [:pip; 4]))
+  expect tab.texts(css(".shout")) == ["A shout costs 1 cheese, and you have none."]
+  choose(tab, "Sloe")
+  tab.click("Vote for Sloe")
+  expect tab.texts(css(".votes")) == ["0", "8", "0", "0", "2"]
+}
+
+test "a player who has pledged 5 of 6 is offered the shout, and one who pledged all is told why not" {
+  (amount, words) =
+    each((5, shout_switch), (6, "A shout costs 1 cheese, and all of yours is pledged."))
+  tab = open_game(1, said([4; 5], [:pass, :pass, offer(:pip, amount), :pass, :pass], [:pip; 2]))
+  expect tab.texts(css(".shout")) == [words]
+  choose(tab, "Sloe")
+  tab.click("Vote for Sloe")
+  expect tab.texts(css(".mouse-sloe .votes")) == ["2"] and tab.texts(css(".held")) == ["6"; 5]
+}
+
 test "the odds fall on the third night, when the cat is six steps away" {
   tab = open_game(1, nights_of(1, [:pip, :bramble]) + said([6, 2, 3, 4, 5]))
   expect tab.has_text(css(".hand"), "With 6 dice, you'd reach the cat 93% of the time.")

@@ -94,7 +94,17 @@ fn play_on_from_first_dawn(tab: BrowserTab) {
   expect tab.is_visible("Play again")
 }
 
-type Screen = welcome | listening | claiming | pledging | voting | sending | running | dawn | ending
+type Screen =
+  | welcome
+  | listening
+  | claiming
+  | pledging
+  | voting
+  | shouting
+  | sending
+  | running
+  | dawn
+  | ending
 
 fn save_showing(screen: Screen) -> Save {
   elected = said([4; 5], no_pledges, [:pip; 5])
@@ -103,7 +113,7 @@ fn save_showing(screen: Screen) -> Save {
     :listening => []
     :claiming => elected[..2]
     :pledging => elected[..7]
-    :voting => elected[..12]
+    :voting | :shouting => elected[..12]
     :sending => elected
     :running => elected + [:roll]
     :dawn => elected + [:roll; 4]
@@ -118,8 +128,9 @@ fn open_half_done(screen: Screen) -> BrowserTab {
   tab = open_tab("/")
   save_elsewhere(tab, save_showing(screen))
   if screen == :claiming { choose(tab, "Speed 6") }
-  if screen is :pledging | :voting { choose(tab, "Sloe") }
+  if screen is :pledging | :voting | :shouting { choose(tab, "Sloe") }
   if screen == :pledging { tab.click("More cheese") }
+  if screen == :shouting { tab.click(css(".shout input")) }
   tab
 }
 
@@ -139,7 +150,7 @@ test "no button or timer on any screen changes a game that its tab hasn't seen" 
 test "a tab that catches up with another night or game shows just what a reload would" {
   set_time_limit(120s)
 
-  screen = each(Screen.claiming, :pledging, :voting)
+  screen = each(Screen.claiming, :pledging, :voting, :shouting)
   so_far = save_showing(screen).moves
 
   // Both are at the same step. The player's turns come one sooner on the second night.
