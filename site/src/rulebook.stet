@@ -1,10 +1,10 @@
 // The rules in full. Their numbers come from the code that enforces them.
 import ./cards { slowest, swiftest, total_speed }
-import ./council { ballot_weight }
+import ./council { ballot_weight, shout_weight }
 import ./dice
 import ./game { candles }
 import ./larder {
-  backer_raid, call_stake, home_loss, nerve_reward, raid, runner_loss, starting_cheese,
+  backer_raid, call_stake, home_loss, nerve_reward, raid, runner_loss, shout_price, starting_cheese,
 }
 import ./nights { distance, last_night }
 import ./pieces { Die }
@@ -33,6 +33,11 @@ pub view Rulebook() {
     <Rule title="3. Vote">
       "Your ballot is worth {ballot_weight} votes, and you may vote for yourself. The mouse with the "
       "most is sent. A tie goes to the swifter claim, and then to whoever spoke first."
+    </Rule>
+    <Rule title="Or shout your vote">
+      "A shouted ballot is worth {shout_weight} votes, for any candidate, and costs {shout_price} cheese "
+      "that you haven't pledged. You pay at once, to nobody, and never get it back. A shout doesn't "
+      "make you a backer or count as helping. Rivals never shout."
     </Rule>
     <Rule title="4. Run">
       "The runner rolls a die for each point of its true speed, and takes a step for each paw. The "

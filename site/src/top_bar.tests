@@ -31,6 +31,15 @@ test "the rules give the call, the forfeit and nerve" {
   expect tab.has_text(role(:dialog), "bells the cat takes 2 from the pantry besides its purse.")
 }
 
+test "the rules give the shout" {
+  tab = open_tab("/")
+  tab.click("Rules")
+  expect tab.has_text(
+    role(:dialog),
+    "worth 4 votes, for any candidate, and costs 1 cheese that you haven't pledged.",
+  )
+}
+
 test "a game in progress is only abandoned once that's confirmed" {
   tab = open_game(4, nights_of(4, [:pip]))
   tab.click("New game")
