@@ -83,6 +83,24 @@ test "rivals only make moves that are allowed, so every game ends" (seed: Int, p
   expect play_out(seed, player).is_decided()
 }
 
+test "a player who shouts whenever they can plays to the end, and the nights' gains add up" (
+  seed: Int,
+  player: Player,
+) {
+  var game = Game(seed)
+  while game.stage != :over {
+    move = next_move(game, player)
+    if move is :say(:vote(candidate)) and game.play(:say(:shout(candidate))) { continue }
+    expect game.play(move)
+  }
+
+  expect game.reports[0].council.has_shouted(:you)
+  for mouse in Mouse.all {
+    expect game.larder().held(mouse) == 6 + game.reports.sum(report => report.gain(mouse))
+    expect mouse == :you or game.reports.all(report => not report.council.has_shouted(mouse))
+  }
+}
+
 // These totals are from the version before shouts.
 test "games in which the player never shouts end with the cheese that they always did" {
   player = Player { habit: :bold, pledges: :as_nettle, votes: :as_nettle, calls: :on_evidence }

@@ -81,6 +81,34 @@ test "a dawn that was saved before nerve opens with it, and plays on to the end 
   expect saved_by(tab).moves.any(move => move is :say(:call(_)))
 }
 
+// This was written before there were shouts, at the player's ballot on the second night.
+const old_ballot = `{"seed":64,"moves":[{"say":{"declare":6}},{"say":{"declare":3}},`
+  + `{"say":{"declare":4}},{"say":{"declare":4}},{"say":{"declare":5}},`
+  + `{"say":{"pledge":{"to":"sloe","amount":2}}},{"say":{"pledge":{"to":"bramble","amount":1}}},`
+  + `{"say":{"pledge":{"to":"bramble","amount":1}}},`
+  + `{"say":{"pledge":{"to":"bramble","amount":2}}},{"say":{"call":"bramble"}},`
+  + `{"say":{"vote":"sloe"}},{"say":{"vote":"bramble"}},{"say":{"vote":"sloe"}},`
+  + `{"say":{"vote":"bramble"}},{"say":{"vote":"bramble"}},"roll","roll","roll","roll","rest",`
+  + `{"say":{"declare":2}},{"say":{"declare":3}},{"say":{"declare":5}},{"say":{"declare":4}},`
+  + `{"say":{"declare":6}},{"say":{"pledge":{"to":"nettle","amount":1}}},`
+  + `{"say":{"pledge":{"to":"nettle","amount":1}}},{"say":"pass"},`
+  + `{"say":{"pledge":{"to":"nettle","amount":2}}},{"say":{"pledge":{"to":"nettle","amount":2}}},`
+  + `{"say":{"vote":"nettle"}}]}`
+
+test "a ballot that was saved before shouts opens with the same cheese and votes, and can be one" {
+  tab = open_tab("/")
+  tab.store(:unsent, "who-bells-the-cat", old_ballot)
+  tab.reload()
+  expect tab.is_visible("Night 2 of 7") and tab.is_visible("Who bells the cat?")
+  expect tab.texts(css(".held")) == ["8", "8", "8", "7", "10"]
+  expect tab.texts(css(".votes")) == ["0", "0", "0", "8", "0"]
+  tab.click(css(".shout input"))
+  choose(tab, "Sloe")
+  tab.click("Shout for Sloe")
+  expect tab.texts(css(".held")) == ["8", "8", "7", "7", "10"]
+  expect tab.texts(css(".votes")) == ["0", "0", "0", "8", "4"]
+}
+
 fn play_on_from_first_dawn(tab: BrowserTab) {
   tab.click("On to night 2")
   for night in 2..=7 {
