@@ -77,6 +77,7 @@ fn turn_for(night: Night, mouse: Mouse, round: Round) -> Int {
 pub fn Council.new(night: Night, take larder: Larder) -> Council {
   proved require every mouse: Mouse { larder.pledge_by(mouse) is none }
   claim result.night == night and result.larder == larder and result.turns_taken == 0
+  claim every mouse: Mouse { result.held_at_dusk(mouse) == larder.held(mouse) }
 
   Council { night, larder }
 }
@@ -205,6 +206,8 @@ pub fn Council.hear(edit self, statement: Statement, hands: [Hand; mouse_count])
     }
   }
 
+  claim every mouse: Mouse { @held_at_dusk(mouse) == (old self).held_at_dusk(mouse) }
+
   // A pledge can't be taken back, and nobody can speak for another mouse.
   claim every mouse: Mouse {
     if (old self).larder.pledge_by(mouse) is some(pledge) { @larder.pledge_by(mouse) == pledge }
@@ -261,6 +264,19 @@ pub fn Council.hear(edit self, statement: Statement, hands: [Hand; mouse_count])
 pub fn Council.after_hearing(self, statement: Statement, hands: [Hand; mouse_count]) -> Council? {
   var heard = self
   if heard.hear(statement, hands) { heard } else { none }
+}
+
+// Beside a plain ballot for the same mouse, a shout adds 2 votes to that mouse alone, and takes 1
+// cheese from the player alone. It makes no pledge, and changes none.
+pub proof fn shouts_buy_two_votes(council: Council, candidate: Mouse, hands: [Hand; mouse_count]) {
+  claim if council.after_hearing(:shout(candidate), hands) is some(loud) {
+    council.after_hearing(:vote(candidate), hands) is some(plain) and every mouse: Mouse {
+      loud.votes(mouse) == plain.votes(mouse) + (if mouse == candidate { 2 } else { 0 })
+        and loud.larder.held(mouse)
+          == plain.larder.held(mouse) - (if mouse == :you { 1 } else { 0 })
+        and loud.larder.pledge_by(mouse) == plain.larder.pledge_by(mouse)
+    }
+  }
 }
 
 // Rivals read the whole council, so no part of it may depend on cards that weren't called.

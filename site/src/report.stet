@@ -56,6 +56,28 @@ pub proof fn reports_keep_secrets(
   claim identical(Report(council, runner, rolled, a), Report(council, runner, rolled, b))
 }
 
+// The cheese for a shout is gone for good. Beside a night with the same words and run but no shout,
+// no mouse is better off at dawn, and belling the cat doesn't give the player's 1 back.
+pub proof fn shouts_feed_nobody(loud: Report, plain: Report) {
+  spec (paid, unpaid) = (loud.council.larder, plain.council.larder)
+
+  require loud.runner == plain.runner and loud.is_belled == plain.is_belled
+  require loud.shown == plain.shown and loud.council.call == plain.council.call
+  require every mouse: Mouse {
+    loud.council.claim_of(mouse) == plain.council.claim_of(mouse)
+      and paid.pledge_by(mouse) == unpaid.pledge_by(mouse)
+      and paid.held(mouse) == unpaid.held(mouse) - (if mouse == :you { 1 } else { 0 })
+  }
+
+  claim every mouse: Mouse {
+    loud.larder_after().held(mouse) <= plain.larder_after().held(mouse)
+  }
+
+  claim if loud.is_belled {
+    loud.larder_after_run().held(:you) == plain.larder_after_run().held(:you) - 1
+  }
+}
+
 pub fn Report.shown_by(self, mouse: Mouse) -> Hand? { @shown[mouse.seat()] }
 
 // How much swifter a mouse claimed to be than it was, if its cards were shown. That's 0 for the
