@@ -34,8 +34,8 @@ Rivals discount what a known liar says. They like to send liars, misers and the 
 
 ## Limits
 
-- Rivals don't foresee ties, so a ballot may go to a mouse who can at best draw level and lose the tie.
-- A version from before calls can't read a save that has one. After a rollback, or in a tab that hasn't been reloaded, it offers a new game or an older one, and playing that replaces the save.
+- Rivals don't foresee ties, so a ballot may go to a mouse who can at best draw level and lose the tie. Nor do they foresee a shout: those who vote before you count your ballot as 2.
+- A version from before calls or shouts can't read a save that has one. After a rollback, or in a tab that hasn't been reloaded, it offers a new game or an older one, and playing that replaces the save.
 - The save holds the game's seed. A player who reads it could work out the cards, and only cheats themselves.
 
 ## The rules that it keeps
@@ -49,14 +49,17 @@ These are proved, for every state of the game.
 | When the cat is belled, each of the runner's backers raids 3, whatever it pledged, the others who stayed home raid 2, and the runner gets its purse. A pledge to any other mouse leaves its maker with the same cheese as a pass, however the run ends. | `Larder.after_success`, `Larder.after_failure` |
 | The runner takes 2 more for nerve just when it claimed more than its speed, wasn't the one called, and belled the cat. | `Report.larder_after_run`, `Larder.after_success` |
 | After the run's gains and losses, a liar pays its caller 2, or a mistaken caller pays the accused 2. One who holds less pays what it has. The forfeit makes and loses no cheese, and touches nobody else's. | `Report.larder_after`, `Larder.after_forfeit`, `Game.play` |
-| A pledge stands until the run ends, and cheese moves at no other time. | `Game.play` |
+| A pledge stands until the run ends. Cheese moves at no other time, apart from the 1 that pays for a shout. | `Game.play` |
 | A failure costs every mouse who has any cheese, though a forfeit may then make it good. | `Larder.after_failure` |
-| A statement is recorded as it was made, for the mouse whose turn it is, and changes no other claim, pledge or ballot. In its own round it's always accepted, unless it pledges less than 1, more than the mouse holds, or to the mouse itself, or is a call that the next rule refuses. A refused move changes nothing. | `Council.hear`, `Game.play` |
+| A statement is recorded as it was made, for the mouse whose turn it is, and changes no other claim, pledge or ballot. In its own round it's always accepted, unless it pledges less than 1, more than the mouse holds, or to the mouse itself, or is a call or a shout that the rules below refuse. A refused move changes nothing. | `Council.hear`, `Game.play` |
 | A call is accepted just when it's the mouse's turn to pledge, it holds at least 2, it names another mouse, and nobody has called tonight. The caller has no pledge that night. | `Council.hear`, `Council` |
 | A call turns over the accused's real cards for the rest of the night, and leaves no trace of anyone else's. | `Council.hear`, `Game`, `councils_keep_secrets` |
 | The lie or truth that a call shows is on the record at once, and counts only once. | `Game.reputation`, `Reputation.new` |
 | Someone has the floor until the last ballot is in, and every mouse has claimed and voted before anyone is sent. | `Council.speaker`, `Council`, `Game` |
-| A mouse has two votes for each ballot, and one for each piece of cheese pledged to it. | `Council.votes`, `Larder.purse` |
+| A mouse has two votes for each plain ballot, four for a shouted one, and one for each piece of cheese pledged to it. | `Council.votes`, `Larder.purse` |
+| A shout is accepted just when it's your turn to vote and you hold a piece of cheese that you haven't pledged. Rivals never shout. | `Council.hear`, `Council`, `next_statement` |
+| A shout costs you exactly 1 cheese, once, as it's cast. Compared with a plain ballot, it adds exactly 2 votes to your candidate and none to anyone else, and changes no pledge and nobody else's cheese. | `shouts_buy_two_votes`, `Council.hear`, `Game.play` |
+| That cheese is never given back. With the same runner, pledges, call and result, no mouse has more at dawn than it would without the shout. | `shouts_feed_nobody`, `Report.larder_after` |
 | Each election has exactly one winner, and nobody has more votes. A tie goes to the swifter claim, and then to whoever spoke first. Nobody is sent without a ballot or a pledge. | `Council.leader` |
 | Each finished night has one run, by that winner, with as many dice as its true speed. | `Game`, `Game.play`, `Game.runner` |
 | The five speeds total 20. The cards stay as dealt all night, and no move changes a deal or what a die will show. | `game.deal`, `Game.play`, `Save.replay` |
@@ -89,8 +92,10 @@ These are only tested:
 - That a rival counts the larger raid and its own nerve in its ballot, and that rivals play later nights just the same after a losing pledge as after a pass.
 - That a voter who calls its candidate a liar or a miser is right, and that a plate marks a miser at the right dawns.
 - That a game which was saved before the larger raid, or before calls and nerve, still replays whole.
-- That whole games play through to their end.
-- The balance, over 2,000 games for each of sixteen simulated players. Whichever plays, the colony sometimes falls and each rival sometimes wins.
+- That games without a shout end as they did before there were shouts, and that a game saved then opens at the same ballot.
+- That a rival who votes after a shout goes by its 4 votes.
+- That whole games play through to their end, and that the receipts' figures add up to each mouse's cheese.
+- The balance, over 2,000 games for each of sixteen simulated players, none of whom shouts. Whichever plays, the colony sometimes falls and each rival sometimes wins.
   - An honest player who never calls, and votes for the rival who looks swiftest, wins 31% by pledging 1 to that rival, 15% by pledging 1 to the one who looks slowest, and 14% by never pledging.
   - That 31% becomes 57% by calling when both the sweat and the total point to a mouse, 15% by always calling Bramble, and 10% by calling at random.
   - It becomes 38% by boasting by 1 when the odds are at least 75%, until caught, and 2% by always claiming 6.
