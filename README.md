@@ -40,46 +40,61 @@ Rivals discount what a known liar says. They like to send liars, misers and the 
 
 ## The rules that it keeps
 
-These are proved, for every state of the game.
+These are proved, for every state of the game. Beside each rule is the code that has its claims.
 
-| Rule | Where |
+| Cheese | Where |
 |-|-|
 | Nobody can pledge more than they hold, or fall into debt. | `Larder` |
-| Pledged cheese is paid in full or returned. It's paid only when its candidate is elected and bells the cat, and none is lost on the way. | `Larder.after_success`, `Larder.after_failure`, `Game.play` |
-| When the cat is belled, each of the runner's backers raids 3, whatever it pledged, the others who stayed home raid 2, and the runner gets its purse. A pledge to any other mouse leaves its maker with the same cheese as a pass, however the run ends. | `Larder.after_success`, `Larder.after_failure` |
-| The runner takes 2 more for nerve just when it claimed more than its speed, wasn't the one called, and belled the cat. | `Report.larder_after_run`, `Larder.after_success` |
-| After the run's gains and losses, a liar pays its caller 2, or a mistaken caller pays the accused 2. One who holds less pays what it has. The forfeit makes and loses no cheese, and touches nobody else's. | `Report.larder_after`, `Larder.after_forfeit`, `Game.play` |
-| A pledge stands until the run ends. Cheese moves at no other time, apart from the 1 that pays for a shout. | `Game.play` |
-| A failure costs every mouse who has any cheese, though a forfeit may then make it good. | `Larder.after_failure` |
-| A statement is recorded as it was made, for the mouse whose turn it is, and changes no other claim, pledge or ballot. In its own round it's always accepted, unless it pledges less than 1, more than the mouse holds, or to the mouse itself, or is a call or a shout that the rules below refuse. A refused move changes nothing. | `Council.hear`, `Game.play` |
-| A call is accepted just when it's the mouse's turn to pledge, it holds at least 2, it names another mouse, and nobody has called tonight. The caller has no pledge that night. | `Council.hear`, `Council` |
-| A call turns over the accused's real cards for the rest of the night, and leaves no trace of anyone else's. | `Council.hear`, `Game`, `councils_keep_secrets` |
-| The lie or truth that a call shows is on the record at once, and counts only once. | `Game.reputation`, `Reputation.new` |
-| Someone has the floor until the last ballot is in, and every mouse has claimed and voted before anyone is sent. | `Council.speaker`, `Council`, `Game` |
+| A pledge stands until the run ends. It's paid in full if its candidate is sent and bells the cat, and otherwise it's returned. | `Larder.after_success`, `Larder.after_failure`, `Game.play` |
+| When the cat is belled, the runner gets its whole purse. Each of its backers raids 3, whatever it pledged, and the others raid 2. | `Larder.after_success` |
+| The runner takes 2 more for nerve if it claimed more than its speed, wasn't called, and belled the cat. Otherwise it takes none. | `Report.larder_after_run`, `Larder.after_success` |
+| A failure costs every mouse who has any cheese, though winning a forfeit may make up for it. | `Larder.after_failure` |
+| After the run's gains and losses, a liar pays its caller 2, or a mistaken caller pays the accused 2. One who holds less pays what it has. Nobody else's cheese changes. | `Report.larder_after`, `Larder.after_forfeit`, `Game.play` |
+| Cheese moves only when a run ends, or when you pay for a shout. | `Game.play` |
+
+| The meeting | Where |
+|-|-|
+| It's always someone's turn until the last ballot is in. Every mouse claims and votes before anyone is sent. | `Council.speaker`, `Council`, `Game` |
+| What a mouse says on its turn is recorded as it was said, and changes no other claim, pledge or ballot. A refused move changes nothing. | `Council.hear`, `Game.play` |
+| On its turn in each round, a mouse may claim any speed, then pass or pledge from 1 to all that it holds to another mouse, and then vote for anyone. | `Council.hear` |
+| A mouse may call another in place of pledging, but only if it holds at least 2 and nobody has called tonight. | `Council.hear`, `Council` |
+| You may shout on your turn to vote, but only with a piece of cheese that you haven't pledged. Rivals never shout. | `Council.hear`, `Council`, `next_statement` |
+| A shout takes exactly 1 of your cheese, once, as it's cast. It gives your candidate exactly 2 more votes than a plain ballot, and changes no other votes, pledges or cheese. | `shouts_buy_two_votes`, `Council.hear`, `Game.play` |
+| A shout's cheese goes to nobody, and is never given back. But there's no debt, so if you'd have ended the night with nothing anyway, it leaves you no poorer. A mouse who wins a forfeit from you may then get 1 less. | `shouts_feed_nobody`, `Report.larder_after` |
 | A mouse has two votes for each plain ballot, four for a shouted one, and one for each piece of cheese pledged to it. | `Council.votes`, `Larder.purse` |
-| A shout is accepted just when it's your turn to vote and you hold a piece of cheese that you haven't pledged. Rivals never shout. | `Council.hear`, `Council`, `next_statement` |
-| A shout costs you exactly 1 cheese, once, as it's cast. Compared with a plain ballot, it adds exactly 2 votes to your candidate and none to anyone else, and changes no pledge and nobody else's cheese. | `shouts_buy_two_votes`, `Council.hear`, `Game.play` |
-| That cheese is never given back. With the same runner, pledges, call and result, no mouse has more at dawn than it would without the shout. | `shouts_feed_nobody`, `Report.larder_after` |
 | Each election has exactly one winner, and nobody has more votes. A tie goes to the swifter claim, and then to whoever spoke first. Nobody is sent without a ballot or a pledge. | `Council.leader` |
-| Each finished night has one run, by that winner, with as many dice as its true speed. | `Game`, `Game.play`, `Game.runner` |
+
+| Cards and the run | Where |
+|-|-|
 | The five speeds total 20. The cards stay as dealt all night, and no move changes a deal or what a die will show. | `game.deal`, `Game.play`, `Save.replay` |
-| A rival's pledge, call and ballot depend only on its own cards, what has been said and shown tonight, everyone's cheese, and the reports of earlier nights. Its claim depends on those and on its whim, a random number. Changing anyone else's hidden cards changes none of them. | `rivals_never_peek` |
-| A whim comes from a stream of random numbers of its own, and never from the cards or from the stream that shuffled them. | `Game.whim`, `game.deal`, `luck_is_never_shared` |
-| A rival always speaks on its turn, and what it says is never refused. | `next_statement` |
-| A night's report shows the runner's cards and any that were called, or everyone's if the run failed, and holds no trace of the others. Once it's made, it never changes. | `Report.new`, `reports_keep_secrets`, `Game.play` |
-| Whenever a rival speaks, up to the seventh night, it remembers every lie that has been exposed. No other lie is ever on a mouse's record. | `Reputation.new`, `next_statement` |
-| A mouse's count of stingy nights is the number since it was last sent, or pledged to the mouse who was. A pledge to any other mouse counts as a pass does. | `Reputation.new` |
-| The third failure ends the game, and nothing else does before the seventh run. | `Game`, `Game.play` |
-| The winners are the mice with the most cheese. There's at least one once seven nights have passed with fewer than three failures, and otherwise none. | `Game.winners`, `Larder.best_fed` |
-| A save's moves are all replayed in order, up to any that the rules refuse. A new move is saved just when it's allowed and the save hasn't changed since it was chosen. | `Save.replay`, `Save.add` |
-| A new game replaces no game but the one that was given up. | `Save.begin` |
+| A call turns over the accused's real cards for the rest of the night, and nobody else's. | `Council.hear`, `Game`, `councils_keep_secrets` |
+| Each night has one run, by the mouse who was elected, with as many dice as its true speed. | `Game`, `Game.play`, `Game.runner` |
+| At dawn, the runner's cards and any that were called are revealed, and no others. After a failure, everyone's are. The record of a past night never changes. | `Report.new`, `reports_keep_secrets`, `Game.play` |
+| The game ends after the third failure or the seventh run, and no sooner. | `Game`, `Game.play` |
+| If seven nights pass with fewer than three failures, the mice with the most cheese win. Otherwise nobody does. | `Game.winners`, `Larder.best_fed` |
+
+| The rivals | Where |
+|-|-|
+| No choice of a rival's depends on anyone else's hidden cards. It goes by its own cards, everyone's cheese, and what has been said and shown, tonight and on earlier nights. | `rivals_never_peek` |
+| A rival's claim also depends on a random number, which is drawn apart from the cards and the dice. | `Game.whim`, `game.deal`, `luck_is_never_shared` |
+| A rival always has something to say on its turn, and it's never against the rules. | `next_statement` |
+| Rivals remember every exposed lie to the end of the game. No other lie is ever on a mouse's record. | `Reputation.new`, `next_statement` |
+| The lie or truth that a call shows is on the record at once, and counts only once. | `Game.reputation`, `Reputation.new` |
+| A mouse's count of stingy nights is the number since it was last sent, or pledged to the mouse who was. | `Reputation.new` |
+
+| The save | Where |
+|-|-|
+| A saved game is replayed in order, and stops only at its end or at a move that breaks the rules. | `Save.replay` |
+| A move is saved if it's allowed and the tab finds the save as it was when the move was chosen. Otherwise it's dropped. | `Save.add` |
+| If the tab finds a saved game, a new game replaces it only if it's the one that you gave up. | `Save.begin` |
 
 Here is where the proofs stop:
 
-- They're about calls that return, and don't rule out a panic.
-- They say which random numbers are used, and not that they're fair or that one stream is unrelated to another. That rests on Stet's generator.
-- They take the faces of the dice, the starting cheese, the losses and the distances from the code. Tests fix those numbers.
-- They end at the rules and the save. None is about session.stet or the views.
+- They don't show that a saved game is never lost, since they cover only the save that a tab reads from the browser. A tab that wakes up after being suspended can overwrite what you've played in another, which is an open bug in REVIEWS.md. And a save that can't be read counts as no game, so a new game replaces it without asking.
+- They don't cover what the page shows, or the code that takes your clicks, times the rivals' turns and stores the save.
+- They don't rule out a crash or a hang.
+- They say which random numbers are used, and not that those are fair or unrelated to each other. That rests on Stet's generator.
+- They don't check the faces of the dice, the starting cheese, the size of the losses or the distances. Tests check those numbers.
 
 A saved game is checked as it's loaded. One that can't be read, or that has a speed outside 2 to 6, leads back to the welcome, or to a game that an earlier version saved. One with a move that breaks the rules goes on from just before that move.
 
