@@ -35,3 +35,28 @@ It doesn't need the console. I also suspended B's process with SIGSTOP, and resu
 
 - **Should a save that can't be read be replaced without a word?** README.md's limits name this gap. A tab from before shouts was open beside a game on night 4 that had one. It showed the plain welcome, and "Take your seat" replaced that game in both tabs. The old text stays in the browser's storage, under a key that ends in `.unread`, but the page offers no way back to it. A save that's cut short gets the same plain welcome.
 - **Should the player's shout always be seen?** The ticket says "I say something fitting". On night 4 the player votes last. If they shout for themselves and are sent, a wide screen never shows their words, since the runner has no speech bubble. The commentary has them, but only narrow screens and screen readers get that.
+
+## 2027-01-08, at 824ac70
+
+I found no new bug. The code is unchanged, so the one above is still open, and I didn't try it again.
+
+### What I tried
+
+I looked where the first review didn't: at the rivals, the controls, and storage that fails. It was on the built page in Chromium, apart from the simulated games.
+
+- **Rivals.** In 30 whole games of random play, all 2,460 of their moves were the ones that the native code makes. I read each kind of sentence in those games' speech bubbles and prompts.
+- **Balance.** 40,000 simulated games on fresh seeds, half of them with shouts. README.md's 31%, 57% and 38% came out as 29%, 55% and 36%. Shouting whenever one's candidate is behind cut the 29% to 14%.
+- **Storage.** When it was blocked, or filled up during a game, play went on with a warning. Once there was room, the whole game was saved.
+- **Recovery after a killed browser.** I killed it twice running, and just after a new game. I also slowed the recovery by up to 8 seconds, and played, reloaded or closed the tab meanwhile. The latest game always came back.
+- **Controls.** A whole game by keyboard, and one by emulated touch. Double clicks and taps on the main button in each step of a night, Enter twice on "New game", Back with a shout half chosen, and muting.
+- **Layout.** 54 positions at 17 sizes, from 320 to 3,440 pixels wide, with phones held sideways too. No control was covered, and no plate or prompt was too wide, though a phone has to scroll to the main button.
+
+### For the owner to decide
+
+- **Should a grudge outweigh the colony's certain fall?** Rivals will spend the last candle on a liar whose cards are face up, and who can't reach the cat. To see it, run this in the console of the only open tab:
+
+      localStorage["stet-account/:unsent/who-bells-the-cat"] = '{"seed":5059,"moves":[]}'; location.reload()
+
+  Claim 6 and pledge nothing each night, and vote for Sloe, Sloe, Bramble, Bramble, Pip, Sloe and Nettle. On night 7, with one candle left, a call shows that your speed is 2. Two dice make at most 6, and the cat is 7 steps away. Nettle, Sloe and Bramble send you anyway, and nobody wins. Bramble has the most cheese, and casts the deciding ballot when it could have sent Sloe. For a player who always claims 6, a run known to be hopeless came in 771 of 20,000 simulated games, and took the last candle in 16. It never came for an honest one. README.md says that rivals like to send liars, so this may be meant.
+- **Should the dawn's button work before it can be seen?** After the last die, the dawn is invisible for half a second, but "On to night 2" is already in the place of the run's button, and takes clicks. A click there went straight to the next night in 3 tries of 3, as did clicking every 0.6 seconds to hurry the dice. The cheese is settled as usual, but that night's receipts are never shown, and the ledger doesn't have them.
+- **Should a choice show in high-contrast mode?** With forced colors, the chosen candidate's tile looks just like the others. Only the main button names it.
