@@ -13,11 +13,23 @@ import time
 from pathlib import Path
 
 CHROMIUM = os.environ.get("CHROME") or os.environ.get("CHROME_PATH") or shutil.which("chromium")
+SAVE_KEY = "stet-account/:unsent/who-bells-the-cat"
+MAIN_BUTTON = ".panel .primary:not(:disabled, [aria-disabled=true])"
+
+# This script holds up its page, as a long loop would, until the server is told to answer it.
+STALL = "{ const stall = new XMLHttpRequest(); stall.open('POST', '/stall', false); stall.send() }"
+STALLED, WAKE = threading.Semaphore(0), threading.Semaphore(0)
 
 
 class Site(http.server.SimpleHTTPRequestHandler):
     def __init__(self, *args):
         super().__init__(*args, directory=os.environ["SITE"])
+
+    def do_POST(self):
+        STALLED.release()
+        WAKE.acquire(timeout=120)
+        self.send_response(204)
+        self.end_headers()
 
     def log_message(self, *args):
         pass
@@ -30,6 +42,8 @@ def site_and_profile():
         Path(os.environ["SKIP_FILE"]).write_text("Chromium wasn't found.")
         sys.exit()
 
+    signal.signal(signal.SIGALRM, lambda *_: sys.exit("Chromium has hung"))
+    signal.alarm(180)
     server = http.server.ThreadingHTTPServer(("127.0.0.1", 0), Site)
     threading.Thread(target=server.serve_forever, daemon=True).start()
     with tempfile.TemporaryDirectory(ignore_cleanup_errors=True) as profile:
@@ -90,17 +104,50 @@ class Window:
         return self.browser.call(method, self.session, **params)
 
     def evaluate(self, expression):
-        return self.call("Runtime.evaluate", expression=expression)["result"].get("value")
+        reply = self.call("Runtime.evaluate", expression=expression, returnByValue=True)
+        assert "exceptionDetails" not in reply, reply
+        return reply["result"].get("value")
+
+    def texts(self, selector):
+        matches = f"document.querySelectorAll({json.dumps(selector)})"
+        return self.evaluate(f"[...{matches}].map(element => element.textContent.trim())")
+
+    def wait_until(self, condition):
+        deadline = time.monotonic() + 30
+        while not self.evaluate(condition):
+            assert time.monotonic() < deadline, f"{condition} never came true"
+            time.sleep(0.05)
 
     def wait_for(self, selector):
         element = f"document.querySelector({json.dumps(selector)})"
-        deadline = time.monotonic() + 30
-        while not self.evaluate(f"{element} !== null"):
-            assert time.monotonic() < deadline, f"{selector} never appeared"
-            time.sleep(0.1)
+        self.wait_until(f"{element} !== null")
         return element
+
+    def reload(self):
+        self.evaluate("window.isOld = true")
+        self.call("Page.reload")
+        self.wait_until("!window.isOld && document.querySelector('.panel') !== null")
+
+    def save(self, save):
+        self.evaluate(f"localStorage['{SAVE_KEY}'] = JSON.stringify({json.dumps(save)})")
+
+    def stall(self, script=STALL):
+        """Runs a script that will come to STALL, and waits until it has."""
+        self.browser.send("Runtime.evaluate", self.session, expression=script)
+        assert STALLED.acquire(timeout=30), "the page never stalled"
+
+    def find_process(self):
+        """Only a trace says which process runs a page."""
+        self.call("Tracing.start", categories="-*,disabled-by-default-devtools.timeline")
+        self.browser.send("Tracing.end", self.session)
+        events = []
+        while (message := self.browser.receive()).get("method") != "Tracing.tracingComplete":
+            if message.get("method") == "Tracing.dataCollected":
+                events += message["params"]["value"]
+        start = next(event for event in events if event["name"] == "TracingStartedInBrowser")
+        return start["args"]["data"]["frames"][0]["processId"]
 
     def click(self, selector):
         element = self.wait_for(selector)
-        time.sleep(1)  # The page ignores what looks like a double click.
+        time.sleep(0.6)  # The page ignores what looks like a double click.
         self.evaluate(f"{element}.click()")
