@@ -30,12 +30,13 @@ You may shout your ballot, for any candidate, yourself included. It's then worth
 
 A mouse has helped on a night only if it was sent, or pledged to the mouse who was sent. The amount doesn't matter, nor whether the run succeeded. Helping sets its count of stingy nights to 0, and any other night adds 1, even if it had nothing to pledge. From the dawn when the count reaches 2, its plate marks it as a miser and gives the count, as in "Miser ×2", until the dawn after it helps. A rival who votes for such a mouse calls it a miser only if it passed tonight too.
 
-Rivals discount what a known liar says. They like to send liars, misers and the rich, and to pay them little. They count the larger raid when they weigh a ballot for a mouse that they've backed, and their own nerve when they weigh going themselves. They call you or each other when their own cards, the claims and the records make a lie likely enough, and they don't notice sweat. After a call, they go by the speed that was shown. A rival who has been caught lying lies less often, but never stops. The ledger lists past claims, calls and forfeits, and shows every card once the game is over. The game is saved in your browser after each move, and reloading doesn't change a deal or a roll. All your tabs share that one game, and a tab that's out of date joins it instead of replacing it. A game that an earlier version saved opens at the same turn, with its cheese and counts worked out by today's rules.
+Rivals discount what a known liar says. They like to send liars, misers and the rich, and to pay them little. They count the larger raid when they weigh a ballot for a mouse that they've backed, and their own nerve when they weigh going themselves. They call you or each other when their own cards, the claims and the records make a lie likely enough, and they don't notice sweat. After a call, they go by the speed that was shown. A rival who has been caught lying lies less often, but never stops. The ledger lists past claims, calls and forfeits, and shows every card once the game is over. The game is saved in your browser after each move, and reloading doesn't change a deal or a roll. All your tabs share that one game, and a tab that's out of date joins it instead of replacing it, however long it was stalled or suspended. A game that an earlier version saved opens at the same turn, with its cheese and counts worked out by today's rules.
 
 ## Limits
 
 - Rivals don't foresee ties, so a ballot may go to a mouse who can at best draw level and lose the tie. Nor do they foresee a shout: those who vote before you count your ballot as 2.
 - A version from before calls or shouts can't read a save that has one. After a rollback, or in a tab that hasn't been reloaded, it offers a new game or an older one, and playing that replaces the save.
+- Two tabs that save within the same few milliseconds can clash, and then only one's save is kept. A tab that's stopped in the very act of saving finishes that write as it wakes, and then puts the latest game back, so the other tabs may flicker.
 - The save holds the game's seed. A player who reads it could work out the cards, and only cheats themselves.
 
 ## The rules that it keeps
@@ -90,7 +91,7 @@ These are proved, for every state of the game. Beside each rule is the code that
 
 Here is where the proofs stop:
 
-- They don't show that a saved game is never lost, since they cover only the save that a tab reads from the browser. A tab that wakes up after being suspended can overwrite what you've played in another, which is an open bug in REVIEWS.md. And a save that can't be read counts as no game, so a new game replaces it without asking.
+- They don't show that a saved game is never lost, since they cover only the save that a tab reads from the browser. That a tab is up to date before it saves is only tested. And a save that can't be read counts as no game, so a new game replaces it without asking.
 - They don't cover what the page shows, or the code that takes your clicks, times the rivals' turns and stores the save.
 - They don't rule out a crash or a hang.
 - They say which random numbers are used, and not that those are fair or unrelated to each other. That rests on Stet's generator.
@@ -116,6 +117,7 @@ These are only tested:
   - It becomes 38% by boasting by 1 when the odds are at least 75%, until caught, and 2% by always claiming 6.
   - Among players who never pledge, or who pledge as a rival would, one who boasts only when the odds are good does about as well as one who always tells the truth. Both beat one who always boasts, and one who always shirks hardly ever wins.
 - All that the page shows, including that it keeps hidden cards hidden, and saving, reloading and playing in several tabs. A script kills Chromium to see that a move outlasts it.
+- That a tab which wakes up undoes nothing. Scripts stall and suspend a window of Chromium, before, after and in the middle of each kind of save. This rests on the order in which Chromium delivers its messages, which no standard promises.
 
 Of the sounds, only the choice between the bell and the yowl is tested.
 
@@ -128,7 +130,7 @@ It's all in site/src, where a file's tests and styles are beside it.
 | The rules | mice, cards, dice, nights, larder, council, report, game, save |
 | The rivals | reputation, outlook, rivals |
 | Words and notes | talk, wording, cues |
-| State | session, sound |
+| State | session, tabs, sound |
 | The scene | kitchen, room, cat, burrow, plate, portrait, pieces |
 | The rest of the page | app, top_bar, panel, meeting_prompts, run_prompts, choice, podium, leaflets, rulebook, ledger |
 

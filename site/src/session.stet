@@ -5,6 +5,7 @@ import ./game { Move }
 import ./rivals
 import ./save { Save }
 import ./sound
+import ./tabs
 
 const speaking_time = 900ms
 const rolling_time = 1200ms
@@ -30,8 +31,7 @@ pub live current = @saved.value.replay()
 // `given_up` is the seed of the game that the player has chosen to leave, if there is one.
 pub fn begin(given_up: Int?) {
   sound.allow()
-  fresh = Random.below(1_000_000_000)
-  @saved.change(it => it.begin(fresh, given_up))
+  store(:begin(Random.below(1_000_000_000), given_up))
 }
 
 // Makes a move that the player has chosen.
@@ -40,10 +40,25 @@ pub fn play(move: Move) {
   record(move)
 }
 
-fn record(move: Move) {
-  seen = copy @saved.value
-  @saved.change(it => it.add(move, seen))
-  sound.play(cues.for_move(move, @current))
+fn record(move: Move) { store(:add(move, @saved.value)) }
+
+// A change carries what the tab had seen when it was chosen, since the save may have moved on.
+type Change = begin(seed: Int, given_up: Int?) | add(move: Move, seen: Save)
+
+action store(change: Change) {
+  queue if running
+
+  await tabs.write_in_turn(save_key, () => apply(change))
+}
+
+fn apply(change: Change) {
+  match change {
+    :begin(fresh, given_up) => @saved.change(it => it.begin(fresh, given_up))
+    :add(move, seen) => {
+      @saved.change(it => it.add(move, seen))
+      sound.play(cues.for_move(move, @current))
+    }
+  }
 }
 
 task move_along {
