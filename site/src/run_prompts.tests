@@ -5,8 +5,8 @@ import ./council { Statement }
 import ./helpers { no_pledges, offer }
 import ./mice { Mouse }
 import ./playing {
-  add_night, belling_seed, bramble_boasts, nights_of, open_game, proceed, said, shouted,
-  waking_seed,
+  add_night, attend_meeting, belling_seed, bramble_boasts, nights_of, open_game, proceed, said,
+  shouted, waking_seed,
 }
 import ./save { Save }
 
@@ -192,4 +192,38 @@ test "the third failure ends the game, and a double click doesn't skip the endin
   expect tab.has_text(css(".inquest"), "The last candle goes out.")
   tab.double_click("See how it ends")
   expect tab.is_visible("The cat wins.")
+}
+
+const main_button = css(".panel .primary")
+
+// The dawn fades in for 0.9 seconds, and its receipts then need one more.
+const least_dawn = 1900ms
+
+test "hurrying the dice doesn't skip the dawn" {
+  set_time_limit(120s)
+
+  (pause, is_stopping) = (each(200ms, 600ms), each(false, true))
+  tab = open_game(belling_seed)
+  attend_meeting(tab)
+  expect tab.is_visible("Bramble must go.")
+  tab.hover(main_button)
+
+  var dawn_lasted = 0s
+  while tab.is_visible("Night 1 of 7") and dawn_lasted < 3s {
+    is_dawn = tab.is_visible("The cat is belled!")
+    if is_dawn { expect tab.count(css(".accounts li")) == 5 }
+    if not (is_dawn and is_stopping) {
+      tab.pointer_down()
+      tab.pointer_up()
+    }
+
+    if not tab.is_visible("Night 1 of 7") { break }
+    wait(pause)
+    if is_dawn { dawn_lasted += pause }
+  }
+
+  expect dawn_lasted + pause > least_dawn
+  expect tab.is_visible("The cat is belled!") == is_stopping
+  if is_stopping { tab.click("On to night 2") }
+  expect tab.is_visible("Night 2 of 7") and tab.texts(css(".held")) == ["13", "8", "8", "7", "7"]
 }
