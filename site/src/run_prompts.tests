@@ -1,12 +1,12 @@
 // On the first night of seed 1, the speeds are 4, 4, 5, 2 and 5, and the dice are 2, 3, 2, 1 and 2.
 // For seed 4, the speeds are 3, 4, 6, 4 and 3, and the dice are 1, 0, 0, 0, 2 and 3.
-import test_tabs { css, wait }
+import test_tabs { BrowserTab, becomes_true, css, open_tab, wait }
 import ./council { Statement }
 import ./helpers { no_pledges, offer }
 import ./mice { Mouse }
 import ./playing {
   add_night, attend_meeting, belling_seed, bramble_boasts, nights_of, open_game, proceed, said,
-  shouted, waking_seed,
+  save_elsewhere, shouted, waking_seed,
 }
 import ./save { Save }
 
@@ -210,20 +210,123 @@ test "hurrying the dice doesn't skip the dawn" {
 
   var dawn_lasted = 0s
   while tab.is_visible("Night 1 of 7") and dawn_lasted < 3s {
-    is_dawn = tab.is_visible("The cat is belled!")
-    if is_dawn { expect tab.count(css(".accounts li")) == 5 }
-    if not (is_dawn and is_stopping) {
+    is_belled = tab.is_visible("The cat is belled!")
+    if is_belled { expect tab.count(css(".accounts li")) == 5 }
+    if not (is_belled and is_stopping) {
       tab.pointer_down()
       tab.pointer_up()
     }
 
     if not tab.is_visible("Night 1 of 7") { break }
     wait(pause)
-    if is_dawn { dawn_lasted += pause }
+    if is_belled { dawn_lasted += pause }
   }
 
   expect dawn_lasted + pause > least_dawn
   expect tab.is_visible("The cat is belled!") == is_stopping
   if is_stopping { tab.click("On to night 2") }
   expect tab.is_visible("Night 2 of 7") and tab.texts(css(".held")) == ["13", "8", "8", "7", "7"]
+}
+
+// The dawn after these runners' nights.
+fn dawn_after(seed: Int, runners: [Mouse]) -> Save {
+  var moves = nights_of(seed, runners)
+  _ = moves.pop()
+  Save { seed, moves }
+}
+
+fn is_dawn(tab: BrowserTab) -> Bool { tab.count(css(".dawn")) == 1 }
+
+type Presser = mouse | finger | enter | space
+
+fn push(tab: BrowserTab, presser: Presser) {
+  match presser {
+    :mouse => {
+      tab.hover(main_button)
+      tab.pointer_down()
+    }
+    :finger => tab.finger_down(main_button, 20.0, 20.0)
+    :enter | :space => {
+      tab.focus(main_button)
+      tab.key_down(presser.name)
+    }
+  }
+}
+
+fn let_go(tab: BrowserTab, presser: Presser) {
+  match presser {
+    :mouse => tab.pointer_up()
+    :finger => tab.finger_up()
+    :enter | :space => {
+      tab.key_repeat(presser.name)
+      tab.key_up(presser.name)
+    }
+  }
+}
+
+test "every dawn forgets a press of any kind that began too soon, and takes the next" {
+  set_time_limit(120s)
+
+  save = each(
+    dawn_after(1, [:pip]),
+    dawn_after(4, [:pip, :pip, :bramble]),
+    dawn_after(1, [:sloe, :bramble, :pip, :nettle, :pip, :bramble, :pip]),
+  )
+
+  (presser, tab) = (each(Presser.all), open_tab("/"))
+  save_elsewhere(tab, save)
+  wait(least_dawn - 10ms)
+  expect tab.is_disabled(main_button)
+  push(tab, presser)
+  let_go(tab, presser)
+  push(tab, presser)
+  wait(250ms)
+  let_go(tab, presser)
+  wait(1s)
+  expect is_dawn(tab) and tab.is_enabled(main_button)
+  push(tab, presser)
+  let_go(tab, presser)
+  expect not is_dawn(tab)
+}
+
+type Obstacle = hidden_tab | small_window | leaflet | another_night | another_game
+
+test "time counts toward a dawn's second only while its own receipts are in sight" {
+  set_time_limit(120s)
+
+  (obstacle, tab) = (each(Obstacle.all), open_game(1, dawn_after(1, [:pip]).moves))
+  wait(each(100ms, 1500ms))
+  match obstacle {
+    :hidden_tab => tab.hide()
+    :small_window => tab.resize(390, 600)
+    :leaflet => tab.click("Ledger")
+    :another_night | :another_game => {}
+  }
+
+  wait(3s)
+  match obstacle {
+    :hidden_tab => tab.show()
+    :small_window => tab.resize(390, 900)
+    :leaflet => tab.click("Close")
+    :another_night => save_elsewhere(tab, dawn_after(1, [:pip, :sloe]))
+    :another_game => save_elsewhere(tab, dawn_after(4, [:pip]))
+  }
+
+  wait(990ms)
+  expect tab.is_disabled(main_button)
+  wait(1200ms)
+  expect tab.is_enabled(main_button)
+}
+
+test "the run and the dawn can be played by keyboard alone, even in a small window" {
+  tab = open_game(1, said([4; 5], no_pledges, [:pip; 5]))
+  (width, height) = each((1280, 800), (390, 600), (740, 320))
+  tab.resize(width, height)
+  tab.press_in("Hand Pip the bell", "enter")
+  expect becomes_true(10s, () => is_dawn(tab))
+  for key in ["tab", "enter"] { tab.press(key) }
+  wait(3s)
+  expect is_dawn(tab) and tab.is_focused(main_button)
+  tab.press("enter")
+  expect tab.is_visible("Night 2 of 7")
 }

@@ -98,6 +98,8 @@ class Window:
         self.browser = browser
         self.target = browser.call("Target.createTarget", url="about:blank", newWindow=True)
         self.session = browser.call("Target.attachToTarget", flatten=True, **self.target)
+        size = {"width": 1280, "height": 800, "deviceScaleFactor": 1, "mobile": False}
+        self.call("Emulation.setDeviceMetricsOverride", **size)
         self.call("Page.navigate", url=address)
 
     def call(self, method, **params):
