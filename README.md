@@ -22,6 +22,8 @@ If the cat is belled, the runner shows its cards and takes its purse. If it clai
 
 If the cat wakes, every pledge is returned, the runner loses 3 cheese and the others 1, everyone shows their cards, and one of three candles goes out. There's no debt, so a mouse with no cheese loses only the shared candle. When the last candle goes out, nobody wins. Mice who finish level share the win.
 
+At every dawn, the button that goes on is dimmed and does nothing until the receipts have been in full sight for one second. They aren't in sight while they fade in, or while they're scrolled away, behind a dialog or in a hidden tab. A press that began sooner is forgotten.
+
 On its turn to pledge, a mouse who holds at least 2 cheese may instead call another mouse's claim a bluff. There's at most one call a night, and for votes and misers it counts as a pass. The accused's cards turn face up for the rest of the night, and any difference from its claim is a lie. That lie or truth goes on its record at once, and counts only once. Pledges stand, the accused still takes its turns and can be sent, and ties still go by the claims as made.
 
 A liar pays its caller a forfeit of 2, and a mistaken caller pays the accused 2. It's paid at dawn, however the run ends, after every other gain and loss. A mouse who then holds less pays what it has, and owes nothing more. The seventh night's forfeit counts toward the win.
@@ -117,6 +119,7 @@ These are only tested:
   - It becomes 38% by boasting by 1 when the odds are at least 75%, until caught, and 2% by always claiming 6.
   - Among players who never pledge, or who pledge as a rival would, one who boasts only when the odds are good does about as well as one who always tells the truth. Both beat one who always boasts, and one who always shirks hardly ever wins.
 - All that the page shows, including that it keeps hidden cards hidden, and saving, reloading and playing in several tabs. A script kills Chromium to see that a move outlasts it.
+- That the dawn's button waits its second, for a mouse, a finger and the keyboard. A script times it against the real fade.
 - That a tab which wakes up undoes nothing. Scripts stall and suspend a window of Chromium, before, after and in the middle of each kind of save. This rests on the order in which Chromium delivers its messages, which no standard promises.
 
 Of the sounds, only the choice between the bell and the yowl is tested.
@@ -132,6 +135,6 @@ It's all in site/src, where a file's tests and styles are beside it.
 | Words and notes | talk, wording, cues |
 | State | session, tabs, sound |
 | The scene | kitchen, room, cat, burrow, plate, portrait, pieces |
-| The rest of the page | app, top_bar, panel, meeting_prompts, run_prompts, choice, podium, leaflets, rulebook, ledger |
+| The rest of the page | app, top_bar, panel, meeting_prompts, run_prompts, dawn_button, choice, podium, leaflets, rulebook, ledger |
 
 The page uses Stet's look, icons, dialogs, tooltips and data table. It leaves out toasts, since the mice announce everything themselves, and tabs, since a night's steps come in a fixed order.

@@ -22,7 +22,12 @@ pub view Panel() {
           on.say={session.play(:say(value))}
         />
       } else if session.current.outcome() is some(report) {
-        <Dawn game={session.current} report={report} on.rest={session.play(:rest)}/>
+        <Dawn
+          key={(session.seed, report.council.night)}
+          game={session.current}
+          report={report}
+          on.rest={session.play(:rest)}
+        />
       } else {
         <Run game={session.current} on.roll={start_run()}/>
       }

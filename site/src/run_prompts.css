@@ -1,7 +1,7 @@
 .good { color: var(--good) }
 .bad { color: var(--bad) }
 
-/* The news waits for the last die to land. */
+/* The news waits for the last die to land. dawn_button.stet waits for this too. */
 .dawn { animation: break 0.4s 0.5s backwards }
 
 .revelation { display: grid; grid-template-columns: 6rem 1fr; align-items: center; gap: 0.7rem }

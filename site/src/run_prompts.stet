@@ -1,5 +1,6 @@
 // What the panel shows once the ballots are in: the run, the reckoning at dawn, and the end.
 import ./cat { Cat }
+import ./dawn_button { DawnButton }
 import ./game { Game, candles_left }
 import ./larder { backer_raid, home_loss, raid, runner_loss }
 import ./leaflets
@@ -76,9 +77,9 @@ pub view Dawn(game: Game, report: Report, on.rest) {
     if not report.is_belled {
       <Inquest report={report} candles={candles_left(game.reports)}/>
     }
-    <button class="primary" on.click={on.rest()}>
+    <DawnButton on.rest={on.rest()}>
       if game.is_decided() { "See how it ends" } else { "On to night {report.council.night + 1}" }
-    </button>
+    </DawnButton>
   </div>
 }
 

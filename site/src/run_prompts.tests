@@ -190,6 +190,7 @@ test "the third failure ends the game, and a double click doesn't skip the endin
   _ = moves.pop()
   tab = open_game(4, moves)
   expect tab.has_text(css(".inquest"), "The last candle goes out.")
+  wait(3s)
   tab.double_click("See how it ends")
   expect tab.is_visible("The cat wins.")
 }

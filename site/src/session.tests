@@ -110,6 +110,7 @@ test "a ballot that was saved before shouts opens with the same cheese and votes
 }
 
 fn play_on_from_first_dawn(tab: BrowserTab) {
+  wait(3s)
   tab.click("On to night 2")
   for night in 2..=7 {
     expect tab.is_visible("Night {night} of 7")
@@ -159,6 +160,7 @@ fn open_half_done(screen: Screen) -> BrowserTab {
   if screen is :pledging | :voting | :shouting { choose(tab, "Sloe") }
   if screen == :pledging { tab.click("More cheese") }
   if screen == :shouting { tab.click(css(".shout input")) }
+  if screen == :dawn { wait(3s) }
   tab
 }
 
