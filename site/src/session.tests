@@ -196,3 +196,30 @@ test "a tab that catches up with another night or game shows just what a reload 
   tab.reload()
   expect caught_up == tab.screen()
 }
+
+const unreadable_news = "There's a saved game that this page can't read."
+
+fn cut_short(save: Save) -> Text {
+  text = json.encode(save)
+  text.first_bytes(text.size - 20)
+}
+
+test "a save that's cut short is reported, and replaced only once that's confirmed" {
+  tab = open_tab("/")
+  if each(false, true) { tab.store(:local, "who-bells-the-cat", old_dawn) }
+  text = cut_short(Save { seed: 64, moves: nights_of(64, [:bramble]) })
+  tab.store(:unsent, "who-bells-the-cat", text)
+  tab.reload()
+  expect tab.is_visible(unreadable_news) and tab.has_text(css(".panel"), "Try reloading")
+  tab.click("Start a new game")
+  tab.click("Keep it")
+  wait(5s)
+  expect tab.stored(:unsent, "who-bells-the-cat") == text and tab.is_visible(unreadable_news)
+
+  tab.click("Start a new game")
+  tab.click("Replace it")
+  expect tab.is_visible("Night 1 of 7") and tab.texts(css(".held")) == ["6"; 5]
+  wait(5s)
+  tab.reload()
+  expect tab.is_visible("How swift do you say you are?")
+}
