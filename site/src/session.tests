@@ -223,3 +223,62 @@ test "a save that's cut short is reported, and replaced only once that's confirm
   tab.reload()
   expect tab.is_visible("How swift do you say you are?")
 }
+
+// Texts that were damaged, or that a later version might write.
+const unreadable_texts = [
+  `{"seed":4,"moves":[{"say":{"decl`,
+  `{"seed":4,"moves":[{"say":{"declare":99}}]}`,
+  `{"seed":4,"moves":[{"say":{"whisper":"pip"}}]}`,
+  `{"version":2,"game":{"seed":4,"moves":[]}}`,
+  `{"moves":["roll"]}`,
+  "",
+]
+
+test "any text that isn't a game is reported, and no older game stands in for it" {
+  (text, tab) = (each(unreadable_texts), open_tab("/"))
+  tab.store(:local, "who-bells-the-cat", old_dawn)
+  tab.store(each(:unsent, :local), "who-bells-the-cat", text)
+  expect tab.is_visible(unreadable_news)
+  tab.reload()
+  expect tab.is_visible(unreadable_news) and tab.texts(css(".claimed")) == ["–"; 5]
+}
+
+test "no button or timer on any screen replaces a save that has become unreadable" {
+  set_time_limit(120s)
+
+  (screen, button) = (each(Screen.all), each(css(".panel .primary"), role(:button, "New game")))
+  tab = open_half_done(screen)
+
+  // An earlier version left the very game that's on the screen.
+  tab.store(:local, "who-bells-the-cat", json.encode(save_showing(screen)))
+  tab.store(:unsent, "who-bells-the-cat", unreadable_texts[0], is_heard: false)
+  if tab.count(button) == 1 and tab.is_enabled(button) { tab.click(button) }
+  if tab.count(role(:button, "Start over")) == 1 { tab.click("Start over") }
+  wait(5s)
+  expect tab.stored(:unsent, "who-bells-the-cat") == unreadable_texts[0]
+}
+
+test "a press that finds the save unreadable says so" {
+  tab = open_half_done(each(Screen.welcome, :claiming, :ending))
+  tab.store(:unsent, "who-bells-the-cat", unreadable_texts[0], is_heard: false)
+  tab.click(css(".panel .primary"))
+  expect tab.is_visible(unreadable_news)
+}
+
+test "agreeing to replace one save doesn't replace another that has come since" {
+  tab = open_tab("/")
+  tab.store(:unsent, "who-bells-the-cat", unreadable_texts[0])
+  tab.click("Start a new game")
+  newer = each("{unreadable_texts[2]}", json.encode(save_showing(:claiming)))
+  tab.store(:unsent, "who-bells-the-cat", newer, is_heard: each(true, false))
+  tab.click("Replace it")
+  expect tab.stored(:unsent, "who-bells-the-cat") == newer
+}
+
+test "a save that can be read isn't held up by an earlier version's that can't" {
+  tab = open_game(4, nights_of(4, [:pip]))
+  tab.store(:local, "who-bells-the-cat", unreadable_texts[0])
+  tab.reload()
+  wait(5s)
+  expect tab.is_visible("Night 2 of 7") and tab.is_visible("How swift do you say you are?")
+}
