@@ -34,10 +34,12 @@ A mouse has helped on a night only if it was sent, or pledged to the mouse who w
 
 Rivals discount what a known liar says. They like to send liars, misers and the rich, and to pay them little. They count the larger raid when they weigh a ballot for a mouse that they've backed, and their own nerve when they weigh going themselves. They call you or each other when their own cards, the claims and the records make a lie likely enough, and they don't notice sweat. After a call, they go by the speed that was shown. A rival who has been caught lying lies less often, but never stops. The ledger lists past claims, calls and forfeits, and shows every card once the game is over. The game is saved in your browser after each move, and reloading doesn't change a deal or a roll. All your tabs share that one game, and a tab that's out of date joins it instead of replacing it, however long it was stalled or suspended. A game that an earlier version saved opens at the same turn, with its cheese and counts worked out by today's rules.
 
+If a save can't be read, whether as the page opens or later, the page says so and suggests reloading, since a newer version may have saved it. No older game takes its place, and a new one replaces it only once you confirm. If the save has changed since you were asked, it stays.
+
 ## Limits
 
 - Rivals don't foresee ties, so a ballot may go to a mouse who can at best draw level and lose the tie. Nor do they foresee a shout: those who vote before you count your ballot as 2.
-- A version from before calls or shouts can't read a save that has one. After a rollback, or in a tab that hasn't been reloaded, it offers a new game or an older one, and playing that replaces the save.
+- Earlier versions don't guard the save as this one does. After a rollback, or in a tab that hasn't been reloaded, one may undo your play as it wakes. One from before calls or shouts can't read a save that has one, and replaces it without asking.
 - Two tabs that save within the same few milliseconds can clash, and then only one's save is kept. A tab that's stopped in the very act of saving finishes that write as it wakes, and then puts the latest game back, so the other tabs may flicker.
 - The save holds the game's seed. A player who reads it could work out the cards, and only cheats themselves.
 
@@ -90,16 +92,17 @@ These are proved, for every state of the game. Beside each rule is the code that
 | A saved game is replayed in order, and stops only at its end or at a move that breaks the rules. | `Save.replay` |
 | A move is saved if it's allowed and the tab finds the save as it was when the move was chosen. Otherwise it's dropped. | `Save.add` |
 | If the tab finds a saved game, a new game replaces it only if it's the one that you gave up. | `Save.begin` |
+| The page only takes the step that replaces an unreadable save after you've said yes to a question. | app.stet |
 
 Here is where the proofs stop:
 
-- They don't show that a saved game is never lost, since they cover only the save that a tab reads from the browser. That a tab is up to date before it saves is only tested. And a save that can't be read counts as no game, so a new game replaces it without asking.
+- They don't show that a saved game is never lost, since they cover only the save that a tab reads from the browser. That a tab is up to date before it saves is only tested. So is noticing that a save can't be read, and that no other step replaces it.
 - They don't cover what the page shows, or the code that takes your clicks, times the rivals' turns and stores the save.
 - They don't rule out a crash or a hang.
 - They say which random numbers are used, and not that those are fair or unrelated to each other. That rests on Stet's generator.
 - They don't check the faces of the dice, the starting cheese, the size of the losses or the distances. Tests check those numbers.
 
-A saved game is checked as it's loaded. One that can't be read, or that has a speed outside 2 to 6, leads back to the welcome, or to a game that an earlier version saved. One with a move that breaks the rules goes on from just before that move.
+A saved game is checked as it's loaded. One that's cut short, or has no seed, or has a speed outside 2 to 6, can't be read. One with a move that breaks the rules goes on from just before that move.
 
 These are only tested:
 

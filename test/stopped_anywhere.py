@@ -52,10 +52,14 @@ def check(other, window, step, stop):
         window.click(selector)
     window.stall(STOPS[stop](f"{window.wait_for(control)}.click()" if control else ""))
 
-    # The other window stores something else, plays the game on to night 2, and perhaps begins another.
+    # The other window stores something else, plays the game on to night 2, and perhaps begins another,
+    # or saves a move that only a newer version can read.
     played = [game(count) for count in range(len(save["moves"]) + 1, len(MOVES) + 1)]
     if step in ["two dice", "starting over"]:
         played += [game(count, seed=1) for count in range(3)]
+    is_unreadable = step in ["a rival's turn", "the run"]
+    if is_unreadable:
+        played.append({"seed": 64, "moves": MOVES + ["sneeze"]})
     other.evaluate("localStorage.unrelated = Math.random(); writes = []")
     for save in played:
         other.save(save)
@@ -65,7 +69,7 @@ def check(other, window, step, stop):
     time.sleep(0.4)
 
     where = f"stopped {stop} {step}"
-    window.wait_for(".speeds")
+    window.wait_for(".panel [role=alert]" if is_unreadable else ".speeds")
     shown = window.texts(".night, .panel, .plate")
     assert json.loads(other.evaluate(f"localStorage['{SAVE_KEY}']")) == played[-1], where
     window.reload()

@@ -1,3 +1,4 @@
+import widgets/dialog
 import widgets/tooltips
 import ./burrow { Burrow }
 import ./kitchen { Kitchen }
@@ -5,6 +6,9 @@ import ./leaflets { OpenLeaflet }
 import ./panel { Panel }
 import ./session
 import ./top_bar { TopBar }
+
+// No screen gives up a save that can't be read without asking the player.
+claim before session.replace_unreadable(_) { dialog.confirm returned true }
 
 view Page() {
   <main class="dark">

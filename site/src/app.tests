@@ -89,7 +89,7 @@ test "a call gives away no cards but the accused's" {
   expect words_shown(1, made) == words_shown(0, made)
 }
 
-test "a damaged save leads back to the welcome, and a new game can begin" {
+test "a new game can begin in place of a damaged save, even when nothing can be saved" {
   tab = open_tab("/")
   tab.store(
     each(:unsent, :local),
@@ -97,8 +97,10 @@ test "a damaged save leads back to the welcome, and a new game can begin" {
     `{"seed":1,"moves":[{"say":{"declare":99}}]}`,
   )
   tab.reload()
-  expect tab.is_visible("Take your seat")
-  proceed(tab)
+  tab.set_storage_full(each(false, true))
+  tab.click("Start a new game")
+  tab.click("Replace it")
+  wait(15s)
   expect tab.is_visible("How swift do you say you are?")
 }
 

@@ -1,4 +1,5 @@
 // The sheet of paper beside the scene, which asks the player for whatever comes next.
+import widgets/dialog
 import ./game { Game }
 import ./meeting_prompts { Meeting }
 import ./podium { Podium }
@@ -8,7 +9,9 @@ import ./session
 
 pub view Panel() {
   <section class="panel light" aria-label="Your move" tabindex="-1">
-    if not session.has_begun {
+    if session.unreadable is not none {
+      <UnreadableSave/>
+    } else if not session.has_begun {
       <Welcome/>
     } else if session.current.stage == :over {
       <Ending game={session.current} on.again={session.begin(session.seed)}/>
@@ -69,4 +72,29 @@ view Welcome() {
     <p>"Three failures end the colony. Last seven nights, and the best-fed mouse wins."</p>
     <button class="primary" on.click={session.begin(none)}>"Take your seat"</button>
   </div>
+}
+
+view UnreadableSave() {
+  <div class="prompt" role="alert">
+    <h2>"There's a saved game that this page can't read."</h2>
+    <Podium><Portrait mouse={:you} mood={:scared}/></Podium>
+    <p>"Try reloading the page, since a newer version may have saved it."</p>
+    <p>"If that doesn't help, you can start a new game in its place."</p>
+    <button class="primary" on.click={offer_to_replace()}>"Start a new game"</button>
+  </div>
+}
+
+action offer_to_replace() {
+  skip if running
+
+  asked_about = session.unreadable else return
+  is_sure = await dialog.confirm(
+    "Replace the saved game?",
+    detail: "A new game will take its place, and you won't be able to go back to it.",
+    accept: "Replace it",
+    decline: "Keep it",
+    is_destructive: true,
+  )
+
+  if is_sure { session.replace_unreadable(asked_about) }
 }

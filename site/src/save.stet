@@ -7,6 +7,11 @@ import ./game { Game, Move }
 pub data Save { seed: Int? = none, moves: List<Move> = [] }
 pub Save is Json
 
+// Every field has a default, so JSON of another shape would otherwise pass for no game at all.
+pub fn is_readable(text: Str) -> Bool {
+  json.try_decode<Save>(text)?.seed is not none or text == json.encode(Save {})
+}
+
 // The game that these moves lead to, if the rules accept every one of them.
 spec fn game_after(seed: Int, moves: [Move]) -> Game? {
   latest = moves.last() else return Game(seed)

@@ -282,3 +282,14 @@ test "a save that can be read isn't held up by an earlier version's that can't" 
   wait(5s)
   expect tab.is_visible("Night 2 of 7") and tab.is_visible("How swift do you say you are?")
 }
+
+test "a game that couldn't be saved doesn't replace an unreadable save once there's room" {
+  tab = open_game(4)
+  tab.set_storage_full(true)
+  wait(1s)
+  tab.set_storage_full(false)
+  tab.store(:unsent, "who-bells-the-cat", unreadable_texts[0], is_heard: each(true, false))
+  wait(5s)
+  expect tab.stored(:unsent, "who-bells-the-cat") == unreadable_texts[0]
+  expect tab.is_visible(unreadable_news)
+}
