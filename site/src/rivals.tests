@@ -390,3 +390,22 @@ test "a lie on the first night can still decide a ballot on the seventh" {
 
   expect game.council.speaker() == :nettle and next_statement(game) == :vote(candidate)
 }
+
+test "rivals don't spend the last candle on a liar whose face-up 2 can't reach the cat" {
+  ballots = [Mouse.sloe, :sloe, :bramble, :bramble, :pip, :sloe, :nettle]
+  boaster = Player { habit: :boast, pledges: :nothing, votes: :as_nettle }
+  var game = Game(5059)
+  while game.council.night < 7 or game.stage == :meeting {
+    move = next_move(game, boaster)
+    is_own_ballot = game.council.speaker() == :you and move is :say(:vote(_))
+    expect game.play(
+      if is_own_ballot { :say(:vote(ballots[game.council.night - 1])) } else { move }
+    )
+  }
+
+  expect game.reports.map(report => report.runner) == [:you, :you, :you, :you, :pip, :sloe]
+  expect Mouse.all.map(mouse => game.larder().held(mouse)) == [16, 8, 3, 15, 14]
+  expect candles_left(game.reports) == 1
+  expect game.council.call?.caller == :pip and game.council.face_up(:you)?.speed() == 2
+  expect game.council.votes(:you) == 0 and game.runner() != :you
+}

@@ -109,6 +109,52 @@ test "a ballot that was saved before shouts opens with the same cheese and votes
   expect tab.texts(css(".votes")) == ["0", "0", "0", "8", "4"]
 }
 
+// This was written when rivals would stake the last candle on a face-up 2, and three just had.
+const old_grudge = `{"seed":5059,"moves":[{"say":{"declare":2}},{"say":{"declare":2}},`
+  + `{"say":{"declare":6}},{"say":{"declare":3}},{"say":{"declare":6}},{"say":{"call":"pip"}},`
+  + `{"say":{"pledge":{"to":"you","amount":1}}},{"say":"pass"},`
+  + `{"say":{"pledge":{"to":"you","amount":2}}},{"say":{"pledge":{"to":"you","amount":2}}},`
+  + `{"say":{"vote":"pip"}},{"say":{"vote":"you"}},{"say":{"vote":"sloe"}},{"say":{"vote":"you"}},`
+  + `{"say":{"vote":"you"}},"roll","roll","roll","rest",{"say":{"declare":4}},`
+  + `{"say":{"declare":6}},{"say":{"declare":3}},{"say":{"declare":6}},{"say":{"declare":5}},`
+  + `{"say":{"pledge":{"to":"sloe","amount":1}}},{"say":"pass"},`
+  + `{"say":{"pledge":{"to":"sloe","amount":2}}},{"say":{"call":"you"}},`
+  + `{"say":{"pledge":{"to":"sloe","amount":2}}},{"say":{"vote":"you"}},{"say":{"vote":"sloe"}},`
+  + `{"say":{"vote":"you"}},{"say":{"vote":"you"}},{"say":{"vote":"you"}},"roll","roll","roll",`
+  + `"roll","rest",{"say":{"declare":6}},{"say":{"declare":3}},{"say":{"declare":5}},`
+  + `{"say":{"declare":6}},{"say":{"declare":2}},{"say":"pass"},{"say":{"call":"you"}},`
+  + `{"say":{"pledge":{"to":"bramble","amount":1}}},{"say":"pass"},{"say":"pass"},`
+  + `{"say":{"vote":"bramble"}},{"say":{"vote":"you"}},{"say":{"vote":"you"}},`
+  + `{"say":{"vote":"you"}},{"say":{"vote":"you"}},"roll","roll","roll","roll","roll","rest",`
+  + `{"say":{"declare":2}},{"say":{"declare":3}},{"say":{"declare":4}},{"say":{"declare":2}},`
+  + `{"say":{"declare":6}},{"say":{"call":"pip"}},{"say":{"pledge":{"to":"bramble","amount":1}}},`
+  + `{"say":{"pledge":{"to":"you","amount":2}}},{"say":"pass"},{"say":"pass"},`
+  + `{"say":{"vote":"you"}},{"say":{"vote":"you"}},{"say":{"vote":"you"}},{"say":{"vote":"you"}},`
+  + `{"say":{"vote":"bramble"}},"roll","roll","roll","roll","roll","rest",{"say":{"declare":2}},`
+  + `{"say":{"declare":3}},{"say":{"declare":6}},{"say":{"declare":6}},{"say":{"declare":4}},`
+  + `{"say":{"call":"you"}},{"say":{"pledge":{"to":"pip","amount":1}}},{"say":"pass"},`
+  + `{"say":"pass"},{"say":{"pledge":{"to":"pip","amount":1}}},{"say":{"vote":"pip"}},`
+  + `{"say":{"vote":"pip"}},{"say":{"vote":"pip"}},{"say":{"vote":"pip"}},{"say":{"vote":"pip"}},`
+  + `"roll","roll","roll","roll","roll","roll","rest",{"say":{"declare":3}},{"say":{"declare":5}},`
+  + `{"say":{"declare":6}},{"say":{"declare":3}},{"say":{"declare":6}},{"say":{"call":"you"}},`
+  + `{"say":"pass"},{"say":"pass"},{"say":{"pledge":{"to":"sloe","amount":1}}},{"say":"pass"},`
+  + `{"say":{"vote":"sloe"}},{"say":{"vote":"sloe"}},{"say":{"vote":"sloe"}},`
+  + `{"say":{"vote":"sloe"}},{"say":{"vote":"sloe"}},"roll","roll","roll","roll","roll","roll",`
+  + `"rest",{"say":{"declare":3}},{"say":{"declare":6}},{"say":{"declare":5}},`
+  + `{"say":{"declare":5}},{"say":{"declare":6}},{"say":{"call":"you"}},{"say":"pass"},`
+  + `{"say":{"pledge":{"to":"sloe","amount":2}}},{"say":"pass"},`
+  + `{"say":{"pledge":{"to":"sloe","amount":2}}},{"say":{"vote":"bramble"}},`
+  + `{"say":{"vote":"nettle"}},{"say":{"vote":"you"}},{"say":{"vote":"you"}},`
+  + `{"say":{"vote":"you"}}]}`
+
+test "a hopeless run that rivals voted for in an earlier version still goes ahead" {
+  tab = open_tab("/")
+  tab.store(:unsent, "who-bells-the-cat", old_grudge)
+  tab.reload()
+  expect tab.is_visible("Night 7 of 7") and tab.count(css(".flame")) == 1
+  expect tab.is_visible("They're sending you.") and tab.is_visible("Elected with 6 votes.")
+}
+
 fn play_on_from_first_dawn(tab: BrowserTab) {
   wait(3s)
   tab.click("On to night 2")
