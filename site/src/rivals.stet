@@ -51,6 +51,18 @@ pub fn next_statement(game: Game) -> Statement? {
     game.council.after_hearing(statement, game.dealt()) is not none
   }
 
+  // On the last candle, no rival backs a mouse whose face-up cards give it under a 25% chance.
+  claim if candles_left(game.reports) == 1 and game.council.call is some(call) {
+    speed = game.hand(call.accused).speed()
+    if speed == 2 or (speed == 3 and game.council.distance() == 7) {
+      match result {
+        :vote(candidate) | :shout(candidate) => candidate != call.accused
+        :pledge(pledge) => pledge.to != call.accused
+        else => true
+      }
+    }
+  }
+
   // A rival decides on its true speed and all that's been said, with every exposed lie in mind.
   claim if result is some(statement) { last decide returned decided and decided == statement }
   claim before decide(outlook, _) {

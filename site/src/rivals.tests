@@ -409,3 +409,68 @@ test "rivals don't spend the last candle on a liar whose face-up 2 can't reach t
   expect game.council.call?.caller == :pip and game.council.face_up(:you)?.speed() == 2
   expect game.council.votes(:you) == 0 and game.runner() != :you
 }
+
+// Six nights on which the player was caught boasting, and enough runs failed to leave `candles`.
+fn bitter_past(candles: Int) -> List<Report> {
+  List.filled_by(6, at => past_night([4, 4, 6, 4, 4], :you, is_belled: at >= 3 - candles))
+}
+
+// A meeting as far as Nettle's ballot. Everyone has claimed 6, and the first rival to speak has
+// called `accused`. The others have pledged `purse` to it if they could, and voted for it.
+fn after_call(night: Night, accused: Mouse, speed: Speed, purse: Int = 0) -> Council {
+  var hands = copy fours
+  hands[accused.seat()] = Hand { first: speed / 2, second: speed - speed / 2 }
+  var council = meeting([6; 5], night: night, hands: hands)
+  while council.round() == :pledges {
+    expect [Statement.call(accused), offer(accused, purse), :pass].any(
+      said => council.hear(said, hands)
+    )
+  }
+
+  while council.speaker() != :nettle { expect council.hear(:vote(accused), hands) }
+  council
+}
+
+test "a grudge sends a face-up liar, unless it's the last candle and its chance is under 25%" {
+  (candles, night, speed) = (each(1, 2), each(5..=7), each(2..=4))
+  outlook = facing(after_call(night, :you, speed), bitter_past(candles))
+  is_ruled_out = candles == 1 and (speed == 2 or (speed == 3 and night != 6))
+  expect (choose_ballot(outlook) == :you) == not is_ruled_out
+}
+
+test "on the last candle, a rival would rather waste its ballot than back a face-up 2, even itself" {
+  (accused, night) = (each(Mouse.all), each(3..=7))
+  council = after_call(night, accused, 2, purse: 6)
+  expect council.votes(accused) >= 12
+  expect choose_ballot(facing(council, bitter_past(2))) == accused
+  expect choose_ballot(facing(council, bitter_past(1))) != accused
+}
+
+test "on the last candle, a rival pledges to a mouse that it resents sooner than to a face-up 2" {
+  (candles, favorite) = each((2, Mouse.sloe), (1, Mouse.you))
+  var hands = copy fours
+  hands[Mouse.sloe.seat()] = Hand { first: 1, second: 1 }
+  council = meeting([4, 5, 6, 2, 4], [:call(:sloe), :pass], night: 7, hands: hands)
+
+  // Only Sloe has been truthful, or helped.
+  past = List.filled_by(6, at => past_night([2, 2, 2, 2, 4], :sloe, is_belled: at >= 3 - candles))
+  expect choose_pledge(Outlook { ..facing(council, past), speed: 6 })?.to == favorite
+}
+
+// These totals are from the version before the rule of the last candle.
+test "rivals choose as they always did, until a hand under 25% is face up on the last candle" {
+  player = Player { habit: :boast, pledges: :as_nettle, votes: :as_nettle }
+  var votes = [0; 5]
+  for seed in 0..300 {
+    var candles = 3
+    for report in play_out(seed, player).reports {
+      is_slow = report.council.call is some(call)
+        and dice.percent(call.hand.speed(), report.council.distance()) < 25
+      if candles == 1 and is_slow { break }
+      for mouse in Mouse.all { votes[mouse.seat()] += report.council.votes(mouse) }
+      if not report.is_belled { candles -= 1 }
+    }
+  }
+
+  expect votes == [6971, 2777, 11850, 3440, 4738]
+}
