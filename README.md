@@ -32,7 +32,11 @@ You may shout your ballot, for any candidate, yourself included. It's then worth
 
 A mouse has helped on a night only if it was sent, or pledged to the mouse who was sent. The amount doesn't matter, nor whether the run succeeded. Helping sets its count of stingy nights to 0, and any other night adds 1, even if it had nothing to pledge. From the dawn when the count reaches 2, its plate marks it as a miser and gives the count, as in "Miser ×2", until the dawn after it helps. A rival who votes for such a mouse calls it a miser only if it passed tonight too.
 
-Rivals discount what a known liar says. They like to send liars, misers and the rich, and to pay them little. They count the larger raid when they weigh a ballot for a mouse that they've backed, and their own nerve when they weigh going themselves. They call you or each other when their own cards, the claims and the records make a lie likely enough, and they don't notice sweat. After a call, they go by the speed that was shown. A rival who has been caught lying lies less often, but never stops. The ledger lists past claims, calls and forfeits, and shows every card once the game is over. The game is saved in your browser after each move, and reloading doesn't change a deal or a roll. All your tabs share that one game, and a tab that's out of date joins it instead of replacing it, however long it was stalled or suspended. A game that an earlier version saved opens at the same turn, with its cheese and counts worked out by today's rules.
+Rivals discount what a known liar says. They like to send liars, misers and the rich, and to pay them little. They count the larger raid when they weigh a ballot for a mouse that they've backed, and their own nerve when they weigh going themselves. They call you or each other when their own cards, the claims and the records make a lie likely enough, and they don't notice sweat. After a call, they go by the speed that was shown. A rival who has been caught lying lies less often, but never stops.
+
+With one candle left, no rival votes for or pledges to a mouse whose cards are face up and give it under a 25% chance. That's a speed of 2 on any night, or of 3 when the cat is 7 steps away. It holds when that mouse is the rival itself, and when any other ballot would be wasted. The rival chooses among the other mice as it usually would. Pledges made before the call stand, you may still back anyone, and such a mouse goes if it wins the election.
+
+The ledger lists past claims, calls and forfeits, and shows every card once the game is over. The game is saved in your browser after each move, and reloading doesn't change a deal or a roll. All your tabs share that one game, and a tab that's out of date joins it instead of replacing it, however long it was stalled or suspended. A game that an earlier version saved opens at the same turn, with its cheese and counts worked out by today's rules.
 
 If a save can't be read, whether as the page opens or later, the page says so and suggests reloading, since a newer version may have saved it. No older game takes its place, and a new one replaces it only once you confirm. If the save has changed since you were asked, it stays.
 
@@ -83,6 +87,7 @@ These are proved, for every state of the game. Beside each rule is the code that
 | No choice of a rival's depends on anyone else's hidden cards. It goes by its own cards, everyone's cheese, and what has been said and shown, tonight and on earlier nights. | `rivals_never_peek` |
 | A rival's claim also depends on a random number, which is drawn apart from the cards and the dice. | `Game.whim`, `game.deal`, `luck_is_never_shared` |
 | A rival always has something to say on its turn, and it's never against the rules. | `next_statement` |
+| With one candle left, no rival votes for or pledges to a mouse whose face-up speed is 2, or is 3 when the cat is 7 steps away. | `next_statement` |
 | Rivals remember every exposed lie to the end of the game. No other lie is ever on a mouse's record. | `Reputation.new`, `next_statement` |
 | The lie or truth that a call shows is on the record at once, and counts only once. | `Game.reputation`, `Reputation.new` |
 | A mouse's count of stingy nights is the number since it was last sent, or pledged to the mouse who was. | `Reputation.new` |
@@ -114,6 +119,7 @@ These are only tested:
 - That a voter who calls its candidate a liar or a miser is right, and that a plate marks a miser at the right dawns.
 - That a game which was saved before the larger raid, or before calls and nerve, still replays whole.
 - That games without a shout end as they did before there were shouts, and that a game saved then opens at the same ballot.
+- That the speeds which rivals won't back on the last candle are just those with a chance under 25%, that their votes on other nights are as they were before that rule, and that a game saved before it opens with the same runner.
 - That a rival who votes after a shout goes by its 4 votes.
 - That whole games play through to their end, and that the receipts' figures add up to each mouse's cheese.
 - The balance, over 2,000 games for each of sixteen simulated players, none of whom shouts. Whichever plays, the colony sometimes falls and each rival sometimes wins.

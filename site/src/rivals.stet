@@ -153,11 +153,35 @@ fn resentment(outlook: Outlook, mouse: Mouse) -> F64 {
   temper.spite * outlook.reputation(mouse).grudge() + temper.envy * F64(lead)
 }
 
-// A rival pays for a runner that it likes. One that it resents can be sent for nothing.
+// No grudge is worth staking the last candle on cards that everyone can see are too slow.
+fn is_ruled_out(outlook: Outlook, mouse: Mouse) -> Bool {
+  candles_left(outlook.reports) == 1
+    and outlook.council.face_up(mouse) is some(hand)
+    and is_long_shot(hand.speed(), outlook.council.distance())
+}
+
+// Whether the chance is under 25%. It's a table, and not worked out, so that a proof can follow it.
+table is_long_shot(speed: Speed, distance: Int) -> Bool {
+  2 | _ => true
+  3 | 7 => true
+  _ | _ => false
+}
+
+// A rival thinks again only if its pledge would go to a mouse who's ruled out.
 fn choose_pledge(outlook: Outlook) -> Pledge? {
+  claim if result is some(pledge) { not is_ruled_out(outlook, pledge.to) }
+
+  pledge = try pledge_among(outlook, outlook.others())
+  if not is_ruled_out(outlook, pledge.to) { return pledge }
+  pledge_among(outlook, outlook.others().filter(mouse => not is_ruled_out(outlook, mouse)))
+}
+
+// A rival pays for a runner that it likes. One that it resents can be sent for nothing.
+fn pledge_among(outlook: Outlook, candidates: [Mouse]) -> Pledge? {
+  claim if result is some(pledge) { candidates.has(pledge.to) }
+
   (me, larder) = (outlook.me, outlook.council.larder)
-  favorite =
-    try outlook.others().max_by(mouse => worth(outlook, mouse) - resentment(outlook, mouse))
+  favorite = try candidates.max_by(mouse => worth(outlook, mouse) - resentment(outlook, mouse))
   is_in_the_lead = larder.purse(me) > 0 and outlook.council.leader() == me
   if is_in_the_lead and worth(outlook, me) > worth(outlook, favorite) { return none }
 
@@ -169,13 +193,18 @@ fn choose_pledge(outlook: Outlook) -> Pledge? {
   if amount > 0 { Pledge { to: favorite, amount } } else { none }
 }
 
-// A rival doesn't waste its ballot on a mouse who can no longer even draw level.
+// A rival doesn't waste its ballot on a mouse who can no longer even draw level, unless all who
+// can are ruled out.
 fn choose_ballot(outlook: Outlook) -> Mouse {
+  claim not is_ruled_out(outlook, result)
+
   council = outlook.council
   uncast = ballot_weight * Mouse.all.count(mouse => council.ballot_of(mouse) is none)
   needed = council.votes(council.leader()) - uncast
-  contenders = Mouse.all.filter(mouse => council.votes(mouse) >= needed)
-  contenders.max_by(mouse => appeal(outlook, mouse)) else council.leader()
+  allowed = Mouse.all.filter(mouse => not is_ruled_out(outlook, mouse))
+  contenders = allowed.filter(mouse => council.votes(mouse) >= needed)
+  choices = if contenders.is_empty() { allowed } else { contenders }
+  choices.max_by(mouse => appeal(outlook, mouse)) else panic("only one mouse's cards are face up")
 }
 
 // A voter likes to send a mouse that it resents, and stands by one that it has paid for.

@@ -410,6 +410,11 @@ test "rivals don't spend the last candle on a liar whose face-up 2 can't reach t
   expect game.council.votes(:you) == 0 and game.runner() != :you
 }
 
+test "a long shot is a run whose chance is under 25%" {
+  (speed, distance) = (each(slowest..=swiftest), nights.distance(each(1..=7)))
+  expect is_long_shot(speed, distance) == (dice.chance(speed, distance) < 0.25)
+}
+
 // Six nights on which the player was caught boasting, and enough runs failed to leave `candles`.
 fn bitter_past(candles: Int) -> List<Report> {
   List.filled_by(6, at => past_night([4, 4, 6, 4, 4], :you, is_belled: at >= 3 - candles))

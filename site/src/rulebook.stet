@@ -76,6 +76,11 @@ pub view Rulebook() {
       "call you or each other, and they lie less once they've been caught. Watch for sweat, which "
       "only you notice: a lying rival often shows it, and an honest one only sometimes."
     </Rule>
+    <Rule title="The last candle">
+      "With one candle left, no rival votes for or pledges to a mouse whose face-up cards give it "
+      "under a 25% chance, even itself. That's a speed of 2, or of 3 when the cat is 7 "
+      "steps away. Earlier pledges stand, you may still back anyone, and it goes if it's elected."
+    </Rule>
   </div>
 }
 

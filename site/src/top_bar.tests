@@ -40,6 +40,15 @@ test "the rules give the shout" {
   )
 }
 
+test "the rules say whom rivals won't back on the last candle" {
+  tab = open_tab("/")
+  tab.click("Rules")
+  expect tab.has_text(
+    role(:dialog),
+    "under a 25% chance, even itself. That's a speed of 2, or of 3 when the cat is 7 steps away.",
+  )
+}
+
 test "a game in progress is only abandoned once that's confirmed" {
   tab = open_game(4, nights_of(4, [:pip]))
   tab.click("New game")
