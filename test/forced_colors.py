@@ -1,0 +1,53 @@
+#!/usr/bin/env python3
+"""With forced colors, a choice still shows once the focus has left it. A page test can't force
+colors, so this compares pictures."""
+import json
+import time
+
+from driver.chromium import Browser, Window, site_and_profile
+
+MOVES = [{"say": {"declare": speed}} for speed in [6, 3, 4, 4, 5]] + [{"say": "pass"}] * 5
+MOVES += [{"say": {"vote": "bramble"}}] * 2
+
+# The share of two pictures' pixels that plainly differ.
+COMPARE = """async (...pictures) => {
+    const [before, after] = await Promise.all(pictures.map(async picture => {
+        const bytes = Uint8Array.from(atob(picture), letter => letter.charCodeAt(0))
+        const bitmap = await createImageBitmap(new Blob([bytes]))
+        const pen = new OffscreenCanvas(bitmap.width, bitmap.height).getContext('2d')
+        pen.drawImage(bitmap, 0, 0)
+        return new Uint32Array(pen.getImageData(0, 0, bitmap.width, bitmap.height).data.buffer)
+    }))
+    const green = pixel => pixel >> 8 & 255
+    const changed = before.filter((pixel, at) => Math.abs(green(pixel) - green(after[at])) > 96)
+    return changed.length / before.length
+}"""
+
+
+def picture(window, element):
+    window.evaluate("document.activeElement.blur()")
+    time.sleep(0.2)
+    box = window.evaluate(f"{element}.getBoundingClientRect().toJSON()")
+    clip = {side: box[side] for side in ["x", "y", "width", "height"]}
+    return window.call("Page.captureScreenshot", clip={**clip, "scale": 1})["data"]
+
+
+def check(window, moves_made, selector):
+    window.save({"seed": 64, "moves": MOVES[:moves_made]})
+    window.reload()
+    control = window.wait_for(selector)
+    before = picture(window, control)
+    window.evaluate(f"{control}.click()")
+    after = picture(window, control)
+    changed = window.evaluate(f"({COMPARE})(...{json.dumps([before, after])})")
+    assert changed > 0.2, f"choosing {selector} changed {changed:.0%} of it"
+
+
+with site_and_profile() as (address, profile), Browser(profile) as browser:
+    window = Window(browser, address)
+    window.wait_for(".panel")
+    forced = {"name": "forced-colors", "value": "active"}
+    window.call("Emulation.setEmulatedMedia", features=[forced])
+    check(window, 2, "input[aria-label='Speed 6']")
+    check(window, 7, "input[aria-label='Sloe']")
+    check(window, 12, "input[aria-label='Sloe']")
