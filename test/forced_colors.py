@@ -1,6 +1,6 @@
 #!/usr/bin/env python3
-"""With forced colors, a choice still shows once the focus has left it. A page test can't force
-colors, so this compares pictures."""
+"""With forced colors, every choice in the prompts still shows once the focus has left it. A page
+test can't force colors, so this compares pictures."""
 import json
 import time
 
@@ -32,22 +32,29 @@ def picture(window, element):
     return window.call("Page.captureScreenshot", clip={**clip, "scale": 1})["data"]
 
 
-def check(window, moves_made, selector):
+def check_prompt(window, moves_made):
     window.save({"seed": 64, "moves": MOVES[:moves_made]})
     window.reload()
-    control = window.wait_for(selector)
-    before = picture(window, control)
-    window.evaluate(f"{control}.click()")
-    after = picture(window, control)
-    changed = window.evaluate(f"({COMPARE})(...{json.dumps([before, after])})")
-    assert changed > 0.2, f"choosing {selector} changed {changed:.0%} of it"
+    count = len(window.texts(".panel input"))
+    assert count >= 4, "the prompt has no choices"
+    for at in range(count):
+        control = f"document.querySelectorAll('.panel input')[{at}]"
+        before = picture(window, control)
+        window.evaluate(f"{control}.click()")
+        after = picture(window, control)
+        changed = window.evaluate(f"({COMPARE})(...{json.dumps([before, after])})")
+        name = window.evaluate(f"{control}.ariaLabel ?? {control}.labels[0].textContent")
+        assert changed > 0.2, f"choosing {name} changed {changed:.0%} of it"
 
 
 with site_and_profile() as (address, profile), Browser(profile) as browser:
     window = Window(browser, address)
     window.wait_for(".panel")
-    forced = {"name": "forced-colors", "value": "active"}
-    window.call("Emulation.setEmulatedMedia", features=[forced])
-    check(window, 2, "input[aria-label='Speed 6']")
-    check(window, 7, "input[aria-label='Sloe']")
-    check(window, 12, "input[aria-label='Sloe']")
+    for scheme in ["light", "dark"]:
+        media = {"forced-colors": "active", "prefers-color-scheme": scheme}
+        features = [{"name": name, "value": value} for name, value in media.items()]
+        window.call("Emulation.setEmulatedMedia", features=features)
+
+        # These are the player's turns to claim, to pledge and to vote.
+        for moves_made in [2, 7, 12]:
+            check_prompt(window, moves_made)
