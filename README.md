@@ -128,6 +128,7 @@ These are only tested:
   - It becomes 38% by boasting by 1 when the odds are at least 75%, until caught, and 2% by always claiming 6.
   - Among players who never pledge, or who pledge as a rival would, one who boasts only when the odds are good does about as well as one who always tells the truth. Both beat one who always boasts, and one who always shirks hardly ever wins.
 - All that the page shows, including that it keeps hidden cards hidden, and saving, reloading and playing in several tabs. A script kills Chromium to see that a move outlasts it.
+- That a chosen speed, candidate or shout is plainly marked with forced colors, as in high-contrast mode. A script compares pictures.
 - That the dawn's button waits its second, for a mouse, a finger and the keyboard. A script times it against the real fade.
 - That a tab which wakes up undoes nothing. Scripts stall and suspend a window of Chromium, before, after and in the middle of each kind of save. This rests on the order in which Chromium delivers its messages, which no standard promises.
 
