@@ -2,9 +2,7 @@
 """The dawn's button waits until the receipts have been opaque for a second. A page test's clock
 doesn't move the style sheet's fade, so this watches the real one."""
 from driver.chromium import MAIN_BUTTON, Browser, Window, site_and_profile
-
-CLAIMS = [{"say": {"declare": speed}} for speed in [6, 3, 4, 4, 5]]
-MEETING = CLAIMS + [{"say": "pass"}] * 5 + [{"say": {"vote": "bramble"}}] * 5
+from driver.saves import game
 
 # This notes the first frame that has the receipts in full, and the first that has the button.
 WATCH = f"""{{
@@ -24,7 +22,7 @@ with site_and_profile() as (address, profile), Browser(profile) as browser:
     for motion in ["no-preference", "reduce"]:
         features = [{"name": "prefers-reduced-motion", "value": motion}]
         window.call("Emulation.setEmulatedMedia", features=features)
-        window.save({"seed": 64, "moves": MEETING + ["roll"] * 3})
+        window.save(game(18))  # One die is left.
         window.reload()
         window.evaluate(WATCH)
         window.wait_until("seenAt && readyAt")

@@ -5,9 +5,7 @@ import json
 import time
 
 from driver.chromium import Browser, Window, site_and_profile
-
-MOVES = [{"say": {"declare": speed}} for speed in [6, 3, 4, 4, 5]] + [{"say": "pass"}] * 5
-MOVES += [{"say": {"vote": "bramble"}}] * 2
+from driver.saves import game
 
 # The share of two pictures' pixels that plainly differ.
 COMPARE = """async (...pictures) => {
@@ -33,7 +31,7 @@ def picture(window, element):
 
 
 def check_prompt(window, moves_made):
-    window.save({"seed": 64, "moves": MOVES[:moves_made]})
+    window.save(game(moves_made))
     window.reload()
     count = len(window.texts(".panel input"))
     assert count >= 4, "the prompt has no choices"

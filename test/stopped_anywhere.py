@@ -6,16 +6,7 @@ import json
 import time
 
 from driver.chromium import MAIN_BUTTON, SAVE_KEY, STALL, WAKE, Browser, Window, site_and_profile
-
-CLAIMS = [{"say": {"declare": speed}} for speed in [6, 3, 4, 4, 5]]
-MEETING = CLAIMS + [{"say": "pass"}] * 5 + [{"say": {"vote": "bramble"}}] * 5
-MOVES = MEETING + ["roll"] * 4 + ["rest", {"say": {"declare": 4}}]
-BEFORE_ANY_GAME = {"moves": []}
-
-
-def game(moves_made, seed=64):
-    return {"seed": seed, "moves": MOVES[:moves_made]}
-
+from driver.saves import BEFORE_ANY_GAME, MOVES, game
 
 # Each step is a save, the controls to press first, and the one whose press saves. Where there's no
 # such control, a timer saves.

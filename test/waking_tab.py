@@ -5,6 +5,7 @@ import signal
 import time
 
 from driver.chromium import MAIN_BUTTON, WAKE, Browser, Window, site_and_profile
+from driver.saves import BEFORE_ANY_GAME
 
 
 def claim(window):
@@ -38,7 +39,7 @@ with site_and_profile() as (address, profile), Browser(profile) as browser:
     process = suspended.find_process()
 
     for play in [play_to_second_night, play_new_game_to_pledge]:
-        player.save({"moves": []})
+        player.save(BEFORE_ANY_GAME)
         for window in windows:
             window.reload()
 
