@@ -46,7 +46,7 @@ def check(other, window, step, stop):
     # The other window stores something else, plays the game on to night 2, and perhaps begins another,
     # or saves a move that only a newer version can read.
     played = [game(count) for count in range(len(save["moves"]) + 1, len(MOVES) + 1)]
-    if step in ["two dice", "starting over"]:
+    if step in ["two dice", "the dawn"]:
         played += [game(count, seed=1) for count in range(3)]
     is_unreadable = step in ["a rival's turn", "the run"]
     if is_unreadable:

@@ -23,6 +23,15 @@ test "agreeing to abandon one colony doesn't abandon another that has begun sinc
   expect saved_by(tab) == newer
 }
 
+test "agreeing to abandon a colony doesn't undo play in it that the tab hasn't seen" {
+  tab = open_game(4)
+  tab.click("New game")
+  later = Save { seed: 4, moves: nights_of(4, [:pip]) }
+  save_elsewhere(tab, later, is_heard: false)
+  tab.click("Start over")
+  expect saved_by(tab) == later and tab.is_visible("Night 2 of 7")
+}
+
 test "a game that an earlier version saved goes on, and doesn't come back once it's abandoned" {
   tab = open_tab("/")
   moves = said([4; 5], [:pass, :pass])
