@@ -96,7 +96,7 @@ These are proved, for every state of the game. Beside each rule is the code that
 |-|-|
 | A saved game is replayed in order, and stops only at its end or at a move that breaks the rules. | `Save.replay` |
 | A move is saved if it's allowed and the tab finds the save as it was when the move was chosen. Otherwise it's dropped. | `Save.add` |
-| If the tab finds a saved game, a new game replaces it only if it's the one that you gave up. | `Save.begin` |
+| If the tab finds a saved game, a new game replaces it only if it's the one that you gave up, just as the tab had seen it. | `Save.begin` |
 | The page only takes the step that replaces an unreadable save after you've said yes to a question. | app.stet |
 
 Here is where the proofs stop:

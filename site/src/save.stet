@@ -46,16 +46,16 @@ fn Save.play_through(self) -> Progress {
   Progress { game: replayed, moves_made: @moves.size }
 }
 
-// Begins a game in place of the one whose seed is `given_up`. If another tab has begun a different
-// one since, that one goes on instead.
-pub fn Save.begin(edit self, seed: Int, given_up: Int?) {
-  claim if old @seed is some(playing) and given_up != playing {
+// Begins a game in place of the one whose seed is `given_up`, as was chosen while the save was
+// `seen`. If another tab has begun a different one, or has moved since, its game goes on instead.
+pub fn Save.begin(edit self, seed: Int, given_up: Int?, seen: Save) {
+  claim if old @seed is some(playing) and (given_up != playing or old self != seen) {
     identical(self, old self)
   } else {
     @seed == seed and @moves.is_empty()
   }
 
-  if @seed is none or @seed == given_up { self = Save { seed } }
+  if @seed is none or (@seed == given_up and self == seen) { self = Save { seed } }
 }
 
 // Adds a move that was chosen while the save was `seen`. It's dropped if the rules refuse it, or if

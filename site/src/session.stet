@@ -50,7 +50,7 @@ pub live current = @playing.replay()
 // `given_up` is the seed of the game that the player has chosen to leave, if there is one.
 pub fn begin(given_up: Int?) {
   sound.allow()
-  store(:begin(fresh_seed(), given_up))
+  store(:begin(fresh_seed(), given_up, @playing))
 }
 
 // Begins a game in place of a save that can't be read, if its text is still `given_up`.
@@ -71,7 +71,7 @@ fn record(move: Move) { store(:add(move, @playing)) }
 
 // A change carries what the tab had seen when it was chosen, since the save may have moved on.
 type Change =
-  | begin(seed: Int, given_up: Int?)
+  | begin(seed: Int, given_up: Int?, seen: Save)
   | replace(seed: Int, given_up: Text)
   | add(move: Move, seen: Save)
 
@@ -93,7 +93,7 @@ fn apply(change: Change) {
       look_again()
     }
     _ if @unreadable is not none => {}
-    :begin(fresh, given_up) => @saved.change(it => it.begin(fresh, given_up))
+    :begin(fresh, given_up, seen) => @saved.change(it => it.begin(fresh, given_up, seen))
     :add(move, seen) => {
       @saved.change(it => it.add(move, seen))
       sound.play(cues.for_move(move, @current))
