@@ -97,11 +97,11 @@ These are proved, for every state of the game. Beside each rule is the code that
 | A saved game is replayed in order, and stops only at its end or at a move that breaks the rules. | `Save.replay` |
 | A move is saved if it's allowed and the tab finds the save as it was when the move was chosen. Otherwise it's dropped. | `Save.add` |
 | If the tab finds a saved game, a new game replaces it only if it's the one that you gave up, just as the tab had seen it. | `Save.begin` |
-| The page only takes the step that replaces an unreadable save after you've said yes to a question. | app.stet |
+| The page takes its step for replacing an unreadable save only after you've answered yes in a dialog. | The claim in app.stet |
 
 Here is where the proofs stop:
 
-- They don't show that a saved game is never lost, since they cover only the save that a tab reads from the browser. That a tab is up to date before it saves is only tested. So is noticing that a save can't be read, and that no other step replaces it.
+- They don't show that a saved game is never lost, since they cover only the save that a tab reads from the browser. It's only tested that a tab is up to date before it saves, that it notices a save which it can't read, and that no other step replaces one.
 - They don't cover what the page shows, or the code that takes your clicks, times the rivals' turns and stores the save.
 - They don't rule out a crash or a hang.
 - They say which random numbers are used, and not that those are fair or unrelated to each other. That rests on Stet's generator.

@@ -1,4 +1,4 @@
-// The rules in full. Their numbers come from the code that enforces them.
+// The rules in full. Their numbers come from the code that enforces them, except the last candle's.
 import ./cards { slowest, swiftest, total_speed }
 import ./council { ballot_weight, shout_weight }
 import ./dice
