@@ -130,7 +130,7 @@ These are only tested:
 - All that the page shows, including that it keeps hidden cards hidden, and saving, reloading and playing in several tabs. A script kills Chromium to see that a move outlasts it.
 - That a chosen speed, candidate or shout is plainly marked with forced colors, as in high-contrast mode. A script compares pictures.
 - That the dawn's button waits its second, for a mouse, a finger and the keyboard. A script times it against the real fade.
-- That a tab which wakes up undoes nothing. Scripts stall and suspend a window of Chromium, before, after and in the middle of each kind of save. This rests on the order in which Chromium delivers its messages, which no standard promises.
+- That a tab which wakes up undoes nothing. One script suspends a window of Chromium on a rival's turn. Another stalls one before, after and in the middle of saving, at seven steps of the game. This rests on the order in which Chromium delivers its messages, which no standard promises.
 
 Of the sounds, only the choice between the bell and the yowl is tested.
 
