@@ -3,9 +3,10 @@ import json
 import test_tabs { BrowserTab, css, open_tab, wait }
 import ./cards { Speed }
 import ./council { Statement }
-import ./game { Move }
+import ./game { Game, Move }
 import ./mice { Mouse }
 import ./nights
+import ./rivals
 import ./save { Save }
 
 // Both seeds deal speeds of 4, 3, 4, 4 and 5 on the first night. Whoever is sent bells the cat with
@@ -101,4 +102,32 @@ pub fn attend_meeting(tab: BrowserTab) {
   wait(7s)
   choose(tab, "Sloe")
   proceed(tab)
+}
+
+// A game as far as its last run, before any die is rolled. The rivals make their own choices, while
+// the player tells the truth, pledges nothing and votes for Sloe.
+pub fn before_last_run(seed: Int) -> Save {
+  var save = Save { seed }, played = save.replay(), last_ballot = 0
+  while played.stage != :over {
+    move: Move = match played.stage {
+      :meeting => :say(rivals.next_statement(played) else honest_statement(played))
+      :running => :roll
+      else => :rest
+    }
+
+    expect played.play(move)
+    save.moves.push(move)
+    if move is :say(_) { last_ballot = save.moves.size }
+  }
+
+  save.moves.truncate(last_ballot)
+  save
+}
+
+fn honest_statement(game: Game) -> Statement {
+  match game.council.round() {
+    :claims => :declare(game.hand(:you).speed())
+    :pledges => :pass
+    else => :vote(:sloe)
+  }
 }

@@ -5,8 +5,8 @@ import ./council { Statement }
 import ./helpers { no_pledges, offer }
 import ./mice { Mouse }
 import ./playing {
-  add_night, attend_meeting, belling_seed, bramble_boasts, nights_of, open_game, proceed, said,
-  save_elsewhere, shouted, waking_seed,
+  add_night, attend_meeting, before_last_run, belling_seed, bramble_boasts, nights_of, open_game,
+  proceed, said, save_elsewhere, saved_by, shouted, waking_seed,
 }
 import ./save { Save }
 
@@ -330,4 +330,55 @@ test "the run and the dawn can be played by keyboard alone, even in a small wind
   expect is_dawn(tab) and tab.is_focused(main_button)
   tab.press("enter")
   expect tab.is_visible("Night 2 of 7")
+}
+
+// Clicks or taps the spot where the main button is now, again and again for 20 seconds.
+fn hurry(tab: BrowserTab, pause: Duration, is_tapping: Bool = false) {
+  button = tab.bounding_box(main_button)
+  (x, y) = (button.x + button.width / 2.0, button.y + button.height / 2.0)
+  if not is_tapping { tab.point_at(css("main"), x, y) }
+
+  for _ in 0..20s.ms() / pause.ms() {
+    if is_tapping { tab.finger_down(css("main"), x, y) } else { tab.pointer_down() }
+    if is_tapping { tab.finger_up() } else { tab.pointer_up() }
+    wait(pause)
+  }
+}
+
+test "hurrying the last dawn doesn't throw away a win" {
+  set_time_limit(120s)
+
+  tab = open_game(2, before_last_run(2).moves)
+  tab.resize(1280, 800)
+  expect tab.is_visible("Night 7 of 7") and tab.is_visible("Take the bell and run")
+  hurry(tab, each(200ms, 600ms))
+  expect tab.is_visible("You win!") and saved_by(tab).seed == 2
+  expect tab.texts(css(".accounts .name")) == ["You", "Pip", "Nettle", "Bramble", "Sloe"]
+  expect tab.texts(css(".accounts b")) == ["25", "22", "21", "19", "14"]
+  ending = tab.texts(css(".panel"))
+
+  tab.click("See who lied")
+  truths = tab.texts(css(".testimony small"))
+  expect truths.size == 7 * 5 and not truths.has("hidden")
+  tab.click("Close")
+
+  tab.reload()
+  expect tab.texts(css(".panel")) == ending
+  wait(2s)
+  expect tab.is_enabled("Play again")
+  tab.click("Play again")
+  expect tab.is_visible("Night 1 of 7") and tab.count(css(".flame")) == 3
+  expect tab.texts(css(".held")) == ["6"; 5]
+}
+
+test "hurrying the last dawn on a phone doesn't throw away the colony's fall" {
+  set_time_limit(120s)
+
+  tab = open_game(5, before_last_run(5).moves)
+  tab.resize(390, 844)
+  expect tab.is_visible("Night 6 of 7") and tab.is_visible("Nettle must go.")
+  hurry(tab, 350ms, is_tapping: true)
+  expect tab.is_visible("The cat wins.") and saved_by(tab).seed == 5
+  expect tab.texts(css(".accounts .name")) == ["Nettle", "You", "Pip", "Sloe", "Bramble"]
+  expect tab.texts(css(".accounts b")) == ["12", "9", "8", "8", "4"]
 }
