@@ -1,5 +1,6 @@
 // On the first night of seed 1, the speeds are 4, 4, 5, 2 and 5, and the dice are 2, 3, 2, 1 and 2.
 // For seed 4, the speeds are 3, 4, 6, 4 and 3, and the dice are 1, 0, 0, 0, 2 and 3.
+import random
 import test_tabs { BrowserTab, becomes_true, css, open_tab, wait }
 import ./council { Statement }
 import ./helpers { no_pledges, offer }
@@ -236,6 +237,10 @@ fn dawn_after(seed: Int, runners: [Mouse]) -> Save {
   Save { seed, moves }
 }
 
+// The last dawns of a colony that has fallen, and of one that has lasted.
+const fatal_dawn = dawn_after(4, [:pip, :pip, :bramble])
+const seventh_dawn = dawn_after(1, [:sloe, :bramble, :pip, :nettle, :pip, :bramble, :pip])
+
 fn is_dawn(tab: BrowserTab) -> Bool { tab.count(css(".dawn")) == 1 }
 
 type Presser = mouse | finger | enter | space
@@ -268,12 +273,7 @@ fn let_go(tab: BrowserTab, presser: Presser) {
 test "every dawn forgets a press of any kind that began too soon, and takes the next" {
   set_time_limit(120s)
 
-  save = each(
-    dawn_after(1, [:pip]),
-    dawn_after(4, [:pip, :pip, :bramble]),
-    dawn_after(1, [:sloe, :bramble, :pip, :nettle, :pip, :bramble, :pip]),
-  )
-
+  save = each(dawn_after(1, [:pip]), fatal_dawn, seventh_dawn)
   (presser, tab) = (each(Presser.all), open_tab("/"))
   save_elsewhere(tab, save)
   wait(least_dawn - 10ms)
@@ -381,4 +381,193 @@ test "hurrying the last dawn on a phone doesn't throw away the colony's fall" {
   expect tab.is_visible("The cat wins.") and saved_by(tab).seed == 5
   expect tab.texts(css(".accounts .name")) == ["Nettle", "You", "Pip", "Sloe", "Bramble"]
   expect tab.texts(css(".accounts b")) == ["12", "9", "8", "8", "4"]
+}
+
+fn ending_of(dawn: Save) -> Save { Save { ..dawn, moves: dawn.moves + [:rest] } }
+
+fn open_ending(dawn: Save) -> BrowserTab { open_game(dawn.seed else 0, ending_of(dawn).moves) }
+
+// The second is counted from the next frame.
+const quiet_second = 1050ms
+
+fn press(tab: BrowserTab, presser: Presser, held_for: Duration = 0s) {
+  push(tab, presser)
+  wait(held_for)
+  let_go(tab, presser)
+}
+
+fn expect_waiting(tab: BrowserTab, dawn: Save) {
+  expect saved_by(tab) == ending_of(dawn) and tab.is_disabled("Play again")
+}
+
+fn expect_one_press_to_begin(
+  tab: BrowserTab,
+  dawn: Save,
+  presser: Presser,
+  held_for: Duration = 0s,
+) {
+  expect saved_by(tab) == ending_of(dawn) and tab.is_enabled("Play again")
+  press(tab, presser, held_for: held_for)
+  expect tab.is_visible("Night 1 of 7") and saved_by(tab).seed != dawn.seed
+}
+
+type Arrival = own_press | reload | another_tab
+
+test "whatever the presses, an ending lasts until one comes after a quiet second" {
+  set_time_limit(120s)
+
+  (arrival, round) = (each(Arrival.all), each(0..4))
+  var luck = random.stream(round, Int(arrival))
+  dawn = if round % 2 == 0 { fatal_dawn } else { seventh_dawn }
+  tab = open_game(dawn.seed else 0, dawn.moves)
+  wait(3s)
+  if arrival == :own_press {
+    tab.click("See how it ends")
+  } else {
+    save_elsewhere(tab, ending_of(dawn))
+  }
+
+  if arrival == :reload {
+    wait(3s)
+    tab.reload()
+  }
+
+  (pauses, holds) = ([0ms, 200ms, 450ms, 700ms, 990ms], [0ms, 300ms, 2s])
+  for presser in luck.sample(Presser.all[..] + Presser.all, 6) {
+    wait(pauses[luck.below(pauses.size)])
+    expect_waiting(tab, dawn)
+    press(tab, presser, held_for: holds[luck.below(holds.size)])
+  }
+
+  wait(990ms)
+  expect_waiting(tab, dawn)
+  wait(quiet_second - 990ms)
+  expect_one_press_to_begin(tab, dawn, Presser.all[round], held_for: holds[luck.below(2)])
+}
+
+test "an early click starts the ending's second afresh, even as half of a double click" {
+  set_time_limit(120s)
+
+  (first, second) = each((700ms, 700ms), (400ms, 950ms))
+  tab = open_game(4, fatal_dawn.moves)
+  wait(3s)
+  tab.click("See how it ends")
+  for pause in [first, second] {
+    wait(pause)
+    tab.pointer_down()
+    tab.pointer_up()
+    expect_waiting(tab, fatal_dawn)
+  }
+
+  wait(1600ms)
+  expect_one_press_to_begin(tab, fatal_dawn, :mouse)
+}
+
+test "the ending's second doesn't pass while a press is held" {
+  set_time_limit(120s)
+
+  (presser, tab) = (each(Presser.all), open_ending(fatal_dawn))
+  wait(500ms)
+  push(tab, presser)
+
+  // Another press that comes and goes meanwhile doesn't end this one.
+  if each(false, true) {
+    press(tab, if presser == :enter { :space } else { :enter })
+  }
+
+  wait(2s)
+  expect_waiting(tab, fatal_dawn)
+  let_go(tab, presser)
+  wait(990ms)
+  expect_waiting(tab, fatal_dawn)
+  wait(quiet_second - 990ms)
+  expect_one_press_to_begin(tab, fatal_dawn, presser)
+}
+
+type Straying = dragged_off | dragged_back | canceled_touch | tabbed_away
+
+test "an early press that strays from the button neither begins a game nor jams it" {
+  set_time_limit(120s)
+
+  (straying, tab) = (each(Straying.all), open_ending(fatal_dawn))
+  wait(500ms)
+  match straying {
+    :dragged_off | :dragged_back => {
+      push(tab, :mouse)
+      tab.point_at(css(".panel h2"), 5.0, 5.0)
+      wait(2s)
+      if straying == :dragged_back { tab.point_at(main_button, 20.0, 20.0) }
+      tab.pointer_up()
+    }
+    :canceled_touch => {
+      push(tab, :finger)
+      tab.cancel_touch()
+    }
+    :tabbed_away => {
+      push(tab, :space)
+      tab.press("shift+tab")
+      tab.key_up("space")
+    }
+  }
+
+  wait(quiet_second)
+  expect_one_press_to_begin(tab, fatal_dawn, :mouse)
+}
+
+test "time counts toward an ending's second only while its own standings are in sight" {
+  set_time_limit(120s)
+
+  obstacle =
+    each(Obstacle.hidden_tab, Obstacle.small_window, Obstacle.leaflet, Obstacle.another_game)
+  tab = open_ending(seventh_dawn)
+  wait(each(100ms, 800ms))
+  match obstacle {
+    :hidden_tab => tab.hide()
+    :small_window => tab.resize(390, 600)
+    :leaflet => tab.click("See who lied")
+    else => {}
+  }
+
+  wait(3s)
+  match obstacle {
+    :hidden_tab => tab.show()
+    :small_window => tab.resize(390, 900)
+    :leaflet => tab.click("Close")
+    else => save_elsewhere(tab, ending_of(fatal_dawn))
+  }
+
+  wait(990ms)
+  expect tab.is_disabled("Play again")
+  wait(200ms)
+  expect tab.is_enabled("Play again")
+}
+
+test "the ledger and the top bar's new game don't wait for the ending's second" {
+  tab = open_game(1, seventh_dawn.moves)
+  wait(3s)
+  tab.click("See how it ends")
+  tab.click("See who lied")
+  expect tab.count(css(".testimony")) == 7 * 5
+  tab.click("Close")
+  tab.click("New game")
+  expect tab.is_visible("Night 1 of 7")
+}
+
+test "a game can be ended and another begun by keyboard alone, even in a small window" {
+  set_time_limit(120s)
+
+  tab = open_game(1, seventh_dawn.moves)
+  (width, height) = each((1280, 800), (390, 600), (740, 320))
+  tab.resize(width, height)
+  tab.focus("See how it ends")
+  wait(3s)
+  tab.press("enter")
+  for _ in 0..2 {
+    if not tab.is_focused("Play again") { tab.press("tab") }
+  }
+
+  wait(2s)
+  expect tab.is_focused("Play again")
+  tab.press("enter")
+  expect tab.is_visible("Night 1 of 7")
 }

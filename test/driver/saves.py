@@ -9,3 +9,12 @@ BEFORE_ANY_GAME = {"moves": []}
 
 def game(moves_made, seed=64):
     return {"seed": seed, "moves": MOVES[:moves_made]}
+
+
+def fatal_dawn():
+    """Another game, at the dawn when its last candle goes out."""
+    moves = []
+    for runner, dice in [("pip", 4), ("pip", 3), ("bramble", 3)]:
+        moves += [{"say": {"declare": 4}}] * 5 + [{"say": "pass"}] * 5
+        moves += [{"say": {"vote": runner}}] * 5 + ["roll"] * dice + ["rest"]
+    return {"seed": 4, "moves": moves[:-1]}
