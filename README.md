@@ -24,6 +24,8 @@ If the cat wakes, every pledge is returned, the runner loses 3 cheese and the ot
 
 At every dawn, the button that goes on is dimmed and does nothing until the receipts have been in full sight for one second. They aren't in sight while they fade in, or while they're scrolled away, behind a dialog or in a hidden tab. A press that began sooner is forgotten.
 
+At every ending, even one that a reload or another tab brings up, "Play again" is dimmed and does nothing until the final standings have been in full sight, in that same sense, for one second with no press on it. An early click, tap or key is forgotten, and the second starts afresh once it's let go. After that, one press begins a new game, with no question asked. "See who lied" and the top bar's "New game" work at once.
+
 On its turn to pledge, a mouse who holds at least 2 cheese may instead call another mouse's claim a bluff. There's at most one call a night, and for votes and misers it counts as a pass. The accused's cards turn face up for the rest of the night, and any difference from its claim is a lie. That lie or truth goes on its record at once, and counts only once. Pledges stand, the accused still takes its turns and can be sent, and ties still go by the claims as made.
 
 A liar pays its caller a forfeit of 2, and a mistaken caller pays the accused 2. It's paid at dawn, however the run ends, after every other gain and loss. A mouse who then holds less pays what it has, and owes nothing more. The seventh night's forfeit counts toward the win.
@@ -130,6 +132,7 @@ These are only tested:
 - All that the page shows, including that it keeps hidden cards hidden, and saving, reloading and playing in several tabs. A script kills Chromium to see that a move outlasts it.
 - That a chosen speed, candidate or shout is plainly marked with forced colors, as in high-contrast mode. A script compares pictures.
 - That the dawn's button waits its second, for a mouse, a finger and the keyboard. A script times it against the real fade.
+- That "Play again" waits for a second with no press, through drawn runs of quick and held presses, and then takes the next. A script checks that an early press is forgotten even if the page hears of it late.
 - That a tab which wakes up undoes nothing. One script suspends a window of Chromium on a rival's turn. Another stalls one before, after and in the middle of saving, at seven steps of the game. This rests on the order in which Chromium delivers its messages, which no standard promises.
 
 Of the sounds, only the choice between the bell and the yowl is tested.
@@ -145,6 +148,6 @@ It's all in site/src, where a file's tests and styles are beside it.
 | Words and notes | talk, wording, cues |
 | State | session, tabs, sound |
 | The scene | kitchen, room, cat, burrow, plate, portrait, pieces |
-| The rest of the page | app, top_bar, panel, meeting_prompts, run_prompts, dawn_button, choice, podium, leaflets, rulebook, ledger |
+| The rest of the page | app, top_bar, panel, meeting_prompts, run_prompts, dawn_button, again_button, sight, choice, podium, leaflets, rulebook, ledger |
 
 The page uses Stet's look, icons, dialogs, tooltips and data table. It leaves out toasts, since the mice announce everything themselves, and tabs, since a night's steps come in a fixed order.

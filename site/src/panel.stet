@@ -14,7 +14,7 @@ pub view Panel() {
     } else if not session.has_begun {
       <Welcome/>
     } else if session.current.stage == :over {
-      <Ending game={session.current} on.again={session.begin(session.seed)}/>
+      <Ending key={session.seed} game={session.current} on.again={session.begin(session.seed)}/>
     } else {
       <Agenda game={session.current}/>
       if session.current.stage == :meeting {

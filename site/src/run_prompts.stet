@@ -1,4 +1,5 @@
 // What the panel shows once the ballots are in: the run, the reckoning at dawn, and the end.
+import ./again_button { AgainButton }
 import ./cat { Cat }
 import ./dawn_button { DawnButton }
 import ./game { Game, candles_left }
@@ -122,6 +123,6 @@ pub view Ending(game: Game, on.again) {
       }
     </ol>
     <button on.click={leaflets.open(:ledger)}>"See who lied"</button>
-    <button class="primary" on.click={on.again()}>"Play again"</button>
+    <AgainButton on.again={on.again()}/>
   </div>
 }

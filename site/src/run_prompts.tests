@@ -174,6 +174,7 @@ test "the best-fed mouse wins after seven nights, and can play again" {
   expect tab.texts(css(".accounts b")) == ["20", "18", "18", "16", "14"]
   expect tab.texts(css(".accounts small"))
     == ["never left home", "1 run", "1 run", "2 runs", "3 runs"]
+  wait(2s)
   tab.click("Play again")
   expect tab.texts(css(".held")) == ["6"; 5]
 }
