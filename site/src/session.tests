@@ -215,7 +215,7 @@ fn open_half_done(screen: Screen) -> BrowserTab {
   if screen is :pledging | :voting | :shouting { choose(tab, "Sloe") }
   if screen == :pledging { tab.click("More cheese") }
   if screen == :shouting { tab.click(css(".shout input")) }
-  if screen == :dawn { wait(3s) }
+  if screen is :dawn | :ending { wait(3s) }
   tab
 }
 
