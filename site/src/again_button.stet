@@ -35,11 +35,10 @@ pub view AgainButton(on.again) {
 
   fn let_go(press: Press) { @held.swap_remove(press) }
 
-  // Stet would drop the second half of a double click unheard, and that has to count as a press.
+  // An early press is held until it ends or leaves the button, after which its end goes unheard.
   <button
     class="primary"
     aria-disabled={@ready_since is none}
-    data-allow-double-press=""
     on.pointerdown={
       @was_pointer_early = is_early(event.time_stamp)
 
