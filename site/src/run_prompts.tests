@@ -291,6 +291,17 @@ test "every dawn forgets a press of any kind that began too soon, and takes the 
   expect not is_dawn(tab)
 }
 
+test "a dawn's second passes whatever is pressed or held meanwhile" {
+  set_time_limit(120s)
+
+  (presser, tab) = (each(Presser.all), open_game(4, fatal_dawn.moves))
+  wait(1500ms)
+  press(tab, presser)
+  push(tab, presser)
+  wait(600ms)
+  expect tab.is_enabled(main_button)
+}
+
 type Obstacle = hidden_tab | small_window | leaflet | another_night | another_game
 
 test "time counts toward a dawn's second only while its own receipts are in sight" {
@@ -541,6 +552,27 @@ test "time counts toward an ending's second only while its own standings are in 
   expect tab.is_disabled("Play again")
   wait(200ms)
   expect tab.is_enabled("Play again")
+}
+
+test "once the ending's button is available, it stays so through a look at the ledger" {
+  tab = open_ending(seventh_dawn)
+  wait(quiet_second)
+  expect tab.is_enabled("Play again")
+  tab.click("See who lied")
+  wait(2s)
+  tab.click("Close")
+  expect_one_press_to_begin(tab, seventh_dawn, :mouse)
+}
+
+test "a right click isn't a press, so it doesn't start the ending's second afresh" {
+  tab = open_game(4, fatal_dawn.moves)
+  wait(3s)
+  tab.click("See how it ends")
+  wait(700ms)
+  tab.right_click(main_button)
+  expect_waiting(tab, fatal_dawn)
+  wait(700ms)
+  expect_one_press_to_begin(tab, fatal_dawn, :mouse)
 }
 
 test "the ledger and the top bar's new game don't wait for the ending's second" {
