@@ -3,6 +3,7 @@ import widgets/tooltips
 import ./burrow { Burrow }
 import ./kitchen { Kitchen }
 import ./leaflets { OpenLeaflet }
+import ./pacing { Pacing }
 import ./panel { Panel }
 import ./session
 import ./top_bar { TopBar }
@@ -18,6 +19,7 @@ view Page() {
       <Burrow game={session.current} has_begun={session.has_begun}/>
     </div>
     <Panel/>
+    <Pacing/>
     <OpenLeaflet/>
     <tooltips.Tooltips/>
   </main>

@@ -1,20 +1,10 @@
-// The game that's being played, and the clock that moves it along between the player's turns.
+// The game that's being played, and the only ways to change it.
 import storage
 import ./cues
 import ./game { Move }
-import ./rivals
 import ./save { Save, is_readable }
 import ./sound
 import ./tabs
-
-const speaking_time = 900ms
-const rolling_time = 1200ms
-
-// A call leaves two remarks and a hand of cards to read.
-const call_time = 3s
-
-// There's no suspense in the dice that are left once the runner has reached the cat.
-const spare_die_time = 450ms
 
 const save_key = "who-bells-the-cat"
 
@@ -26,7 +16,7 @@ live saved = storage.slot(save_key, @earlier.value, area: :unsent)
 // The save's text, if it can't be read. The slots then hold some other game, which mustn't show.
 pub var unreadable: Text? = find_unreadable()
 live other_tabs = storage.watch(save_key, on.outside_change: look_again())
-live playing = if @unreadable is none { @saved.value } else { Save {} }
+pub live playing = if @unreadable is none { @saved.value } else { Save {} }
 
 // An unreadable text that the player has given up, but that's still there since storage is full.
 var given_up_text: Text? = none
@@ -67,7 +57,8 @@ pub fn play(move: Move) {
   record(move)
 }
 
-fn record(move: Move) { store(:add(move, @playing)) }
+// Makes a move that no click asked for, and so can't ask the browser for sound.
+pub fn record(move: Move) { store(:add(move, @playing)) }
 
 // A change carries what the tab had seen when it was chosen, since the save may have moved on.
 type Change =
@@ -98,18 +89,5 @@ fn apply(change: Change) {
       @saved.change(it => it.add(move, seen))
       sound.play(cues.for_move(move, @current))
     }
-  }
-}
-
-task move_along {
-  run while @has_begun
-  restart on @playing
-
-  if rivals.next_statement(@current) is some(statement) {
-    await sleep(if @current.council.fresh_call() is none { speaking_time } else { call_time })
-    record(:say(statement))
-  } else if @current.stage == :running and not @current.rolled.is_empty() {
-    await sleep(if @current.has_reached_cat() { spare_die_time } else { rolling_time })
-    record(:roll)
   }
 }
