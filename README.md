@@ -146,7 +146,7 @@ It's all in site/src, where a file's tests and styles are beside it.
 | The rules | mice, cards, dice, nights, larder, council, report, game, save |
 | The rivals | reputation, outlook, rivals |
 | Words and notes | talk, wording, cues |
-| State | session, tabs, pacing, sound |
+| State | session, save_slot, tabs, pacing, sound |
 | The scene | kitchen, room, cat, burrow, plate, portrait, pieces |
 | The rest of the page | app, top_bar, panel, meeting_prompts, run_prompts, dawn_button, again_button, sight, choice, podium, leaflets, rulebook, ledger |
 
