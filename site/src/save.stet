@@ -46,16 +46,24 @@ fn Save.play_through(self) -> Progress {
   Progress { game: replayed, moves_made: @moves.size }
 }
 
-// Begins a game in place of the one whose seed is `given_up`, as was chosen while the save was
-// `seen`. If another tab has begun a different one, or has moved since, its game goes on instead.
-pub fn Save.begin(edit self, seed: Int, given_up: Int?, seen: Save) {
-  claim if old @seed is some(playing) and (given_up != playing or old self != seen) {
+// This save, if it's of the game with that seed. A player is asked about one game, and by the time
+// that they answer, their tab may be showing another.
+pub fn Save.if_of_game(self, seed: Int?) -> Save? {
+  claim if @seed == seed { result == self } else { result is none }
+
+  if @seed == seed { self } else { none }
+}
+
+// Begins a game, if there's none or it's just as it was when the player `abandoned` it. If another
+// tab has begun a different one, or has moved since, its game goes on instead.
+pub fn Save.begin(edit self, seed: Int, abandoned: Save?) {
+  claim if old @seed is not none and old self != abandoned {
     identical(self, old self)
   } else {
     @seed == seed and @moves.is_empty()
   }
 
-  if @seed is none or (@seed == given_up and self == seen) { self = Save { seed } }
+  if @seed is none or self == abandoned { self = Save { seed } }
 }
 
 // Adds a move that was chosen while the save was `seen`. It's dropped if the rules refuse it, or if

@@ -16,6 +16,15 @@ test "a move that two tabs both make is only added once" {
   expect save.moves == [:say(:declare(4))]
 }
 
+test "a new game replaces only the one that the player agreed to leave, as their tab had seen it" {
+  saves = [Save {}, Save { seed: 1 }, Save { seed: 1, moves: said([4]) }, Save { seed: 2 }]
+  (found, seen, agreed_seed) = (each(saves), each(saves), each(none, some(1), some(2)))
+  var save = copy found
+  save.begin(9, seen.if_of_game(agreed_seed))
+  is_replaced = found.seed is none or (found.seed == agreed_seed and found == seen)
+  expect save == if is_replaced { Save { seed: 9 } } else { found }
+}
+
 test "a save with moves that break the rules can still be played on" {
   seen = Save { seed: 1, moves: [:roll, :say(:declare(4)), :rest] }
   var save = copy seen

@@ -17,10 +17,10 @@ pub live seed = @playing.seed
 pub live has_begun = @seed is not none
 pub live current = @playing.replay()
 
-// `given_up` is the seed of the game that the player has chosen to leave, if there is one.
-pub fn begin(given_up: Int?) {
+// Begins a game. `agreed_seed` is that of the one which the player has agreed to leave, if any.
+pub fn begin(agreed_seed: Int?) {
   sound.allow()
-  store(:begin(fresh_seed(), given_up, @playing))
+  store(:begin(fresh_seed(), @playing.if_of_game(agreed_seed)))
 }
 
 // Begins a game in place of a save that can't be read, if its text is still the one that the player
@@ -43,7 +43,7 @@ pub fn record(move: Move) { store(:add(move, @playing)) }
 
 // A change carries what the tab had seen when it was chosen, since the save may have moved on.
 type Change =
-  | begin(seed: Int, given_up: Int?, seen: Save)
+  | begin(seed: Int, abandoned: Save?)
   | replace(seed: Int, agreed_text: Text)
   | add(move: Move, seen: Save)
 
@@ -58,7 +58,7 @@ action store(change: Change) {
 
 fn apply(change: Change) {
   match change {
-    :begin(fresh, given_up, seen) => _ = @slot.change(it => it.begin(fresh, given_up, seen))
+    :begin(fresh, abandoned) => _ = @slot.change(it => it.begin(fresh, abandoned))
     :replace(fresh, agreed_text) => @slot.replace_unreadable(agreed_text, Save { seed: fresh })
     :add(move, seen) => if @slot.change(it => it.add(move, seen)) {
       sound.play(cues.for_move(move, @current))

@@ -11,13 +11,21 @@ const quiet_trips = 3
 // A trip that takes this long may have been stalled, with its answer waiting ahead of later news.
 const longest_trip = 250ms
 
-data Write { key: Text, text: Text? }
+data Write { browser_key: Text, text: Text? }
+
+// The browser reports the whole key, such as "stet-account/:unsent/who-bells-the-cat". Stet chooses
+// how that begins, since each account has its own storage, so only the area and our key are
+// compared.
+fn Write.is_to(self, key: Str) -> Bool { @browser_key.ends_with(":unsent/{key}") }
 
 // The other tabs' writes, since this one last began to catch up.
 var heard = List<Write>()
 
 task listen {
-  window.on_storage(event => @heard.push(Write { key: event.key else "", text: event.new_value }))
+  window.on_storage(event => @heard.push(Write {
+    browser_key: event.key else "",
+    text: event.new_value,
+  }))
 }
 
 // Runs `write`, which may change `key` in `:unsent`, once this tab is up to date. Calls mustn't
@@ -31,7 +39,7 @@ pub fn write_in_turn(key: Str, write: fn()) {
   loop {
     own = Storage.get(:unsent, key)
     await catch_up()
-    missed = @heard.last_where(it => it.key.ends_with(":unsent/{key}")) else return
+    missed = @heard.last_where(it => it.is_to(key)) else return
     if Storage.get(:unsent, key) != own or missed.text == own { return }
     _ = Storage.set(:unsent, key, missed.text)
   }
