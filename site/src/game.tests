@@ -1,26 +1,13 @@
-import ./cards { Speed }
 import ./helpers { offer }
-import ./playing { add_night, belling_seed, bramble_boasts, shouted, waking_seed }
 import ./reputation { Reputation }
 import ./rivals
-import ./save { Save }
-
-// Plays a night to its dawn. Everyone claims 4, pledges 1 to the runner if they can, and elects it.
-fn send(edit game: Game, runner: Mouse) {
-  for _ in 0..5 { expect game.play(:say(:declare(4))) }
-  for _ in 0..5 {
-    expect game.play(:say(offer(runner, 1))) or game.play(:say(:pass))
-  }
-
-  for _ in 0..5 { expect game.play(:say(:vote(runner))) }
-  while game.stage == :running { expect game.play(:roll) }
-}
+import ./stories { Story, belling_seed, bramble_boasts, poor_player, waking_seed, you_call }
 
 fn by_speed(game: Game) -> List<Mouse> { Mouse.all.sorted_by(mouse => game.hand(mouse).speed()) }
 
 test "a run rolls the true speed, settles the cheese and exposes the right cards" {
-  var game = Game(each(0..40))
-  send(edit game, :pip)
+  dusk = Story(each(0..40))
+  game = dusk.night(:pip, claims: [4; 5], pledges: dusk.all_backing(:pip)).game
   report = game.reports[0]
   held = Mouse.all.map(mouse => game.larder().held(mouse))
   known = Mouse.all.filter(mouse => game.known_hand(report, mouse) is not none)
@@ -38,17 +25,9 @@ test "a run rolls the true speed, settles the cheese and exposes the right cards
 test "backing the runner pays only if it bells the cat, but counts as help either way" {
   (seed, cheese) = each((1, [7, 8, 8, 8, 9]), (4, [5, 5, 5, 5, 3]))
   pledges = [offer(:sloe, 2), :pass, offer(:sloe, 1), offer(:pip, 2), :pass]
-  var game = Save { seed, moves: playing.said([4; 5], pledges, [:sloe; 5]) }.replay()
-  while game.play(:roll) {}
+  game = Story(seed).night(:sloe, claims: [4; 5], pledges: pledges).game
   expect Mouse.all.map(mouse => game.larder().held(mouse)) == cheese
   expect Mouse.all.map(mouse => Reputation(game.reports, mouse).stingy_nights) == [0, 1, 0, 1, 0]
-}
-
-fn first_dawn(seed: Int, claims: [Speed], pledges: [Statement], runner: Mouse) -> Game {
-  var game = Game(seed)
-  for move in playing.said(claims, pledges, [runner; 5]) { expect game.play(move) }
-  while game.play(:roll) {}
-  game
 }
 
 fn cheese_in(game: Game) -> List<Int> { Mouse.all.map(mouse => game.larder().held(mouse)) }
@@ -56,7 +35,7 @@ fn cheese_in(game: Game) -> List<Int> { Mouse.all.map(mouse => game.larder().hel
 test "a liar pays its caller 2, and a mistaken caller pays the accused, and either call is stingy" {
   (accused, cheese) = each((Mouse.bramble, [5, 8, 10, 7, 10]), (Mouse.sloe, [7, 8, 6, 7, 12]))
   pledges = [offer(:sloe, 2), offer(:bramble, 1), :call(accused), offer(:sloe, 2), :pass]
-  game = first_dawn(belling_seed, bramble_boasts, pledges, :sloe)
+  game = Story(belling_seed).night(:sloe, claims: bramble_boasts, pledges: pledges).game
   expect cheese_in(game) == cheese
   expect Reputation(game.reports, :you).stingy_nights == 1
   expect Reputation(game.reports, :sloe).truths == 1
@@ -66,20 +45,13 @@ test "a liar pays its caller 2, and a mistaken caller pays the accused, and eith
 test "a liar who pledged all its cheese pays that in full, and its forfeit however the run ends" {
   (seed, cheese) = each((belling_seed, [1, 8, 10, 8, 12]), (waking_seed, [3, 5, 7, 5, 3]))
   pledges = [offer(:sloe, 6), :pass, :call(:bramble), :pass, :pass]
-  expect cheese_in(first_dawn(seed, bramble_boasts, pledges, :sloe)) == cheese
+  game = Story(seed).night(:sloe, claims: bramble_boasts, pledges: pledges).game
+  expect cheese_in(game) == cheese
 }
 
 test "a loser pays what the run has left it, and owes nothing more" {
   (runner, paid, nettle) = each((Mouse.sloe, 1, 9), (Mouse.you, 0, 8))
-
-  // Only the first of these runs succeeds.
-  var save = Save { seed: 243 }
-  add_night(edit save, :nettle, [(:you, offer(:nettle, 6))])
-  add_night(edit save, :nettle)
-  expect cheese_in(save.replay())[2..4] == [2, 9]
-  add_night(edit save, runner, [(:you, :call(:nettle))])
-
-  var game = save.replay()
+  var game = poor_player().night(runner, pledges: you_call(:nettle)).game
   expect cheese_in(game)[2..4] == [0, nettle] and game.reports[2].forfeit_paid() == paid
   expect game.play(:rest) and cheese_in(game)[2..4] == [0, nettle]
   expect game.council.may_call(:nettle) and not game.council.may_call(:you)
@@ -87,18 +59,17 @@ test "a loser pays what the run has left it, and owes nothing more" {
 
 test "the seventh night's forfeit can win the game" {
   // Only the first of these runs fails.
-  var save = Save { seed: 366 }
-  add_night(edit save, :pip)
-  add_night(edit save, :bramble, [(:nettle, offer(:bramble, 3))])
-  for runner in [Mouse.you, :nettle, :sloe, :pip] { add_night(edit save, runner) }
+  var story = Story(366).night(:pip)
+  story = story.night(:bramble, pledges: [:pass, :pass, :pass, offer(:bramble, 3), :pass])
+  for runner in [Mouse.you, :nettle, :sloe, :pip] { story = story.night(runner) }
 
   (said, cheese, winner) = each(
     (Statement.pass, [18, 13, 15, 13, 13], Mouse.bramble),
     (Statement.call(:bramble), [16, 13, 17, 13, 13], Mouse.you),
   )
 
-  add_night(edit save, :sloe, [(:you, said)], liar: :bramble)
-  expect cheese_in(save.replay()) == cheese and save.replay().winners() == [winner]
+  game = story.night(:sloe, liar: :bramble, pledges: [:pass, :pass, said, :pass, :pass]).game
+  expect cheese_in(game) == cheese and game.winners() == [winner]
 }
 
 test "a runner takes 2 for nerve only if it boasted and wasn't called, and a lie counts once" {
@@ -112,21 +83,14 @@ test "a runner takes 2 for nerve only if it boasted and wasn't called, and a lie
   )
 
   pledges = [:pass, offer(:bramble, 1), said, offer(:bramble, 2), :pass]
-  game = first_dawn(belling_seed, [claimed, 3, 4, 4, 5], pledges, :bramble)
+  game = Story(belling_seed).night(:bramble, claims: [claimed, 3, 4, 4, 5], pledges: pledges).game
   expect cheese_in(game) == cheese and game.reputation(:bramble).lies.size == lies
 }
 
 test "a boaster who stays home, or wakes the cat, takes nothing for nerve" {
-  at_home = first_dawn(belling_seed, bramble_boasts, [:pass; 5], :sloe)
-  mauled = first_dawn(waking_seed, bramble_boasts, [:pass; 5], :bramble)
+  at_home = Story(belling_seed).night(:sloe, claims: bramble_boasts).game
+  mauled = Story(waking_seed).night(:bramble, claims: bramble_boasts).game
   expect cheese_in(at_home) == [8, 8, 8, 8, 6] and cheese_in(mauled) == [3, 5, 5, 5, 5]
-}
-
-fn dawn_after(seed: Int, moves: [Move]) -> Game {
-  var game = Game(seed)
-  for move in moves { expect game.play(move) }
-  while game.play(:roll) {}
-  game
 }
 
 fn votes_in(game: Game) -> List<Int> { Mouse.all.map(mouse => game.council.votes(mouse)) }
@@ -136,10 +100,11 @@ const split_ballots = [Mouse.nettle, :nettle, :sloe, :sloe, :bramble]
 test "a shout turns an election, isn't given back however the run ends, and isn't help" {
   (seed, cheese) = each((belling_seed, [8, 8, 7, 8, 6]), (waking_seed, [5, 5, 4, 5, 3]))
   pledges = [offer(:nettle, 1), :pass, :pass, :pass, :pass]
-  plain = dawn_after(seed, playing.said([4, 3, 4, 4, 5], pledges, split_ballots))
+  plain = Story(seed).night(:nettle, pledges: pledges, ballots: split_ballots).game
   expect plain.runner() == :nettle and votes_in(plain) == [2, 0, 0, 5, 4]
 
-  var game = dawn_after(seed, shouted(pledges, split_ballots))
+  var game =
+    Story(seed).night(:sloe, pledges: pledges, ballots: split_ballots, is_shouted: true).game
   expect game.runner() == :sloe and votes_in(game) == [2, 0, 0, 5, 6]
   expect game.council.larder.purse(:sloe) == 0 and cheese_in(game) == cheese
   expect game.reputation(:you).stingy_nights == 1
@@ -153,14 +118,15 @@ test "a shout that only ties goes by the claims, and one that loses is still pai
   )
 
   pledges = [offer(:nettle, amount), :pass, :pass, :pass, :pass]
-  game = dawn_after(belling_seed, shouted(pledges, split_ballots))
+  game = Story(belling_seed)
+    .night(runner, pledges: pledges, ballots: split_ballots, is_shouted: true).game
   expect game.runner() == runner and votes_in(game) == votes and cheese_in(game) == cheese
 }
 
 test "a backer who shouts pays its pledge in full, even if that's all that it has left" {
   (amount, cheese) = each((2, [8, 8, 6, 8, 8]), (5, [8, 8, 3, 8, 11]))
   pledges = [:pass, :pass, offer(:sloe, amount), :pass, :pass]
-  game = dawn_after(belling_seed, shouted(pledges, [:sloe; 5]))
+  game = Story(belling_seed).night(:sloe, pledges: pledges, is_shouted: true).game
   expect game.council.votes(:sloe) == 12 + amount and game.council.larder.purse(:sloe) == amount
   expect cheese_in(game) == cheese
 }
@@ -169,34 +135,36 @@ test "the player can shout themselves into the run" {
   (seed, held) = each((belling_seed, 9), (waking_seed, 2))
   pledges = [offer(:you, 2), offer(:you, 2), :pass, :pass, :pass]
   ballots = [Mouse.sloe, :sloe, :you, :sloe, :nettle]
-  plain = dawn_after(seed, playing.said([4, 3, 4, 4, 5], pledges, ballots))
+  plain = Story(seed).night(:sloe, pledges: pledges, ballots: ballots).game
   expect plain.runner() == :sloe and votes_in(plain) == [0, 0, 6, 2, 6]
 
-  game = dawn_after(seed, shouted(pledges, ballots))
+  game = Story(seed).night(:you, pledges: pledges, ballots: ballots, is_shouted: true).game
   expect game.runner() == :you and votes_in(game) == [0, 0, 8, 2, 6]
   expect game.larder().held(:you) == held
 }
 
 test "the third failure ends the game, and nobody wins" {
-  var game = Game(each(0..10))
-  while game.stage != :over {
-    send(edit game, by_speed(game)[0])
-    expect game.play(:rest)
+  var story = Story(each(0..10))
+  while story.game.stage != :over {
+    slowest = by_speed(story.game)[0]
+    story = story.night(slowest, claims: [4; 5], pledges: story.all_backing(slowest)).rest()
   }
 
+  game = story.game
   expect game.reports.count(report => not report.is_belled) == 3
   expect game.reports.last()?.is_belled == false
   expect game.has_fallen() and game.winners().is_empty()
 }
 
 test "after seven nights the best-fed mouse wins, and no more moves are taken" {
-  var game = Game(1)
+  var story = Story(1)
   for _ in 0..7 {
-    expect game.winners().is_empty()
-    send(edit game, by_speed(game)[4])
-    expect game.play(:rest)
+    expect story.game.winners().is_empty()
+    swiftest = by_speed(story.game)[4]
+    story = story.night(swiftest, claims: [4; 5], pledges: story.all_backing(swiftest)).rest()
   }
 
+  var game = copy story.game
   most = Mouse.all.map(mouse => game.larder().held(mouse)).max()
   expect game.stage == :over and game.larder().held(game.winners()[0]) == most
   expect not game.play(each(:roll, :rest, :say(:declare(4))))

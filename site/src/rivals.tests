@@ -7,7 +7,7 @@ import ./report { Report }
 import ./reputation { Reputation }
 import ./save { Save }
 import ./helpers { fours, meeting, no_pledges, offer, past_night }
-import ./playing { said }
+import ./stories { Story, said }
 
 // A bold player boasts by 1 when it's swift, until it's caught.
 type Habit = shirk | boast | honest | shrewd | bold
@@ -355,39 +355,19 @@ test "a swift rival would rather stay home, until the purse is large enough" {
   expect choose_ballot(Outlook { ..facing(paid, trusted), speed: 5 }) == :bramble
 }
 
-// The seventh night's claims are in. The player was sent on the first night, after claiming
-// `first_claim` with a speed of 5, and everyone has told the truth ever since.
-fn seventh_night(first_claim: Speed) -> Game {
-  var game = Game(1)
-  for runner in [Mouse.you, :bramble, :pip, :nettle, :pip, :bramble] {
-    while game.council.round() == :claims and game.council.speaker() is some(mouse) {
-      is_first = mouse == :you and game.council.night == 1
-      expect game.play(
-        :say(:declare(if is_first { first_claim } else { game.hand(mouse).speed() }))
-      )
-    }
-
-    for _ in 0..5 {
-      expect game.play(:say(offer(runner, 1))) or game.play(:say(:pass))
-    }
-
-    for _ in 0..5 { expect game.play(:say(:vote(runner))) }
-    while game.play(:roll) {}
-    expect game.play(:rest)
-  }
-
-  for _ in 0..5 { expect game.play(:say(:declare(4))) }
-  expect game.council.night == 7
-  game
-}
-
 test "a lie on the first night can still decide a ballot on the seventh" {
   (first_claim, candidate) = each((5, Mouse.nettle), (2, Mouse.you))
-  var game = seventh_night(first_claim)
-  for statement in no_pledges[..] + [Statement.vote(:pip), :vote(:pip)] {
-    expect game.play(:say(statement))
+
+  // The player is sent on the first night with a speed of 5. No other claim is a lie until the
+  // last.
+  var story = Story(1)
+  story = story.night(:you, claims: [4, 4, first_claim, 2, 5], pledges: story.all_backing(:you))
+  for runner in [Mouse.bramble, :pip, :nettle, :pip, :bramble] {
+    story = story.night(runner, pledges: story.all_backing(runner))
   }
 
+  game = story.rest().then(said([4; 5], no_pledges, [:pip; 2])).game
+  expect game.council.night == 7
   expect game.council.speaker() == :nettle and next_statement(game) == :vote(candidate)
 }
 

@@ -1,7 +1,7 @@
 import ./helpers { offer }
 import ./mice { Mouse }
-import ./playing { said }
 import ./nights
+import ./stories { said }
 
 test "a saved pledge that's refused doesn't hand the player a rival's pledge" {
   moves = said([4; 5], [offer(:pip, 7), :pass, :pass, offer(:sloe, 6), :pass])
