@@ -2,11 +2,10 @@ import test_tabs { css, open_tab, wait }
 import ./game { Move }
 import ./helpers { offer }
 import ./mice { Mouse }
-import ./playing {
-  attend_meeting, belling_seed, choose, open_game, proceed, said, save_elsewhere, saved_by, shouted,
-}
+import ./playing { attend_meeting, choose, open_game, proceed, save_elsewhere, saved_by }
 import ./rivals
 import ./save { Save }
+import ./stories { belling_seed, said, true_claims }
 
 with test_tabs
 
@@ -161,7 +160,8 @@ test "the call, its stakes and its receipts fit a phone and a laptop" {
 test "the shout, its token and its receipt fit a phone and a laptop" {
   set_time_limit(120s)
 
-  moves = shouted([:pass, :call(:you), offer(:sloe, 5), :pass, :pass], [:sloe; 5]) + [:roll; 5]
+  pledges = [:pass, :call(:you), offer(:sloe, 5), :pass, :pass]
+  moves = said(true_claims, pledges, [:sloe; 5], is_shouted: true) + [:roll; 5]
   made = each(12, 20)
   tab = open_game(belling_seed, moves[..made])
   if made == 12 {

@@ -4,10 +4,9 @@ import test_tabs { BrowserTab, css }
 import ./council { Statement }
 import ./game { Move }
 import ./helpers { no_pledges, offer }
-import ./playing {
-  belling_seed, bramble_boasts, nights_of, open_game, proceed, said, shouted, waking_seed,
-}
+import ./playing { open_game, open_story, proceed }
 import ./save { Save }
+import ./stories { Story, belling_seed, bramble_boasts, said, true_claims, waking_seed }
 
 with test_tabs
 
@@ -62,7 +61,10 @@ test "called cards stay up all night, and count once though the run shows them a
 }
 
 test "a shout's token stands out from the plain ballots, and is labeled as 4 votes" {
-  tab = open_game(belling_seed, shouted(no_pledges, [:sloe, :pip, :sloe]))
+  tab = open_game(
+    belling_seed,
+    said(true_claims, no_pledges, [:sloe, :pip, :sloe], is_shouted: true),
+  )
   expect tab.texts(css(".seat.mouse-sloe .ballot")) == ["B", "4"]
   expect tab.texts(css(".shouted")) == ["4"]
   expect tab.attribute(css(".shouted"), "aria-label") == "4 votes from you, shouted"
@@ -108,7 +110,7 @@ test "the mark stays until the dawn after the mouse helps, even if that run fail
 
   // Nettle speaks first, and her pledge keeps even the player's 12 from electing Pip.
   fourth = said([4; 5], [offer(:sloe, 5), :pass, :pass, :pass, pledge], [runner; 5])
-  tab = open_game(seed, nights_of(seed, [:sloe, :bramble, :pip]) + fourth)
+  tab = open_story(Story(seed).nights([:sloe, :bramble, :pip]).rest().then(fourth))
   expect tab.texts(css(".mouse-you .held")) == ["12"] and miser_marks(tab)[2] == "Miser ×3"
   proceed(tab)
   expect tab.is_visible(news) and miser_marks(tab)[2] == mark
@@ -117,7 +119,7 @@ test "the mark stays until the dawn after the mouse helps, even if that run fail
 test "a miser's mark fits its plate on a phone and up, and keeps the plates' rows level" {
   set_time_limit(120s)
 
-  tab = open_game(1, nights_of(1, [:you, :you, :pip, :pip]))
+  tab = open_story(Story(1).nights([:you, :you, :pip, :pip]).rest())
   expect tab.texts(css(".mouse-you .marks p")) == ["Two-faced", "Miser ×2"]
   for width in [340, 390, 701, 768, 991, 1024, 1280] {
     tab.resize(width, 700)

@@ -1,5 +1,5 @@
-// Councils and reports for tests, made directly and with whatever cards a test needs. To play a real
-// game from its seed, see stories.tests.
+// Councils and reports for tests, made directly and with whatever cards a test needs. To play a
+// real game from its seed, see stories.tests.
 import ./cards { Hand, Speed }
 import ./council { Council, Statement }
 import ./larder { Larder, Pledge }

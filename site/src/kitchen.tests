@@ -1,7 +1,8 @@
 // On the first night of seed 4, Pip has speed 4 and the player 6. The dice are 1, 0, 0, 0, 2 and 3.
 import test_tabs { css, wait }
 import ./helpers { no_pledges }
-import ./playing { nights_of, open_game, proceed, said }
+import ./playing { open_game, open_story, proceed }
+import ./stories { Story, said }
 
 with test_tabs
 
@@ -27,7 +28,7 @@ test "a runner who falls short is left where the dice ran out" {
 }
 
 test "later in the week the cat sleeps further away" {
-  tab = open_game(4, nights_of(4, [:you, :you]))
+  tab = open_story(Story(4).nights([:you, :you]).rest())
   expect tab.texts(css(".step")) == ["1", "2", "3", "4", "5", "6"]
   expect tab.count(css(".cat-asleep")) == 1 and tab.count(css(".runner, .die")) == 0
 }

@@ -2,8 +2,8 @@
 import test_tabs { css, open_tab, role }
 import ./helpers { offer }
 import ./mice { Mouse }
-import ./playing { add_night, nights_of, open_game, said }
-import ./save { Save }
+import ./playing { open_game, open_story }
+import ./stories { Story, poor_seed, said, you_call }
 
 with test_tabs
 
@@ -14,7 +14,7 @@ test "the ledger starts empty" {
 }
 
 test "during the game, the ledger shows only the player's cards and those that were exposed" {
-  tab = open_game(4, nights_of(4, [:pip, :bramble]))
+  tab = open_story(Story(4).nights([:pip, :bramble]).rest())
   tab.click("Ledger")
   expect tab.is_visible("Pip woke the cat") and tab.is_visible("Bramble belled it for 0")
   truths = tab.texts(css(".testimony small"))
@@ -24,7 +24,7 @@ test "during the game, the ledger shows only the player's cards and those that w
 }
 
 test "at the end, the ledger shows the lies that nobody caught" {
-  tab = open_game(4, nights_of(4, [:pip, :bramble, :bramble, :pip]))
+  tab = open_story(Story(4).nights([:pip, :bramble, :bramble, :pip]).rest())
   tab.click("See who lied")
   expect tab.texts(css(".testimony small"))[5..10]
     == ["had 6, caught", "had 3, unseen", "had 5, unseen", "had 3, unseen", "had 3, unseen"]
@@ -45,11 +45,10 @@ test "the ledger gives each mouse's claim, and the purse that the runner took" {
 }
 
 test "from each dawn on, the ledger says who called whom, and what was really paid" {
-  var save = Save { seed: 243 }
-  add_night(edit save, :nettle, [(:you, offer(:nettle, 6)), (:pip, :call(:sloe))], liar: :sloe)
-  add_night(edit save, :nettle)
-  add_night(edit save, :sloe, [(:you, :call(:nettle))])
-  tab = open_game(243, save.moves)
+  // This is `poor_player`'s game, but for a lie and a call on the first night.
+  pledges = [:pass, :call(:sloe), offer(:nettle, 6), :pass, :pass]
+  first = Story(poor_seed).night(:nettle, liar: :sloe, pledges: pledges)
+  tab = open_story(first.night(:nettle).night(:sloe, pledges: you_call(:nettle)))
   tab.click("Ledger")
   expect tab.texts(css(".challenge"))
     == ["Pip called Sloe. Sloe paid 2.", "Nobody called.", "You called Nettle. You paid 1."]
@@ -61,12 +60,13 @@ test "from each dawn on, the ledger says who called whom, and what was really pa
 test "a ledger with a call on all seven nights keeps every mouse in view" {
   set_time_limit(120s)
 
-  var save = Save { seed: 366 }
+  var story = Story(366)
   for runner in [Mouse.pip, :bramble, :you, :nettle, :sloe, :pip, :sloe] {
-    add_night(edit save, runner, [(:nettle, :call(:bramble))], liar: runner)
+    story =
+      story.night(runner, liar: runner, pledges: [:pass, :pass, :pass, :call(:bramble), :pass])
   }
 
-  tab = open_game(366, save.moves)
+  tab = open_story(story)
   tab.click("Ledger")
   for width in [340, 390, 768, 1024, 1280] {
     tab.resize(width, 700)

@@ -1,12 +1,10 @@
 // On the first night of seed 1, the speeds are 4, 4, 5, 2 and 5, from left to right.
 import test_tabs { css, wait }
 import ./helpers { no_pledges, offer }
-import ./playing {
-  add_night, belling_seed, bramble_boasts, choose, nights_of, open_game, proceed, said,
-  save_elsewhere,
-}
+import ./playing { choose, open_game, open_story, proceed, save_elsewhere }
 import ./mice { Mouse }
 import ./save { Save }
+import ./stories { Story, belling_seed, bramble_boasts, poor_player, said, true_claims, you_call }
 
 with test_tabs
 
@@ -149,17 +147,14 @@ test "a player who has been called can't call, but may pledge all that they hold
 }
 
 test "a player who holds 2 is offered the call, and one who holds 1 is told why not" {
-  (failures, held, words) = each(
-    ([Mouse.nettle][..], "2", "Call a bluff"),
-    ([Mouse.nettle, Mouse.sloe][..], "1", "You need 2 cheese to call a bluff."),
+  (dawn, held, words) = each(
+    (poor_player(), "2", "Call a bluff"),
+    (poor_player().night(:sloe), "1", "You need 2 cheese to call a bluff."),
   )
 
-  var save = Save { seed: 243 }
-  add_night(edit save, :nettle, [(:you, offer(:nettle, 6))])
-  for runner in failures { add_night(edit save, runner) }
-  save.moves += [:rest] + said([4; 5])
-  while save.replay().council.speaker() != :you { save.moves.push(:say(:pass)) }
-  tab = open_game(243, save.moves)
+  var story = dawn.rest().then(said([4; 5]))
+  while story.game.council.speaker() != :you { story.play(:say(:pass)) }
+  tab = open_story(story)
   expect tab.texts(css(".mouse-you .held")) == [held] and tab.has_text(css(".call"), words)
 }
 
@@ -198,7 +193,7 @@ test "a reload keeps a shout, the next night's starts off, and trying the switch
   set_time_limit(120s)
 
   pledges = [offer(:nettle, 1), :pass, :pass, :pass, :pass]
-  tab = open_game(belling_seed, said([4, 3, 4, 4, 5], pledges, [:nettle; 2]))
+  tab = open_game(belling_seed, said(true_claims, pledges, [:nettle; 2]))
   tab.click(shout_switch)
   choose(tab, "Sloe")
   tab.click("Shout for Sloe")
@@ -223,11 +218,8 @@ test "a reload keeps a shout, the next night's starts off, and trying the switch
 }
 
 test "a player whose last cheese has gone is told why they can't shout, and still votes" {
-  var save = Save { seed: 243 }
-  add_night(edit save, :nettle, [(:you, offer(:nettle, 6))])
-  add_night(edit save, :nettle)
-  add_night(edit save, :sloe, [(:you, :call(:nettle))], is_shouted: true)
-  tab = open_game(243, save.moves + [:rest] + said([4; 5], no_pledges, [:pip; 4]))
+  dawn = poor_player().night(:sloe, pledges: you_call(:nettle), is_shouted: true)
+  tab = open_story(dawn.rest().then(said([4; 5], no_pledges, [:pip; 4])))
   expect tab.texts(css(".shout")) == ["A shout costs 1 cheese, and you have none."]
   choose(tab, "Sloe")
   tab.click("Vote for Sloe")
@@ -245,7 +237,7 @@ test "a player who has pledged 5 of 6 is offered the shout, and one who pledged 
 }
 
 test "the odds fall on the third night, when the cat is six steps away" {
-  tab = open_game(1, nights_of(1, [:pip, :bramble]) + said([6, 2, 3, 4, 5]))
+  tab = open_story(Story(1).nights([:pip, :bramble]).rest().then(said([6, 2, 3, 4, 5])))
   expect tab.has_text(css(".hand"), "With 6 dice, you'd reach the cat 93% of the time.")
   expect tab.texts(css(".odds")) == [60, 82, 3, 28].map(odds => "{odds}% if honest")
 }

@@ -6,10 +6,12 @@ import ./council { Statement }
 import ./helpers { no_pledges, offer }
 import ./mice { Mouse }
 import ./playing {
-  add_night, attend_meeting, before_last_run, belling_seed, bramble_boasts, nights_of, open_game,
-  proceed, said, save_elsewhere, saved_by, shouted, waking_seed,
+  attend_meeting, before_last_run, open_game, open_story, proceed, save_elsewhere, saved_by,
 }
-import ./save { Save }
+import ./stories {
+  Story, belling_seed, bramble_boasts, poor_player, poor_seed, said, true_claims, waking_seed,
+  you_call,
+}
 
 with test_tabs
 
@@ -98,11 +100,8 @@ test "the receipts give just what a poor loser could pay" {
     (Mouse.you, "mauled, had nothing to forfeit", "went hungry, won an empty forfeit"),
   )
 
-  var save = Save { seed: 243 }
-  add_night(edit save, :nettle, [(:you, offer(:nettle, 6))])
-  add_night(edit save, :nettle)
-  add_night(edit save, runner, [(:you, :call(:nettle))])
-  shown = open_game(243, save.moves).texts(css(".accounts small"))
+  tab = open_story(poor_player().night(runner, pledges: you_call(:nettle)))
+  shown = tab.texts(css(".accounts small"))
   expect shown[2] == yours and shown[3] == nettles
 }
 
@@ -113,7 +112,8 @@ test "a receipt names the shout, and counts it in the night's change" {
   )
 
   offers = [offer(:nettle, 1), :pass, :pass, :pass, :pass]
-  tab = open_game(seed, shouted(offers, [:nettle, :nettle, :sloe, :sloe, :bramble]))
+  ballots = [Mouse.nettle, :nettle, :sloe, :sloe, :bramble]
+  tab = open_game(seed, said(true_claims, offers, ballots, is_shouted: true))
   expect tab.is_visible("Sloe must go.") and tab.is_visible("Elected with 6 votes.")
   proceed(tab)
   expect tab.texts(css(".accounts small")).filter(text => text.contains("shout")) == [receipt]
@@ -122,7 +122,8 @@ test "a receipt names the shout, and counts it in the night's change" {
 }
 
 test "a backer's receipt names the raid, the pledge and the shout" {
-  tab = open_game(belling_seed, shouted([:pass, :pass, offer(:sloe, 2), :pass, :pass], [:sloe; 5]))
+  offers = [:pass, :pass, offer(:sloe, 2), :pass, :pass]
+  tab = open_game(belling_seed, said(true_claims, offers, [:sloe; 5], is_shouted: true))
   proceed(tab)
   expect tab.texts(css(".accounts small"))[2] == "raided 3, paid 2, spent 1 on a shout"
   expect tab.texts(css(".accounts b")) == ["+2", "+2", "0", "+2", "+2"]
@@ -132,17 +133,14 @@ test "a mistaken caller who shouts forfeits from what the shout and the run have
   // With both seeds the first run succeeds and the second fails.
   (seed, yours, nettles, receipt, gain) = each(
     (10, "1", "13", "raided 2, spent 1 on a shout, forfeited 2", "−1"),
-    (243, "0", "8", "went hungry, spent 1 on a shout, had nothing to forfeit", "−2"),
+    (poor_seed, "0", "8", "went hungry, spent 1 on a shout, had nothing to forfeit", "−2"),
   )
 
-  var save = Save { seed }
-  add_night(edit save, :nettle, [(:you, offer(:nettle, 6))])
-  add_night(edit save, :nettle)
-  add_night(edit save, :sloe, [(:you, :call(:nettle))], is_shouted: true)
-  at_vote = save.replay().council.larder
+  story = poor_player(seed: seed).night(:sloe, pledges: you_call(:nettle), is_shouted: true)
+  at_vote = story.game.council.larder
   expect at_vote.held(:you) == 1 and at_vote.held(:nettle) == 9
 
-  tab = open_game(seed, save.moves)
+  tab = open_story(story)
   expect tab.texts(css(".held"))[2..4] == [yours, nettles]
   expect tab.texts(css(".accounts small"))[2] == receipt
     and tab.texts(css(".accounts b"))[2] == gain
@@ -168,7 +166,7 @@ test "reloading during a run doesn't change the dice or pay twice" {
 }
 
 test "the best-fed mouse wins after seven nights, and can play again" {
-  tab = open_game(1, nights_of(1, [:sloe, :bramble, :pip, :nettle, :pip, :bramble, :pip]))
+  tab = open_story(Story(1).nights([:sloe, :bramble, :pip, :nettle, :pip, :bramble, :pip]).rest())
   expect tab.is_visible("You win!") and tab.texts(css(".leading h2")) == ["You"]
   expect tab.texts(css(".accounts .name")) == ["You", "Nettle", "Sloe", "Bramble", "Pip"]
   expect tab.texts(css(".accounts b")) == ["20", "18", "18", "16", "14"]
@@ -180,7 +178,9 @@ test "the best-fed mouse wins after seven nights, and can play again" {
 }
 
 test "equally fed mice share the win" {
-  tab = open_game(1, nights_of(1, [:bramble, :bramble, :pip, :nettle, :pip, :bramble, :pip]))
+  tab = open_story(
+    Story(1).nights([:bramble, :bramble, :pip, :nettle, :pip, :bramble, :pip]).rest()
+  )
   expect tab.is_visible("You and Sloe share the win.")
 
   // Pip was ahead of Bramble until the last run.
@@ -188,9 +188,7 @@ test "equally fed mice share the win" {
 }
 
 test "the third failure ends the game, and a double click doesn't skip the ending" {
-  var moves = nights_of(4, [:pip, :pip, :bramble])
-  _ = moves.pop()
-  tab = open_game(4, moves)
+  tab = open_story(Story(4).nights([:pip, :pip, :bramble]))
   expect tab.has_text(css(".inquest"), "The last candle goes out.")
   wait(3s)
   tab.double_click("See how it ends")
@@ -231,16 +229,12 @@ test "hurrying the dice doesn't skip the dawn" {
   expect tab.is_visible("Night 2 of 7") and tab.texts(css(".held")) == ["13", "8", "8", "7", "7"]
 }
 
-// The dawn after these runners' nights.
-fn dawn_after(seed: Int, runners: [Mouse]) -> Save {
-  var moves = nights_of(seed, runners)
-  _ = moves.pop()
-  Save { seed, moves }
-}
-
 // The last dawns of a colony that has fallen, and of one that has lasted.
-const fatal_dawn = dawn_after(4, [:pip, :pip, :bramble])
-const seventh_dawn = dawn_after(1, [:sloe, :bramble, :pip, :nettle, :pip, :bramble, :pip])
+fn fatal_dawn() -> Story { Story(4).nights([:pip, :pip, :bramble]) }
+
+fn seventh_dawn() -> Story {
+  Story(1).nights([:sloe, :bramble, :pip, :nettle, :pip, :bramble, :pip])
+}
 
 fn is_dawn(tab: BrowserTab) -> Bool { tab.count(css(".dawn")) == 1 }
 
@@ -274,9 +268,9 @@ fn let_go(tab: BrowserTab, presser: Presser) {
 test "every dawn forgets a press of any kind that began too soon, and takes the next" {
   set_time_limit(120s)
 
-  save = each(dawn_after(1, [:pip]), fatal_dawn, seventh_dawn)
+  dawn = each(Story(1).nights([:pip]), fatal_dawn(), seventh_dawn())
   (presser, tab) = (each(Presser.all), open_tab("/"))
-  save_elsewhere(tab, save)
+  save_elsewhere(tab, dawn.save)
   wait(least_dawn - 10ms)
   expect tab.is_disabled(main_button)
   push(tab, presser)
@@ -294,7 +288,7 @@ test "every dawn forgets a press of any kind that began too soon, and takes the 
 test "a dawn's second passes whatever is pressed or held meanwhile" {
   set_time_limit(120s)
 
-  (presser, tab) = (each(Presser.all), open_game(4, fatal_dawn.moves))
+  (presser, tab) = (each(Presser.all), open_story(fatal_dawn()))
   wait(1500ms)
   press(tab, presser)
   push(tab, presser)
@@ -307,7 +301,7 @@ type Obstacle = hidden_tab | small_window | leaflet | another_night | another_ga
 test "time counts toward a dawn's second only while its own receipts are in sight" {
   set_time_limit(120s)
 
-  (obstacle, tab) = (each(Obstacle.all), open_game(1, dawn_after(1, [:pip]).moves))
+  (obstacle, tab) = (each(Obstacle.all), open_story(Story(1).nights([:pip])))
   wait(each(100ms, 1500ms))
   match obstacle {
     :hidden_tab => tab.hide()
@@ -321,8 +315,8 @@ test "time counts toward a dawn's second only while its own receipts are in sigh
     :hidden_tab => tab.show()
     :small_window => tab.resize(390, 900)
     :leaflet => tab.click("Close")
-    :another_night => save_elsewhere(tab, dawn_after(1, [:pip, :sloe]))
-    :another_game => save_elsewhere(tab, dawn_after(4, [:pip]))
+    :another_night => save_elsewhere(tab, Story(1).nights([:pip, :sloe]).save)
+    :another_game => save_elsewhere(tab, Story(4).nights([:pip]).save)
   }
 
   wait(990ms)
@@ -395,10 +389,6 @@ test "hurrying the last dawn on a phone doesn't throw away the colony's fall" {
   expect tab.texts(css(".accounts b")) == ["12", "9", "8", "8", "4"]
 }
 
-fn ending_of(dawn: Save) -> Save { Save { ..dawn, moves: dawn.moves + [:rest] } }
-
-fn open_ending(dawn: Save) -> BrowserTab { open_game(dawn.seed else 0, ending_of(dawn).moves) }
-
 // The second is counted from the next frame.
 const quiet_second = 1050ms
 
@@ -408,19 +398,19 @@ fn press(tab: BrowserTab, presser: Presser, held_for: Duration = 0s) {
   let_go(tab, presser)
 }
 
-fn expect_waiting(tab: BrowserTab, dawn: Save) {
-  expect saved_by(tab) == ending_of(dawn) and tab.is_disabled("Play again")
+fn expect_waiting(tab: BrowserTab, dawn: Story) {
+  expect saved_by(tab) == dawn.rest().save and tab.is_disabled("Play again")
 }
 
 fn expect_one_press_to_begin(
   tab: BrowserTab,
-  dawn: Save,
+  dawn: Story,
   presser: Presser,
   held_for: Duration = 0s,
 ) {
-  expect saved_by(tab) == ending_of(dawn) and tab.is_enabled("Play again")
+  expect saved_by(tab) == dawn.rest().save and tab.is_enabled("Play again")
   press(tab, presser, held_for: held_for)
-  expect tab.is_visible("Night 1 of 7") and saved_by(tab).seed != dawn.seed
+  expect tab.is_visible("Night 1 of 7") and saved_by(tab).seed != dawn.save.seed
 }
 
 type Arrival = own_press | reload | another_tab
@@ -430,13 +420,13 @@ test "whatever the presses, an ending lasts until one comes after a quiet second
 
   (arrival, round) = (each(Arrival.all), each(0..4))
   var luck = random.stream(round, Int(arrival))
-  dawn = if round % 2 == 0 { fatal_dawn } else { seventh_dawn }
-  tab = open_game(dawn.seed else 0, dawn.moves)
+  dawn = if round % 2 == 0 { fatal_dawn() } else { seventh_dawn() }
+  tab = open_story(dawn)
   wait(3s)
   if arrival == :own_press {
     tab.click("See how it ends")
   } else {
-    save_elsewhere(tab, ending_of(dawn))
+    save_elsewhere(tab, dawn.rest().save)
   }
 
   if arrival == :reload {
@@ -461,24 +451,24 @@ test "an early click starts the ending's second afresh, even as half of a double
   set_time_limit(120s)
 
   (first, second) = each((700ms, 700ms), (400ms, 950ms))
-  tab = open_game(4, fatal_dawn.moves)
+  tab = open_story(fatal_dawn())
   wait(3s)
   tab.click("See how it ends")
   for pause in [first, second] {
     wait(pause)
     tab.pointer_down()
     tab.pointer_up()
-    expect_waiting(tab, fatal_dawn)
+    expect_waiting(tab, fatal_dawn())
   }
 
   wait(1600ms)
-  expect_one_press_to_begin(tab, fatal_dawn, :mouse)
+  expect_one_press_to_begin(tab, fatal_dawn(), :mouse)
 }
 
 test "the ending's second doesn't pass while a press is held" {
   set_time_limit(120s)
 
-  (presser, tab) = (each(Presser.all), open_ending(fatal_dawn))
+  (presser, tab) = (each(Presser.all), open_story(fatal_dawn().rest()))
   wait(500ms)
   push(tab, presser)
 
@@ -488,12 +478,12 @@ test "the ending's second doesn't pass while a press is held" {
   }
 
   wait(2s)
-  expect_waiting(tab, fatal_dawn)
+  expect_waiting(tab, fatal_dawn())
   let_go(tab, presser)
   wait(990ms)
-  expect_waiting(tab, fatal_dawn)
+  expect_waiting(tab, fatal_dawn())
   wait(quiet_second - 990ms)
-  expect_one_press_to_begin(tab, fatal_dawn, presser)
+  expect_one_press_to_begin(tab, fatal_dawn(), presser)
 }
 
 type Straying = dragged_off | dragged_back | canceled_touch | tabbed_away
@@ -501,7 +491,7 @@ type Straying = dragged_off | dragged_back | canceled_touch | tabbed_away
 test "an early press that strays from the button neither begins a game nor jams it" {
   set_time_limit(120s)
 
-  (straying, tab) = (each(Straying.all), open_ending(fatal_dawn))
+  (straying, tab) = (each(Straying.all), open_story(fatal_dawn().rest()))
   wait(500ms)
   match straying {
     :dragged_off | :dragged_back => {
@@ -523,7 +513,7 @@ test "an early press that strays from the button neither begins a game nor jams 
   }
 
   wait(quiet_second)
-  expect_one_press_to_begin(tab, fatal_dawn, :mouse)
+  expect_one_press_to_begin(tab, fatal_dawn(), :mouse)
 }
 
 test "time counts toward an ending's second only while its own standings are in sight" {
@@ -531,7 +521,7 @@ test "time counts toward an ending's second only while its own standings are in 
 
   obstacle =
     each(Obstacle.hidden_tab, Obstacle.small_window, Obstacle.leaflet, Obstacle.another_game)
-  tab = open_ending(seventh_dawn)
+  tab = open_story(seventh_dawn().rest())
   wait(each(100ms, 800ms))
   match obstacle {
     :hidden_tab => tab.hide()
@@ -545,7 +535,7 @@ test "time counts toward an ending's second only while its own standings are in 
     :hidden_tab => tab.show()
     :small_window => tab.resize(390, 900)
     :leaflet => tab.click("Close")
-    else => save_elsewhere(tab, ending_of(fatal_dawn))
+    else => save_elsewhere(tab, fatal_dawn().rest().save)
   }
 
   wait(990ms)
@@ -555,28 +545,28 @@ test "time counts toward an ending's second only while its own standings are in 
 }
 
 test "once the ending's button is available, it stays so through a look at the ledger" {
-  tab = open_ending(seventh_dawn)
+  tab = open_story(seventh_dawn().rest())
   wait(quiet_second)
   expect tab.is_enabled("Play again")
   tab.click("See who lied")
   wait(2s)
   tab.click("Close")
-  expect_one_press_to_begin(tab, seventh_dawn, :mouse)
+  expect_one_press_to_begin(tab, seventh_dawn(), :mouse)
 }
 
 test "a right click isn't a press, so it doesn't start the ending's second afresh" {
-  tab = open_game(4, fatal_dawn.moves)
+  tab = open_story(fatal_dawn())
   wait(3s)
   tab.click("See how it ends")
   wait(700ms)
   tab.right_click(main_button)
-  expect_waiting(tab, fatal_dawn)
+  expect_waiting(tab, fatal_dawn())
   wait(700ms)
-  expect_one_press_to_begin(tab, fatal_dawn, :mouse)
+  expect_one_press_to_begin(tab, fatal_dawn(), :mouse)
 }
 
 test "the ledger and the top bar's new game don't wait for the ending's second" {
-  tab = open_game(1, seventh_dawn.moves)
+  tab = open_story(seventh_dawn())
   wait(3s)
   tab.click("See how it ends")
   tab.click("See who lied")
@@ -589,7 +579,7 @@ test "the ledger and the top bar's new game don't wait for the ending's second" 
 test "a game can be ended and another begun by keyboard alone, even in a small window" {
   set_time_limit(120s)
 
-  tab = open_game(1, seventh_dawn.moves)
+  tab = open_story(seventh_dawn())
   (width, height) = each((1280, 800), (390, 600), (740, 320))
   tab.resize(width, height)
   tab.focus("See how it ends")

@@ -1,6 +1,7 @@
 // A few games from their first claim, with the rivals making their own choices.
 import test_tabs { BrowserTab, css, wait }
-import ./playing { before_last_run, belling_seed, choose, open_game, proceed, saved_by }
+import ./playing { before_last_run, choose, open_game, proceed, saved_by }
+import ./stories { belling_seed }
 
 with test_tabs
 

@@ -2,14 +2,15 @@ import json
 import test_tabs { BrowserTab, css, open_tab, role, wait }
 import ./helpers { no_pledges }
 import ./playing {
-  attend_meeting, choose, nights_of, open_game, proceed, said, save_elsewhere, saved_by,
+  attend_meeting, choose, open_game, open_story, proceed, save_elsewhere, saved_by,
 }
+import ./stories { Story, said }
 
 with test_tabs
 
 test "a welcome that's out of date joins the game that another tab has begun" {
   tab = open_tab("/")
-  save_elsewhere(tab, Save { seed: 1, moves: nights_of(1, [:pip]) }, is_heard: false)
+  save_elsewhere(tab, Story(1).nights([:pip]).rest().save, is_heard: false)
   tab.click("Take your seat")
   expect tab.is_visible("Night 2 of 7")
 }
@@ -17,7 +18,7 @@ test "a welcome that's out of date joins the game that another tab has begun" {
 test "agreeing to abandon one colony doesn't abandon another that has begun since" {
   tab = open_game(4)
   tab.click("New game")
-  newer = Save { seed: 1, moves: nights_of(1, [:pip, :bramble]) }
+  newer = Story(1).nights([:pip, :bramble]).rest().save
   save_elsewhere(tab, newer)
   tab.click("Start over")
   expect saved_by(tab) == newer
@@ -26,7 +27,7 @@ test "agreeing to abandon one colony doesn't abandon another that has begun sinc
 test "agreeing to abandon a colony doesn't undo play in it that the tab hasn't seen" {
   tab = open_game(4)
   tab.click("New game")
-  later = Save { seed: 4, moves: nights_of(4, [:pip]) }
+  later = Story(4).nights([:pip]).rest().save
   save_elsewhere(tab, later, is_heard: false)
   tab.click("Start over")
   expect saved_by(tab) == later and tab.is_visible("Night 2 of 7")
@@ -201,7 +202,7 @@ fn save_showing(screen: Screen) -> Save {
     :sending => elected
     :running => elected + [:roll]
     :dawn => elected + [:roll; 4]
-    :ending => nights_of(4, [:pip, :pip, :bramble])
+    :ending => return Story(4).nights([:pip, :pip, :bramble]).rest().save
   }
 
   Save { seed: 4, moves }
@@ -224,7 +225,7 @@ test "no button or timer on any screen changes a game that its tab hasn't seen" 
 
   (screen, button) = (each(Screen.all), each(css(".panel .primary"), role(:button, "New game")))
   tab = open_half_done(screen)
-  unseen = Save { seed: 1, moves: nights_of(1, [:pip, :bramble]) }
+  unseen = Story(1).nights([:pip, :bramble]).rest().save
   save_elsewhere(tab, unseen, is_heard: false)
   if tab.count(button) == 1 and tab.is_enabled(button) { tab.click(button) }
   if tab.count(role(:button, "Start over")) == 1 { tab.click("Start over") }
@@ -240,8 +241,7 @@ test "a tab that catches up with another night or game shows just what a reload 
 
   // Both are at the same step. The player's turns come one sooner on the second night.
   sooner = so_far[..so_far.size - 1]
-  later =
-    each(Save { seed: 4, moves: nights_of(4, [:pip]) + sooner }, Save { seed: 1, moves: so_far })
+  later = each(Story(4).nights([:pip]).rest().then(sooner).save, Save { seed: 1, moves: so_far })
 
   tab = open_half_done(screen)
   question = tab.texts(css(".panel h2"))
@@ -262,7 +262,7 @@ fn cut_short(save: Save) -> Text {
 test "a save that's cut short is reported, and replaced only once that's confirmed" {
   tab = open_tab("/")
   if each(false, true) { tab.store(:local, "who-bells-the-cat", old_dawn) }
-  text = cut_short(Save { seed: 64, moves: nights_of(64, [:bramble]) })
+  text = cut_short(Story(64).nights([:bramble]).rest().save)
   tab.store(:unsent, "who-bells-the-cat", text)
   tab.reload()
   expect tab.is_visible(unreadable_news) and tab.has_text(css(".panel"), "Try reloading")
@@ -331,7 +331,7 @@ test "agreeing to replace one save doesn't replace another that has come since" 
 }
 
 test "a save that can be read isn't held up by an earlier version's that can't" {
-  tab = open_game(4, nights_of(4, [:pip]))
+  tab = open_story(Story(4).nights([:pip]).rest())
   tab.store(:local, "who-bells-the-cat", unreadable_texts[0])
   tab.reload()
   wait(5s)

@@ -11,7 +11,8 @@ import ./mice { Mouse }
 import ./nights { Night, speaker, turn_of }
 import ./save { Save }
 
-// Whoever is sent on the first night bells the cat with the first seed, and wakes it with the second.
+// Whoever is sent on the first night bells the cat with the first seed, and wakes it with the
+// second.
 pub const belling_seed = 64
 pub const waking_seed = 297
 
@@ -54,7 +55,7 @@ pub fn Story.then(take self, moves: [Move]) -> Story {
 }
 
 // Goes on from a dawn, to the next night or to the ending.
-pub fn Story.rest(take self) -> Story { self.then([:rest]) }
+pub fn Story.rest(take self) -> Story { @then([:rest]) }
 
 // Plays the next night as far as its dawn, and expects `runner` to be sent. Unless it's told
 // otherwise, everyone but `liar` claims the truth, and everyone passes and votes for `runner`. Each
@@ -100,7 +101,7 @@ fn claims_in(game: Game, liar: Mouse?) -> [Speed; 5] {
 
 // A `night` for each of these runners, on which everyone claims 4.
 pub fn Story.nights(take self, runners: [Mouse]) -> Story {
-  for runner in runners { self = self.night(runner, claims: [4; 5]) }
+  for runner in runners { self = @night(runner, claims: [4; 5]) }
   self
 }
 

@@ -1,10 +1,11 @@
 import test_tabs { css, open_tab, role, wait }
-import ./playing { nights_of, open_game, said }
+import ./playing { open_game, open_story }
+import ./stories { Story, said }
 
 with test_tabs
 
 test "the bar counts the nights, and a candle goes out for each failure" {
-  tab = open_game(4, nights_of(4, [:pip, :pip, :pip]))
+  tab = open_story(Story(4).nights([:pip, :pip, :pip]).rest())
   expect tab.is_visible("Night 4 of 7") and tab.count(css(".flame")) == 1
 }
 
@@ -50,7 +51,7 @@ test "the rules say whom rivals won't back on the last candle" {
 }
 
 test "a game in progress is only abandoned once that's confirmed" {
-  tab = open_game(4, nights_of(4, [:pip]))
+  tab = open_story(Story(4).nights([:pip]).rest())
   tab.click("New game")
   tab.click("Keep playing")
   expect tab.is_visible("Night 2 of 7")
