@@ -1,9 +1,7 @@
 // Steps that several files of page tests share. stories.tests makes the games that they open.
 import json
 import test_tabs { BrowserTab, css, open_tab, wait }
-import ./council { Statement }
-import ./game { Game, Move }
-import ./rivals
+import ./game { Move }
 import ./save { Save }
 import ./stories { Story }
 
@@ -45,32 +43,4 @@ pub fn attend_meeting(tab: BrowserTab) {
   wait(7s)
   choose(tab, "Sloe")
   proceed(tab)
-}
-
-// A game as far as its last run, before any die is rolled. The rivals make their own choices, while
-// the player tells the truth, pledges nothing and votes for Sloe.
-pub fn before_last_run(seed: Int) -> Save {
-  var save = Save { seed }, played = save.replay(), last_ballot = 0
-  while played.stage != :over {
-    move: Move = match played.stage {
-      :meeting => :say(rivals.next_statement(played) else honest_statement(played))
-      :running => :roll
-      else => :rest
-    }
-
-    expect played.play(move)
-    save.moves.push(move)
-    if move is :say(_) { last_ballot = save.moves.size }
-  }
-
-  save.moves.truncate(last_ballot)
-  save
-}
-
-fn honest_statement(game: Game) -> Statement {
-  match game.council.round() {
-    :claims => :declare(game.hand(:you).speed())
-    :pledges => :pass
-    else => :vote(:sloe)
-  }
 }

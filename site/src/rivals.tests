@@ -3,84 +3,22 @@ import ./cards { Hand }
 import ./game { Move }
 import ./larder { Larder }
 import ./nights { Night }
+import ./players { Calling, Habit, Player, Pledging, Voting, next_move, play_out }
 import ./report { Report }
 import ./reputation { Reputation }
 import ./save { Save }
 import ./helpers { fours, meeting, no_pledges, offer, past_night }
 import ./stories { Story, said }
 
-// A bold player boasts by 1 when it's swift, until it's caught.
-type Habit = shirk | boast | honest | shrewd | bold
-
-// The swiftest and the slowest are the rivals who look so to the player.
-type Pledging = nothing | as_nettle | one_to_slowest | one_to_swiftest
-type Voting = as_nettle | for_swiftest
-type Calling = nobody | on_evidence | at_random | bramble
-
-data Player { habit: Habit, pledges: Pledging, votes: Voting, calls: Calling = :nobody }
-
-// Whether a mouse is sweating, and has made the kind of claim that would put the total out.
-fn looks_guilty(game: Game, mouse: Mouse) -> Bool {
-  claimed = game.council.claim_of(mouse) else return false
-  excess = game.outlook(:you).corrected_total() - 20
-  game.is_sweating(mouse) and ((excess > 0 and claimed >= 4) or (excess < 0 and claimed <= 4))
-}
-
-fn player_calls(game: Game, calling: Calling) -> Mouse? {
-  if not game.council.may_call(:you) { return none }
-
-  rivals = Mouse.all.filter(mouse => mouse != :you)
-  match calling {
-    :nobody => none
-    :on_evidence => rivals.first_where(mouse => looks_guilty(game, mouse))
-    :at_random => rivals[(4.0 * game.whim(:you)).floor().to_int_clamped(0, 3)]
-    :bramble => Mouse.bramble
-  }
-}
-
-fn player_says(game: Game, player: Player) -> Statement {
-  (speed, outlook) = (game.hand(:you).speed(), game.outlook(:you))
-  is_good_bet = dice.chance(speed, game.council.distance()) >= 0.75
-  by_looks = outlook.others().sorted_by(mouse => outlook.guessed_speed(mouse))
-  (slowest_rival, swiftest_rival) = (by_looks[0], by_looks[3])
-  match (game.council.round(), player.habit) {
-    (:claims, :shirk) => :declare(2)
-    (:claims, :boast) => :declare(6)
-    (:claims, :honest) => :declare(speed)
-    (:claims, :shrewd) => :declare(if is_good_bet { max(speed, 5) } else { speed })
-    (:claims, :bold) => {
-      will_boast = is_good_bet and outlook.reputation(:you).lies.is_empty()
-      :declare(if will_boast { min(speed + 1, 6) } else { speed })
-    }
-    (:pledges, _) if player_calls(game, player.calls) is some(accused) => :call(accused)
-    (:pledges, _) if game.council.larder.held(:you) == 0 => :pass
-    (:pledges, _) => match player.pledges {
-      :nothing => :pass
-      :as_nettle => if choose_pledge(outlook) is some(pledge) { :pledge(pledge) } else { :pass }
-      :one_to_slowest => offer(slowest_rival, 1)
-      :one_to_swiftest => offer(swiftest_rival, 1)
-    }
-    (:ballots, _) if player.votes == :for_swiftest => :vote(swiftest_rival)
-    (:ballots, _) => decide(outlook, 1.0)
-  }
-}
-
-fn next_move(game: Game, player: Player) -> Move {
-  match game.stage {
-    :meeting => :say(next_statement(game) else player_says(game, player))
-    :running => :roll
-    else => :rest
-  }
-}
-
-fn play_out(seed: Int, player: Player) -> Game {
-  var game = Game(seed)
-  while game.stage != :over { expect game.play(next_move(game, player)) }
-  game
+// What a simulated player pledges or votes when it copies Nettle. It's here, and not in
+// players.tests, since only this file can reach a rival's private choices.
+pub fn as_nettle(outlook: Outlook) -> Statement {
+  if outlook.council.round() == :ballots { return decide(outlook, 1.0) }
+  if choose_pledge(outlook) is some(pledge) { :pledge(pledge) } else { :pass }
 }
 
 test "rivals only make moves that are allowed, so every game ends" (seed: Int, player: Player) {
-  expect play_out(seed, player).is_decided()
+  expect play_out(seed, player).game.is_decided()
 }
 
 test "a player who shouts whenever they can plays to the end, and the nights' gains add up" (
@@ -104,7 +42,7 @@ test "a player who shouts whenever they can plays to the end, and the nights' ga
 // These totals are from the version before shouts.
 test "games in which the player never shouts end with the cheese that they always did" {
   player = Player { habit: :bold, pledges: :as_nettle, votes: :as_nettle, calls: :on_evidence }
-  larders = List.filled_by(300, seed => play_out(seed, player).larder())
+  larders = List.filled_by(300, seed => play_out(seed, player).game.larder())
   expect Mouse.all.map(mouse => larders.sum(larder => larder.held(mouse)))
     == [4508, 4277, 6254, 4781, 4718]
 }
@@ -114,7 +52,7 @@ test "a game goes on just the same if a night's losing pledges were passes" (
   player: Player,
   night: Night,
 ) {
-  runner = play_out(seed, player).reports.get(night - 1)?.runner
+  runner = play_out(seed, player).game.reports.get(night - 1)?.runner
   var game = Game(seed), twin = Game(seed)
   while game.stage != :over {
     move = next_move(game, player)
@@ -151,8 +89,10 @@ fn wins(
   votes: Voting = :as_nettle,
   calls: Calling = :nobody,
 ) -> Int {
-  winners =
-    List.filled_by(2000, seed => play_out(seed, Player { habit, pledges, votes, calls }).winners())
+  winners = List.filled_by(
+    2000,
+    seed => play_out(seed, Player { habit, pledges, votes, calls }).game.winners(),
+  )
   expect 150 <= winners.count(mice => mice.is_empty()) <= 600
   for rival in Mouse.all.filter(mouse => mouse != :you) {
     expect 100 <= winners.count(mice => mice.has(rival)) <= 1000
@@ -268,7 +208,7 @@ test "a rival calls a known boaster when the total points to it, and not when th
 
 test "against an honest player, rivals make one to three calls a game, and most are right" {
   player = Player { habit: :honest, pledges: :one_to_swiftest, votes: :for_swiftest }
-  reports = List.filled_by(500, seed => play_out(seed, player)).flat_map(game => game.reports)
+  reports = List.filled_by(500, seed => play_out(seed, player).game).flat_map(game => game.reports)
   calls = reports.filter_map(report => report.council.call)
   expect 500 <= calls.size <= 1500
   expect 60 <= 100 * calls.count(call => call.is_right()) / calls.size <= 95
@@ -448,7 +388,7 @@ test "rivals choose as they always did, until a hand under 25% is face up on the
   var votes = [0; 5]
   for seed in 0..300 {
     var candles = 3
-    for report in play_out(seed, player).reports {
+    for report in play_out(seed, player).game.reports {
       is_slow = report.council.call is some(call)
         and dice.percent(call.hand.speed(), report.council.distance()) < 25
       if candles == 1 and is_slow { break }

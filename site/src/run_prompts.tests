@@ -5,9 +5,8 @@ import test_tabs { BrowserTab, becomes_true, css, open_tab, wait }
 import ./council { Statement }
 import ./helpers { no_pledges, offer }
 import ./mice { Mouse }
-import ./playing {
-  attend_meeting, before_last_run, open_game, open_story, proceed, save_elsewhere, saved_by,
-}
+import ./players { plain_player, play_out }
+import ./playing { attend_meeting, open_game, open_story, proceed, save_elsewhere, saved_by }
 import ./stories {
   Story, belling_seed, bramble_boasts, poor_player, poor_seed, said, true_claims, waking_seed,
   you_call,
@@ -351,10 +350,17 @@ fn hurry(tab: BrowserTab, pause: Duration, is_tapping: Bool = false) {
   }
 }
 
+// Opens the plain player's game at its last run, before any die is rolled.
+fn open_before_last_run(seed: Int) -> BrowserTab {
+  moves = play_out(seed, plain_player).save.moves
+  last_ballot = moves.find_last_where(move => move is :say(_)) else panic("every night has ballots")
+  open_game(seed, moves[..last_ballot + 1])
+}
+
 test "hurrying the last dawn doesn't throw away a win" {
   set_time_limit(120s)
 
-  tab = open_game(2, before_last_run(2).moves)
+  tab = open_before_last_run(2)
   tab.resize(1280, 800)
   expect tab.is_visible("Night 7 of 7") and tab.is_visible("Take the bell and run")
   hurry(tab, each(200ms, 600ms))
@@ -380,7 +386,7 @@ test "hurrying the last dawn doesn't throw away a win" {
 test "hurrying the last dawn on a phone doesn't throw away the colony's fall" {
   set_time_limit(120s)
 
-  tab = open_game(5, before_last_run(5).moves)
+  tab = open_before_last_run(5)
   tab.resize(390, 844)
   expect tab.is_visible("Night 6 of 7") and tab.is_visible("Nettle must go.")
   hurry(tab, 350ms, is_tapping: true)

@@ -1,34 +1,27 @@
 // A few games from their first claim, with the rivals making their own choices.
-import test_tabs { BrowserTab, css, wait }
-import ./playing { before_last_run, choose, open_game, proceed, saved_by }
+import test_tabs { css, wait }
+import ./cards { Speed }
+import ./game { Game }
+import ./nights { Night }
+import ./players { plain_player, play_out }
+import ./playing { choose, open_game, open_story }
 import ./stories { belling_seed }
 
 with test_tabs
 
-// Each night, the player claims their true speed, pledges nothing and votes for Sloe.
-fn play_to_ending(seed: Int) -> BrowserTab {
-  tab = open_game(seed, before_last_run(seed).moves)
-  proceed(tab)
-  tab.click("See how it ends")
-  tab
+fn players_claims(game: Game) -> List<Speed> {
+  game.reports.filter_map(report => report.council.claim_of(:you))
 }
 
-fn players_claims(tab: BrowserTab) -> List<Int> {
-  saved_by(tab)
-    .replay().reports
-    .filter_map(report => report.council.claim_of(:you))
-    .map(speed => Int(speed))
-}
-
-fn waking_nights(tab: BrowserTab) -> List<Int> {
-  failures = saved_by(tab).replay().reports.filter(report => not report.is_belled)
-  failures.map(report => Int(report.council.night))
+fn waking_nights(game: Game) -> List<Night> {
+  game.reports.filter(report => not report.is_belled).map(report => report.council.night)
 }
 
 test "the cat wins if the last candle goes out on the seventh night" {
-  tab = play_to_ending(8)
-  expect players_claims(tab) == [3, 4, 3, 4, 5, 5, 5] and waking_nights(tab) == [1, 3, 7]
-  expect saved_by(tab).replay().runner() == :you
+  story = play_out(8, plain_player)
+  (game, tab) = (story.game, open_story(story))
+  expect players_claims(game) == [3, 4, 3, 4, 5, 5, 5] and waking_nights(game) == [1, 3, 7]
+  expect game.runner() == :you
   expect tab.is_visible("The cat wins.")
   expect tab.has_text(css(".panel"), "On night 7 it followed the runner home.")
   expect tab.texts(css(".accounts .name")) == ["Sloe", "Nettle", "Pip", "You", "Bramble"]
@@ -36,9 +29,10 @@ test "the cat wins if the last candle goes out on the seventh night" {
 }
 
 test "three mice share the win, though the seventh run fails" {
-  tab = play_to_ending(22)
-  expect players_claims(tab) == [3, 4, 4, 2, 4, 6, 5] and waking_nights(tab).last() == 7
-  expect saved_by(tab).replay().runner() == :bramble and tab.count(css(".flame")) == 1
+  story = play_out(22, plain_player)
+  (game, tab) = (story.game, open_story(story))
+  expect players_claims(game) == [3, 4, 4, 2, 4, 6, 5] and waking_nights(game).last() == 7
+  expect game.runner() == :bramble and tab.count(css(".flame")) == 1
   expect tab.is_visible("Bramble, Pip and Sloe share the win.")
   expect tab.texts(css(".accounts .name")) == ["Bramble", "Pip", "Sloe", "You", "Nettle"]
   expect tab.texts(css(".accounts b")) == ["15", "15", "15", "13", "11"]
@@ -46,8 +40,9 @@ test "three mice share the win, though the seventh run fails" {
 }
 
 test "an honest player wins, and then sees who lied" {
-  tab = play_to_ending(27)
-  expect players_claims(tab) == [4, 5, 4, 6, 3, 3, 4] and waking_nights(tab) == [1, 5]
+  story = play_out(27, plain_player)
+  (game, tab) = (story.game, open_story(story))
+  expect players_claims(game) == [4, 5, 4, 6, 3, 3, 4] and waking_nights(game) == [1, 5]
   expect tab.is_visible("You win!")
   expect tab.texts(css(".accounts .name")) == ["You", "Pip", "Nettle", "Bramble", "Sloe"]
   expect tab.texts(css(".accounts b")) == ["19", "16", "16", "12", "9"]

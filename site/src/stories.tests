@@ -3,6 +3,7 @@
 // - For whole nights, begin with `Story(seed)` and add each `night`. It gives both the game and its
 //   save.
 // - To stop partway through a meeting, or just before its run, list the moves with `said`.
+// - To let the rivals make their own choices for a whole game, use `play_out`, in players.tests.
 import ./cards { Speed }
 import ./council { Statement }
 import ./game { Game, Move }
