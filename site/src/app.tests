@@ -2,7 +2,9 @@ import test_tabs { css, open_tab, wait }
 import ./game { Move }
 import ./helpers { offer }
 import ./mice { Mouse }
-import ./playing { attend_meeting, choose, open_game, proceed, save_elsewhere, saved_by }
+import ./playing {
+  attend_meeting, choose, open_game, proceed, save_elsewhere, saved_by, store_text,
+}
 import ./rivals
 import ./save { Save }
 import ./stories { belling_seed, said, true_claims }
@@ -90,11 +92,7 @@ test "a call gives away no cards but the accused's" {
 
 test "a new game can begin in place of a damaged save, even when nothing can be saved" {
   tab = open_tab("/")
-  tab.store(
-    each(:unsent, :local),
-    "who-bells-the-cat",
-    `{"seed":1,"moves":[{"say":{"declare":99}}]}`,
-  )
+  store_text(tab, `{"seed":1,"moves":[{"say":{"declare":99}}]}`, area: each(:unsent, :local))
   tab.reload()
   tab.set_storage_full(each(false, true))
   tab.click("Start a new game")

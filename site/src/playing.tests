@@ -1,17 +1,32 @@
 // Steps that several files of page tests share. stories.tests makes the games that they open.
 import json
-import test_tabs { BrowserTab, css, open_tab, wait }
+import test_tabs { BrowserTab, TabStorageArea, css, open_tab, wait }
 import ./game { Move }
 import ./save { Save }
 import ./stories { Story }
 
-// Saves a game as another tab would. A tab that's frozen doesn't hear of it.
+// It's spelled out, and not imported, so that a change to the page's key fails these tests.
+const save_key = "who-bells-the-cat"
+
+// Stores a text as another tab would. A tab that's frozen doesn't hear of it. Earlier versions used
+// the `:local` area.
+pub fn store_text(
+  tab: BrowserTab,
+  text: Str,
+  area: TabStorageArea = :unsent,
+  is_heard: Bool = true,
+) {
+  tab.store(area, save_key, text, is_heard: is_heard)
+}
+
+pub fn saved_text(tab: BrowserTab) -> Text? { tab.stored(:unsent, save_key) }
+
 pub fn save_elsewhere(tab: BrowserTab, save: Save, is_heard: Bool = true) {
-  tab.store(:unsent, "who-bells-the-cat", json.encode(save), is_heard: is_heard)
+  store_text(tab, json.encode(save), is_heard: is_heard)
 }
 
 pub fn saved_by(tab: BrowserTab) -> Save {
-  json.decode<Save>(tab.stored(:unsent, "who-bells-the-cat") else panic("nothing is saved"))
+  json.decode<Save>(saved_text(tab) else panic("nothing is saved"))
 }
 
 // Opens the page on a saved game.

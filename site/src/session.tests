@@ -2,7 +2,8 @@ import json
 import test_tabs { BrowserTab, css, open_tab, role, wait }
 import ./helpers { no_pledges }
 import ./playing {
-  attend_meeting, choose, open_game, open_story, proceed, save_elsewhere, saved_by,
+  attend_meeting, choose, open_game, open_story, proceed, save_elsewhere, saved_by, saved_text,
+  store_text,
 }
 import ./stories { Story, said }
 
@@ -36,7 +37,7 @@ test "agreeing to abandon a colony doesn't undo play in it that the tab hasn't s
 test "a game that an earlier version saved goes on, and doesn't come back once it's abandoned" {
   tab = open_tab("/")
   moves = said([4; 5], [:pass, :pass])
-  tab.store(:local, "who-bells-the-cat", json.encode(Save { seed: 1, moves }))
+  store_text(tab, json.encode(Save { seed: 1, moves }), area: :local)
   tab.reload()
   tab.click("Pledge nothing")
   expect saved_by(tab) == Save { seed: 1, moves: moves + [:say(:pass)] }
@@ -58,7 +59,7 @@ test "a dawn that was saved before the larger raid opens with it, and plays on t
   set_time_limit(120s)
 
   tab = open_tab("/")
-  tab.store(:unsent, "who-bells-the-cat", old_dawn)
+  store_text(tab, old_dawn)
   tab.reload()
   expect tab.texts(css(".held")) == ["7", "8", "8", "8", "9"] and tab.count(css(".miser")) == 0
   expect tab.texts(css(".accounts small")) == [
@@ -84,7 +85,7 @@ test "a dawn that was saved before nerve opens with it, and plays on to the end 
   set_time_limit(120s)
 
   tab = open_tab("/")
-  tab.store(:unsent, "who-bells-the-cat", old_boast)
+  store_text(tab, old_boast)
   tab.reload()
   expect tab.texts(css(".held")) == ["11", "8", "8", "7", "8"]
   play_on_from_first_dawn(tab)
@@ -107,7 +108,7 @@ const old_ballot = `{"seed":64,"moves":[{"say":{"declare":6}},{"say":{"declare":
 
 test "a ballot that was saved before shouts opens with the same cheese and votes, and can be one" {
   tab = open_tab("/")
-  tab.store(:unsent, "who-bells-the-cat", old_ballot)
+  store_text(tab, old_ballot)
   tab.reload()
   expect tab.is_visible("Night 2 of 7") and tab.is_visible("Who bells the cat?")
   expect tab.texts(css(".held")) == ["8", "8", "8", "7", "10"]
@@ -159,7 +160,7 @@ const old_grudge = `{"seed":5059,"moves":[{"say":{"declare":2}},{"say":{"declare
 
 test "a hopeless run that rivals voted for in an earlier version still goes ahead" {
   tab = open_tab("/")
-  tab.store(:unsent, "who-bells-the-cat", old_grudge)
+  store_text(tab, old_grudge)
   tab.reload()
   expect tab.is_visible("Night 7 of 7") and tab.count(css(".flame")) == 1
   expect tab.is_visible("They're sending you.") and tab.is_visible("Elected with 6 votes.")
@@ -261,15 +262,15 @@ fn cut_short(save: Save) -> Text {
 
 test "a save that's cut short is reported, and replaced only once that's confirmed" {
   tab = open_tab("/")
-  if each(false, true) { tab.store(:local, "who-bells-the-cat", old_dawn) }
+  if each(false, true) { store_text(tab, old_dawn, area: :local) }
   text = cut_short(Story(64).nights([:bramble]).rest().save)
-  tab.store(:unsent, "who-bells-the-cat", text)
+  store_text(tab, text)
   tab.reload()
   expect tab.is_visible(unreadable_news) and tab.has_text(css(".panel"), "Try reloading")
   tab.click("Start a new game")
   tab.click("Keep it")
   wait(5s)
-  expect tab.stored(:unsent, "who-bells-the-cat") == text and tab.is_visible(unreadable_news)
+  expect saved_text(tab) == text and tab.is_visible(unreadable_news)
 
   tab.click("Start a new game")
   tab.click("Replace it")
@@ -291,8 +292,8 @@ const unreadable_texts = [
 
 test "any text that isn't a game is reported, and no older game stands in for it" {
   (text, tab) = (each(unreadable_texts), open_tab("/"))
-  tab.store(:local, "who-bells-the-cat", old_dawn)
-  tab.store(each(:unsent, :local), "who-bells-the-cat", text)
+  store_text(tab, old_dawn, area: :local)
+  store_text(tab, text, area: each(:unsent, :local))
   expect tab.is_visible(unreadable_news)
   tab.reload()
   expect tab.is_visible(unreadable_news) and tab.texts(css(".claimed")) == ["–"; 5]
@@ -305,34 +306,34 @@ test "no button or timer on any screen replaces a save that has become unreadabl
   tab = open_half_done(screen)
 
   // An earlier version left the very game that's on the screen.
-  tab.store(:local, "who-bells-the-cat", json.encode(save_showing(screen)))
-  tab.store(:unsent, "who-bells-the-cat", unreadable_texts[0], is_heard: false)
+  store_text(tab, json.encode(save_showing(screen)), area: :local)
+  store_text(tab, unreadable_texts[0], is_heard: false)
   if tab.count(button) == 1 and tab.is_enabled(button) { tab.click(button) }
   if tab.count(role(:button, "Start over")) == 1 { tab.click("Start over") }
   wait(5s)
-  expect tab.stored(:unsent, "who-bells-the-cat") == unreadable_texts[0]
+  expect saved_text(tab) == unreadable_texts[0]
 }
 
 test "a press that finds the save unreadable says so" {
   tab = open_half_done(each(Screen.welcome, :claiming, :ending))
-  tab.store(:unsent, "who-bells-the-cat", unreadable_texts[0], is_heard: false)
+  store_text(tab, unreadable_texts[0], is_heard: false)
   tab.click(css(".panel .primary"))
   expect tab.is_visible(unreadable_news)
 }
 
 test "agreeing to replace one save doesn't replace another that has come since" {
   tab = open_tab("/")
-  tab.store(:unsent, "who-bells-the-cat", unreadable_texts[0])
+  store_text(tab, unreadable_texts[0])
   tab.click("Start a new game")
   newer = each("{unreadable_texts[2]}", json.encode(save_showing(:claiming)))
-  tab.store(:unsent, "who-bells-the-cat", newer, is_heard: each(true, false))
+  store_text(tab, newer, is_heard: each(true, false))
   tab.click("Replace it")
-  expect tab.stored(:unsent, "who-bells-the-cat") == newer
+  expect saved_text(tab) == newer
 }
 
 test "a save that can be read isn't held up by an earlier version's that can't" {
   tab = open_story(Story(4).nights([:pip]).rest())
-  tab.store(:local, "who-bells-the-cat", unreadable_texts[0])
+  store_text(tab, unreadable_texts[0], area: :local)
   tab.reload()
   wait(5s)
   expect tab.is_visible("Night 2 of 7") and tab.is_visible("How swift do you say you are?")
@@ -343,8 +344,8 @@ test "a game that couldn't be saved doesn't replace an unreadable save once ther
   tab.set_storage_full(true)
   wait(1s)
   tab.set_storage_full(false)
-  tab.store(:unsent, "who-bells-the-cat", unreadable_texts[0], is_heard: each(true, false))
+  store_text(tab, unreadable_texts[0], is_heard: each(true, false))
   wait(5s)
-  expect tab.stored(:unsent, "who-bells-the-cat") == unreadable_texts[0]
+  expect saved_text(tab) == unreadable_texts[0]
   expect tab.is_visible(unreadable_news)
 }
