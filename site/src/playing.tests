@@ -41,9 +41,11 @@ pub fn open_story(story: Story) -> BrowserTab {
   open_game(story.save.seed else panic("every story has a seed"), story.save.moves)
 }
 
+pub const main_button = css(".panel .primary")
+
 // Presses the main button, and waits until the game needs the player again.
 pub fn proceed(tab: BrowserTab) {
-  tab.click(css(".panel .primary"))
+  tab.click(main_button)
   wait(15s)
 }
 
