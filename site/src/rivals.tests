@@ -1,13 +1,9 @@
-import ./council { Council }
+// A rival's single choices. Its play over many games is in whole_games.tests and balance.tests.
 import ./cards { Hand }
-import ./game { Move }
-import ./larder { Larder }
-import ./nights { Night }
-import ./players { Calling, Habit, Player, Pledging, Voting, next_move, play_out }
-import ./report { Report }
-import ./reputation { Reputation }
-import ./save { Save }
+import ./council { Council }
 import ./helpers { fours, meeting, no_pledges, offer, past_night }
+import ./nights { Night }
+import ./report { Report }
 import ./stories { Story, said }
 
 // What a simulated player pledges or votes when it copies Nettle. It's here, and not in
@@ -15,143 +11,6 @@ import ./stories { Story, said }
 pub fn as_nettle(outlook: Outlook) -> Statement {
   if outlook.council.round() == :ballots { return decide(outlook, 1.0) }
   if choose_pledge(outlook) is some(pledge) { :pledge(pledge) } else { :pass }
-}
-
-test "rivals only make moves that are allowed, so every game ends" (seed: Int, player: Player) {
-  expect play_out(seed, player).game.is_decided()
-}
-
-test "a player who shouts whenever they can plays to the end, and the nights' gains add up" (
-  seed: Int,
-  player: Player,
-) {
-  var game = Game(seed)
-  while game.stage != :over {
-    move = next_move(game, player)
-    if move is :say(:vote(candidate)) and game.play(:say(:shout(candidate))) { continue }
-    expect game.play(move)
-  }
-
-  expect game.reports[0].council.has_shouted(:you)
-  for mouse in Mouse.all {
-    expect game.larder().held(mouse) == 6 + game.reports.sum(report => report.gain(mouse))
-    expect mouse == :you or game.reports.all(report => not report.council.has_shouted(mouse))
-  }
-}
-
-// These totals are from the version before shouts.
-test "games in which the player never shouts end with the cheese that they always did" {
-  player = Player { habit: :bold, pledges: :as_nettle, votes: :as_nettle, calls: :on_evidence }
-  larders = List.filled_by(300, seed => play_out(seed, player).game.larder())
-  expect Mouse.all.map(mouse => larders.sum(larder => larder.held(mouse)))
-    == [4508, 4277, 6254, 4781, 4718]
-}
-
-test "a game goes on just the same if a night's losing pledges were passes" (
-  seed: Int,
-  player: Player,
-  night: Night,
-) {
-  runner = play_out(seed, player).game.reports.get(night - 1)?.runner
-  var game = Game(seed), twin = Game(seed)
-  while game.stage != :over {
-    move = next_move(game, player)
-    is_lost = game.council.night == night and move is :say(:pledge(pledge)) and pledge.to != runner
-    expect game.play(move) and twin.play(if is_lost { :say(:pass) } else { move })
-
-    // On the night itself, those pledges are votes that the rivals answer.
-    if game.council.night != night { expect next_statement(twin) == next_statement(game) }
-    for mouse in Mouse.all {
-      expect twin.larder().held(mouse) == game.larder().held(mouse)
-      expect Reputation(twin.reports, mouse) == Reputation(game.reports, mouse)
-    }
-  }
-}
-
-test "after a token pledge, the rivals hold the same second meeting as after a pass" (
-  seed: Int,
-  player: Player,
-) {
-  councils = [Statement.pass, offer(:pip, 1)].map(first => {
-    moves = said([4; 5], [:pass, :pass, first, :pass, :pass], [:sloe; 5])
-    var game = Save { seed, moves }.replay()
-    while game.reports.size < 2 { expect game.play(next_move(game, player)) }
-    game.council
-  })
-
-  expect councils[0] == councils[1]
-}
-
-// How many of 2,000 games the player wins. However it plays, the cat and each rival win some.
-fn wins(
-  habit: Habit,
-  pledges: Pledging = :nothing,
-  votes: Voting = :as_nettle,
-  calls: Calling = :nobody,
-) -> Int {
-  winners = List.filled_by(
-    2000,
-    seed => play_out(seed, Player { habit, pledges, votes, calls }).game.winners(),
-  )
-  expect 150 <= winners.count(mice => mice.is_empty()) <= 600
-  for rival in Mouse.all.filter(mouse => mouse != :you) {
-    expect 100 <= winners.count(mice => mice.has(rival)) <= 1000
-  }
-
-  winners.count(mice => mice.has(:you))
-}
-
-// Two players do about as well if their wins are this close.
-const margin = 100
-
-test "of players who never pledge, the honest and the shrewd are level, and beat habitual liars" {
-  set_time_limit(120s)
-
-  (shirk, boast, honest, shrewd) = (wins(:shirk), wins(:boast), wins(:honest), wins(:shrewd))
-  expect shirk < 50 and 0 < boast < 100 and [honest, shrewd].all(won => 100 <= won <= 1000)
-  expect (shrewd - honest).abs() <= margin
-  expect min(honest, shrewd) > max(shirk, boast) + margin
-}
-
-test "of players who pledge, the honest and the shrewd are level, and a shirker hardly ever wins" {
-  set_time_limit(120s)
-
-  (shirk, boast) = (wins(:shirk, pledges: :as_nettle), wins(:boast, pledges: :as_nettle))
-  (honest, shrewd) = (wins(:honest, pledges: :as_nettle), wins(:shrewd, pledges: :as_nettle))
-  expect shirk < 50 and 0 < boast < 100 and [honest, shrewd].all(won => 100 <= won <= 1000)
-  expect (shrewd - honest).abs() <= margin
-  expect min(honest, shrewd) > max(shirk, boast) + margin
-}
-
-test "token pledges do about as well as none, and backing the swiftest clearly beats both" {
-  set_time_limit(120s)
-
-  miser = wins(:honest, votes: :for_swiftest)
-  token = wins(:honest, pledges: :one_to_slowest, votes: :for_swiftest)
-  backer = wins(:honest, pledges: :one_to_swiftest, votes: :for_swiftest)
-  expect (token - miser).abs() <= margin
-  expect backer > max(token, miser) + 2 * margin
-}
-
-fn wins_as_backer(habit: Habit, calls: Calling = :nobody) -> Int {
-  wins(habit, pledges: :one_to_swiftest, votes: :for_swiftest, calls: calls)
-}
-
-test "calling on the evidence clearly beats never calling, which beats calling blindly" {
-  set_time_limit(120s)
-
-  quiet = wins_as_backer(:honest)
-  expect wins_as_backer(:honest, calls: :on_evidence) > quiet + 3 * margin
-  expect quiet > wins_as_backer(:honest, calls: :at_random) + margin
-  expect quiet > wins_as_backer(:honest, calls: :bramble) + margin
-}
-
-test "a small boast at the right time beats the truth, which beats always claiming 6" {
-  set_time_limit(120s)
-
-  honest = wins_as_backer(:honest)
-  expect wins_as_backer(:bold) > honest + margin
-  expect honest > wins_as_backer(:boast) + margin
 }
 
 // The speaker's outlook, where it's too slow to want to go.
@@ -204,18 +63,6 @@ test "a rival calls a known boaster when the total points to it, and not when th
   expect decide(Outlook { ..facing(tonight, caught), speed: 5 }, 0.0) == :call(boaster)
   expect choose_call(facing(meeting([2, 4, 6, 4, 4]), caught)) is none
   expect choose_call(facing(tonight)) is none
-}
-
-test "against an honest player, rivals make one to three calls a game, and most are right" {
-  player = Player { habit: :honest, pledges: :one_to_swiftest, votes: :for_swiftest }
-  reports = List.filled_by(500, seed => play_out(seed, player).game).flat_map(game => game.reports)
-  calls = reports.filter_map(report => report.council.call)
-  expect 500 <= calls.size <= 1500
-  expect 60 <= 100 * calls.count(call => call.is_right()) / calls.size <= 95
-  for mouse in Mouse.all {
-    expect calls.any(call => call.accused == mouse)
-    expect calls.any(call => call.caller == mouse) == (mouse != :you)
-  }
 }
 
 test "after a call, a rival pledges and votes by the speed that was shown" {
@@ -311,25 +158,6 @@ test "a lie on the first night can still decide a ballot on the seventh" {
   expect game.council.speaker() == :nettle and next_statement(game) == :vote(candidate)
 }
 
-test "rivals don't spend the last candle on a liar whose face-up 2 can't reach the cat" {
-  ballots = [Mouse.sloe, :sloe, :bramble, :bramble, :pip, :sloe, :nettle]
-  boaster = Player { habit: :boast, pledges: :nothing, votes: :as_nettle }
-  var game = Game(5059)
-  while game.council.night < 7 or game.stage == :meeting {
-    move = next_move(game, boaster)
-    is_own_ballot = game.council.speaker() == :you and move is :say(:vote(_))
-    expect game.play(
-      if is_own_ballot { :say(:vote(ballots[game.council.night - 1])) } else { move }
-    )
-  }
-
-  expect game.reports.map(report => report.runner) == [:you, :you, :you, :you, :pip, :sloe]
-  expect Mouse.all.map(mouse => game.larder().held(mouse)) == [16, 8, 3, 15, 14]
-  expect candles_left(game.reports) == 1
-  expect game.council.call?.caller == :pip and game.council.face_up(:you)?.speed() == 2
-  expect game.council.votes(:you) == 0 and game.runner() != :you
-}
-
 test "a long shot is a run whose chance is under 25%" {
   (speed, distance) = (each(slowest..=swiftest), nights.distance(each(1..=7)))
   expect is_long_shot(speed, distance) == (dice.chance(speed, distance) < 0.25)
@@ -380,22 +208,4 @@ test "on the last candle, a rival pledges to a mouse that it resents sooner than
   // Only Sloe has been truthful, or helped.
   past = List.filled_by(6, at => past_night([2, 2, 2, 2, 4], :sloe, is_belled: at >= 3 - candles))
   expect choose_pledge(Outlook { ..facing(council, past), speed: 6 })?.to == favorite
-}
-
-// These totals are from the version before the rule of the last candle.
-test "rivals choose as they always did, until a hand under 25% is face up on the last candle" {
-  player = Player { habit: :boast, pledges: :as_nettle, votes: :as_nettle }
-  var votes = [0; 5]
-  for seed in 0..300 {
-    var candles = 3
-    for report in play_out(seed, player).game.reports {
-      is_slow = report.council.call is some(call)
-        and dice.percent(call.hand.speed(), report.council.distance()) < 25
-      if candles == 1 and is_slow { break }
-      for mouse in Mouse.all { votes[mouse.seat()] += report.council.votes(mouse) }
-      if not report.is_belled { candles -= 1 }
-    }
-  }
-
-  expect votes == [6971, 2777, 11850, 3440, 4738]
 }
