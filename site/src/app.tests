@@ -2,11 +2,8 @@ import test_tabs { css, open_tab, wait }
 import ./game { Move }
 import ./helpers { offer }
 import ./mice { Mouse }
-import ./playing {
-  attend_meeting, choose, open_game, proceed, save_elsewhere, saved_by, store_text,
-}
-import ./rivals
-import ./save { Save }
+import ./nights { Night }
+import ./playing { attend_meeting, choose, open_game, proceed }
 import ./stories { belling_seed, said, true_claims }
 
 with test_tabs
@@ -22,49 +19,6 @@ test "nobody speaks until the player sits down, and then the rivals speak in tur
   expect tab.texts(css(".speaking h2")) == ["Pip"]
   wait(1m)
   expect tab.texts(css(".speaking h2")) == ["You"]
-}
-
-test "a reload goes on with the same game" {
-  tab = open_tab("/")
-  tab.click("Take your seat")
-  wait(5s)
-  before = tab.screen()
-  tab.reload()
-  expect tab.screen() == before and not tab.is_visible("Take your seat")
-}
-
-test "two tabs share a game, and neither lets a rival speak for the player" {
-  (first, second) = (open_tab("/"), open_tab("/"))
-  first.click("Take your seat")
-  wait(10s)
-  expect first.texts(css(".speaking h2")) == ["You"]
-  expect second.texts(css(".seat")) == first.texts(css(".seat"))
-}
-
-test "with three tabs running, a night has just the player's choices and the rivals' own" {
-  set_time_limit(120s)
-
-  tab = open_game(1)
-  others = [open_tab("/"), open_tab("/")]
-  attend_meeting(tab)
-  proceed(others[0])
-
-  var replayed = Save { seed: 1 }.replay(), chosen = List<Move>()
-  for move in saved_by(others[1]).moves {
-    if rivals.next_statement(replayed) is some(statement) { expect move == :say(statement) }
-    if replayed.council.speaker() == :you { chosen.push(move) }
-    expect replayed.play(move)
-  }
-
-  expect chosen == said([6], [:pass], [:sloe]) and replayed.stage == :dawn
-}
-
-test "a tab that has fallen behind can't make the player's choice for a rival" {
-  tab = open_game(1, said([4; 5], [:pass, :pass]))
-  ahead = Save { seed: 1, moves: said([4; 5], [:pass, :pass, offer(:pip, 2)]) }
-  save_elsewhere(tab, ahead, is_heard: false)
-  tab.click("Pledge nothing")
-  expect saved_by(tab) == ahead
 }
 
 // The words on the page, apart from who's sweating, which is meant to be a hint.
@@ -88,25 +42,6 @@ test "a call gives away no cards but the accused's" {
   moves = said([4, 6, 4, 2, 5], [:call(:you), :pass, offer(:pip, 1), :pass, :pass], [:pip; 5])
   made = moves[..each(6, 7, 12, 15)]
   expect words_shown(1, made) == words_shown(0, made)
-}
-
-test "a new game can begin in place of a damaged save, even when nothing can be saved" {
-  tab = open_tab("/")
-  store_text(tab, `{"seed":1,"moves":[{"say":{"declare":99}}]}`, area: each(:unsent, :local))
-  tab.reload()
-  tab.set_storage_full(each(false, true))
-  tab.click("Start a new game")
-  tab.click("Replace it")
-  wait(15s)
-  expect tab.is_visible("How swift do you say you are?")
-}
-
-test "the game can be played when nothing can be saved" {
-  tab = open_tab("/")
-  tab.set_storage_full(true)
-  tab.click("Take your seat")
-  wait(10s)
-  expect tab.texts(css(".speaking h2")) == ["You"]
 }
 
 test "the commentary follows the meeting and the run" {

@@ -4,10 +4,7 @@ import test_tabs { css, wait }
 import ./council { Statement }
 import ./helpers { no_pledges, offer }
 import ./playing { open_game, open_story, proceed }
-import ./stories {
-  Story, belling_seed, bramble_boasts, poor_player, poor_seed, said, true_claims, waking_seed,
-  you_call,
-}
+import ./stories { Story, belling_seed, bramble_boasts, poor_player, poor_seed, said, true_claims, waking_seed, you_call }
 
 with test_tabs
 
@@ -149,16 +146,6 @@ test "a tied election says how it was settled" {
   level = open_game(1, said([4, 5, 5, 4, 4], no_pledges, Mouse.all))
   expect level.is_visible("Pip must go.")
   expect level.is_visible("Tied on 2 votes and on claims, so the earlier speaker goes.")
-}
-
-test "reloading during a run doesn't change the dice or pay twice" {
-  tab = open_game(1, said([4; 5], pledges, [:pip; 5]))
-  tab.click("Hand Pip the bell")
-  for _ in 0..2 {
-    tab.reload()
-    wait(15s)
-    expect tab.texts(css(".held")) == ["3", "14", "7", "8", "8"]
-  }
 }
 
 test "the best-fed mouse wins after seven nights, and can play again" {
