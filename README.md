@@ -143,7 +143,7 @@ It's all in site/src, where a file's tests and styles are beside it.
 
 | Part | Files |
 |-|-|
-| The rules | mice, cards, dice, nights, larder, council, report, game, save |
+| The rules | mice, cards, honesty, dice, nights, larder, council, report, game, save |
 | The rivals | reputation, outlook, rivals |
 | Words and notes | talk, wording, cues |
 | State | session, save_slot, tabs, pacing, sound |

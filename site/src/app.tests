@@ -2,7 +2,6 @@ import test_tabs { css, open_tab, wait }
 import ./game { Move }
 import ./helpers { offer }
 import ./mice { Mouse }
-import ./nights { Night }
 import ./playing { attend_meeting, choose, open_game, proceed }
 import ./stories { belling_seed, said, true_claims }
 

@@ -52,7 +52,7 @@ fn cards_on_show(game: Game, mouse: Mouse) -> Hand? {
 }
 
 view Exposure(council: Council, mouse: Mouse, hand: Hand) {
-  has_lied = council.claim_of(mouse) != hand.speed()
+  has_lied = council.has_lied(mouse, hand.speed())
 
   <div class="exposure" class.called={council.face_up(mouse) is not none}>
     <Cards hand={hand}/>

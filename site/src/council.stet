@@ -2,6 +2,7 @@
 // of it is public, so the only cards that it keeps are those that a call has turned face up.
 import json { Json }
 import ./cards { Hand, Speed }
+import ./honesty { judge }
 import ./larder { Forfeit, Larder, Pledge, call_stake, shout_price }
 import ./mice { Mouse, mouse_count }
 import ./nights { Night }
@@ -29,7 +30,7 @@ pub Statement is Json
 // One mouse has called another's claim a bluff. `hand` is the accused's.
 pub data Call { caller: Mouse, accused: Mouse, claimed: Speed, hand: Hand }
 
-pub fn Call.is_right(self) -> Bool { @claimed != @hand.speed() }
+pub fn Call.is_right(self) -> Bool { judge(@claimed, @hand.speed()).is_lie() }
 
 pub fn Call.forfeit(self) -> Forfeit {
   if @is_right() {
@@ -137,9 +138,14 @@ pub fn Council.face_up(self, mouse: Mouse) -> Hand? {
   if @call is some(call) and call.accused == mouse { call.hand } else { none }
 }
 
+// Whether a mouse has claimed anything but `speed`, which is the one that it really has.
+pub fn Council.has_lied(self, mouse: Mouse, speed: Speed) -> Bool {
+  @claim_of(mouse) is some(claimed) and judge(claimed, speed).is_lie()
+}
+
 // Whether a mouse with this speed would earn the reward for nerve by belling the cat.
 pub fn Council.is_uncalled_boast(self, mouse: Mouse, speed: Speed) -> Bool {
-  @face_up(mouse) is none and @claim_of(mouse) is some(claimed) and claimed > speed
+  @face_up(mouse) is none and @claim_of(mouse) is some(claimed) and judge(claimed, speed) == :boast
 }
 
 // Tonight's call, if nobody has spoken since.

@@ -128,9 +128,10 @@ pub spec fn Game.has_seed_of(self, other: Game) -> Bool { @seed == other.seed }
 
 // A rival who has lied usually sweats, and an honest one sometimes does. Only the player notices.
 pub fn Game.is_sweating(self, mouse: Mouse) -> Bool {
-  claimed = @council.claim_of(mouse) else return false
+  if @council.claim_of(mouse) is none { return false }
   var rng = luck(@seed, @council.night, :nerves, index: mouse.seat())
-  mouse != :you and rng.chance(if claimed == @hand(mouse).speed() { 0.15 } else { 0.6 })
+  mouse != :you
+    and rng.chance(if @council.has_lied(mouse, @hand(mouse).speed()) { 0.6 } else { 0.15 })
 }
 
 // A mouse's cards on a night that has ended, if the player may know them. Once the game is over,
@@ -178,8 +179,11 @@ pub fn Game.reputation(self, mouse: Mouse) -> Reputation {
     result == reported
   }
 
-  known = Reputation(@reports, mouse)
-  if @outcome() is none { known.with_call(@council, mouse) } else { known }
+  if @outcome() is none {
+    Reputation.during(@council, @reports, mouse)
+  } else {
+    Reputation(@reports, mouse)
+  }
 }
 
 pub fn Game.larder(self) -> Larder {

@@ -12,7 +12,8 @@ test "a run rolls the true speed, settles the cheese and exposes the right cards
   held = Mouse.all.map(mouse => game.larder().held(mouse))
   known = Mouse.all.filter(mouse => game.known_hand(report, mouse) is not none)
   expect report.rolled.size == game.hand(:pip).speed()
-  expect report.exaggeration(:pip) == 4 - game.hand(:pip).speed()
+  expect report.council.claim_of(:pip) == 4 and report.shown_by(:pip) == game.hand(:pip)
+  expect report.is_caught(:pip) == (game.hand(:pip).speed() != 4)
   expect known.all(mouse => game.known_hand(report, mouse) == game.hand(mouse))
   if report.rolled.sum() >= 5 {
     pips = if game.hand(:pip).speed() < 4 { 12 } else { 10 }

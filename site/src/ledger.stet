@@ -67,11 +67,11 @@ view Testimony(game: Game, report: Report, mouse: Mouse) {
     "Said {claimed} "
     match had {
       none => <small>"hidden"</small>
-      some(speed) if speed == claimed => <small class="honest">"true"</small>
-      some(speed) if report.shown_by(mouse) is none => <small class="unseen">
+      some(speed) if report.is_caught(mouse) => <small class="caught">"had {speed}, caught"</small>
+      some(speed) if report.council.has_lied(mouse, speed) => <small class="unseen">
         "had {speed}, unseen"
       </small>
-      some(speed) => <small class="caught">"had {speed}, caught"</small>
+      some(_) => <small class="honest">"true"</small>
     }
   </div>
 }

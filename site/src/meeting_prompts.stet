@@ -4,6 +4,7 @@ import ./choice { Choice }
 import ./council { Council, Statement, ballot_weight, shout_weight }
 import ./dice
 import ./game { Game }
+import ./honesty { judge }
 import ./larder { Pledge, backer_raid, call_stake, nerve_reward, raid, shout_price }
 import ./mice { Mouse }
 import ./outlook { Outlook }
@@ -50,9 +51,7 @@ view ClaimPrompt(council: Council, speed: Speed, on.say: Statement) {
     for option in slowest..=swiftest {
       <Choice label="Speed {option}" is_chosen={@chosen == option} on.choose={@chosen = option}>
         <b>"{option}"</b>
-        <small>
-          if option == speed { "truth" } else if option < speed { "shirk" } else { "boast" }
-        </small>
+        <small>{judge(option, speed).name}</small>
       </Choice>
     }
   </div>
@@ -70,14 +69,12 @@ view ClaimPrompt(council: Council, speed: Speed, on.say: Statement) {
 fn claim_advice(chosen: Speed?, speed: Speed) -> Text {
   claimed =
     chosen else return "Sound swift, and they may pay you to go. Sound slow, and you may stay home."
-  if claimed > speed {
-    "A boast draws pledges, and {nerve_reward} more for nerve if you bell the cat. But you roll only "
+  match judge(claimed, speed) {
+    :boast => "A boast draws pledges, and {nerve_reward} more for nerve if you bell the cat. But you roll only "
       + "{speed} dice, and they'll all see it. If you're called, you pay {call_stake} and get nothing for nerve."
-  } else if claimed < speed {
-    "Playing slow may keep you home. But you pay {call_stake} if you're called, and if the run fails, "
+    :shirk => "Playing slow may keep you home. But you pay {call_stake} if you're called, and if the run fails, "
       + "everyone's cards are turned over."
-  } else {
-    "The truth earns their trust, if they get to see your cards. Anyone who calls it pays you {call_stake}."
+    :truth => "The truth earns their trust, if they get to see your cards. Anyone who calls it pays you {call_stake}."
   }
 }
 
@@ -187,7 +184,7 @@ view ShoutOffer(council: Council, edit is_on: Bool) {
 view ClaimsCheck(outlook: Outlook) {
   total = outlook.corrected_total()
   has_seen_lie = Mouse.all.any(
-    mouse => outlook.known_speed(mouse) is some(speed) and speed != outlook.council.claim_of(mouse)
+    mouse => outlook.known_speed(mouse) is some(speed) and outlook.council.has_lied(mouse, speed)
   )
 
   (someone, lies) = if has_seen_lie { ("Someone else", "other lies") } else { ("Someone", "lies") }

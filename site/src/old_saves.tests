@@ -2,7 +2,6 @@
 // regenerate one.
 import json
 import test_tabs { BrowserTab, css, open_tab, wait }
-import ./nights { Night }
 import ./playing { attend_meeting, choose, proceed, saved_by, store_text }
 import ./save { Save }
 import ./stories { said }

@@ -12,7 +12,7 @@ pub data Outlook { me: Mouse, speed: Speed, council: Council, reports: List<Repo
 pub fn Outlook.others(self) -> List<Mouse> { Mouse.all.filter(mouse => mouse != @me) }
 
 pub fn Outlook.reputation(self, mouse: Mouse) -> Reputation {
-  Reputation(@reports, mouse).with_call(@council, mouse)
+  Reputation.during(@council, @reports, mouse)
 }
 
 pub fn Outlook.known_speed(self, mouse: Mouse) -> Speed? {

@@ -4,6 +4,7 @@ import ./council { Council }
 import ./dice { Face }
 import ./larder { Larder }
 import ./mice { Mouse, mouse_count }
+import ./reputation
 
 pub type Report {
   pub readonly council: Council,
@@ -80,12 +81,11 @@ pub proof fn shouts_feed_nobody(loud: Report, plain: Report) {
 
 pub fn Report.shown_by(self, mouse: Mouse) -> Hand? { @shown[mouse.seat()] }
 
-// How much swifter a mouse claimed to be than it was, if its cards were shown. That's 0 for the
-// truth, and negative for a mouse who played slow.
-pub fn Report.exaggeration(self, mouse: Mouse) -> Int? {
-  claimed = try @council.claim_of(mouse)
-  hand = try @shown_by(mouse)
-  claimed - hand.speed()
+// Whether a mouse's cards were shown, and didn't bear out its claim.
+pub fn Report.is_caught(self, mouse: Mouse) -> Bool {
+  claim result == (reputation.exposed_lie(self, mouse) is not none)
+
+  @shown_by(mouse) is some(hand) and @council.has_lied(mouse, hand.speed())
 }
 
 // Whether the runner's boast came off.
@@ -97,7 +97,9 @@ pub fn Report.has_nerve(self) -> Bool {
 
 fn Report.larder_after_run(self) -> Larder {
   // Nerve is for a runner who claimed more than its speed, wasn't the one called, and got there.
-  spec is_boast = @exaggeration(@runner) is some(excess) and excess > 0
+  spec is_boast = @shown_by(@runner) is some(hand)
+    and @council.claim_of(@runner) is some(claimed)
+    and claimed > hand.speed()
   spec is_called = @council.call?.accused == @runner
   claim result
     == if @is_belled {

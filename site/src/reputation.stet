@@ -1,6 +1,7 @@
 // What the colony remembers of a mouse from earlier nights, and from tonight's call.
-import ./cards { Speed }
+import ./cards { Hand, Speed }
 import ./council { Council }
+import ./honesty { judge }
 import ./mice { Mouse }
 import ./nights { Night }
 import ./report { Report }
@@ -10,7 +11,7 @@ pub const miser_nights = 2
 
 pub data Lie { night: Night, claimed: Speed, had: Speed }
 
-pub fn Lie.is_boast(self) -> Bool { @claimed > @had }
+pub fn Lie.is_boast(self) -> Bool { judge(@claimed, @had) == :boast }
 
 // `stingy_nights` counts the nights since the mouse was last sent, or pledged to the one who was.
 pub data Reputation { truths: Int, lies: List<Lie>, stingy_nights: Int = 0 }
@@ -22,6 +23,10 @@ pub spec fn exposed_lie(report: Report, mouse: Mouse) -> Lie? {
   if claimed == had { none } else { Lie { night: report.council.night, claimed, had } }
 }
 
+spec fn has_shown_truth(report: Report, mouse: Mouse) -> Bool {
+  report.shown_by(mouse) is some(hand) and report.council.claim_of(mouse) == hand.speed()
+}
+
 spec fn has_helped(report: Report, mouse: Mouse) -> Bool {
   mouse == report.runner or report.council.larder.pledge_by(mouse)?.to == report.runner
 }
@@ -29,7 +34,7 @@ spec fn has_helped(report: Report, mouse: Mouse) -> Bool {
 pub fn Reputation.new(reports: [Report], mouse: Mouse) -> Reputation {
   // Every exposed lie is remembered, however old it is, and no mouse is blamed for any other.
   claim result.lies == reports.filter_map(report => exposed_lie(report, mouse))
-  claim result.truths == reports.count(report => report.exaggeration(mouse) == 0)
+  claim result.truths == reports.count(report => has_shown_truth(report, mouse))
 
   // The stingy nights are just those since the mouse last helped.
   spec since = reports.size - result.stingy_nights
@@ -43,25 +48,31 @@ pub fn Reputation.new(reports: [Report], mouse: Mouse) -> Reputation {
 
     hand = report.shown_by(mouse) else continue
     claimed = report.council.claim_of(mouse) else continue
-    if claimed == hand.speed() {
-      truths += 1
+    if lie_told(report.council.night, claimed, hand) is some(lie) {
+      lies.push(lie)
     } else {
-      lies.push(Lie { night: report.council.night, claimed, had: hand.speed() })
+      truths += 1
     }
   }
 
   Reputation { truths, lies, stingy_nights }
 }
 
-// The record with what tonight's call has shown. From dawn on, the night's report has that instead.
-pub fn Reputation.with_call(self, council: Council, mouse: Mouse) -> Reputation {
-  had = council.face_up(mouse)?.speed() else return self
-  claimed = council.claim_of(mouse) else panic("only a claim can be called")
-  if claimed == had {
-    Reputation { ..self, truths: @truths + 1 }
-  } else {
-    Reputation { ..self, lies: @lies + [Lie { night: council.night, claimed, had }] }
+// The record during a night, with what its call has shown. `earlier` mustn't have that night's own
+// report, which shows the same cards.
+pub fn Reputation.during(tonight: Council, earlier: [Report], mouse: Mouse) -> Reputation {
+  known = Reputation(earlier, mouse)
+  hand = tonight.face_up(mouse) else return known
+  claimed = tonight.claim_of(mouse) else panic("only a claim can be called")
+  match lie_told(tonight.night, claimed, hand) {
+    some(lie) => Reputation { ..known, lies: known.lies + [lie] }
+    none => Reputation { ..known, truths: known.truths + 1 }
   }
+}
+
+fn lie_told(night: Night, claimed: Speed, hand: Hand) -> Lie? {
+  had = hand.speed()
+  if judge(claimed, had).is_lie() { Lie { night, claimed, had } } else { none }
 }
 
 pub fn Reputation.is_miser(self) -> Bool { @stingy_nights >= miser_nights }
@@ -75,9 +86,10 @@ pub fn Reputation.suspicion(self) -> F64 {
 // How likely the mouse seems to claim `claimed` if its speed is `speed`. It's expected to lie the
 // way that it has before, and has about two boasts and two shirks to choose from.
 pub fn Reputation.likelihood(self, claimed: Speed, speed: Speed) -> F64 {
-  if claimed == speed { return 1.0 - @suspicion() }
+  honesty = judge(claimed, speed)
+  if honesty == :truth { return 1.0 - @suspicion() }
 
-  alike = @lies.count(lie => lie.is_boast() == (claimed > speed))
+  alike = @lies.count(lie => lie.is_boast() == (honesty == :boast))
   @suspicion() * F64(alike + 1) / F64(@lies.size + 2) / 2.0
 }
 

@@ -85,7 +85,7 @@ pub view Dawn(game: Game, report: Report, on.rest) {
 }
 
 view Inquest(report: Report, candles: Int) {
-  live liars = Mouse.all.filter(mouse => report.exaggeration(mouse) != 0)
+  live liars = Mouse.all.filter(mouse => report.is_caught(mouse))
 
   <p class="inquest">
     "All cards are turned over. "

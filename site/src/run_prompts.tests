@@ -4,7 +4,10 @@ import test_tabs { css, wait }
 import ./council { Statement }
 import ./helpers { no_pledges, offer }
 import ./playing { open_game, open_story, proceed }
-import ./stories { Story, belling_seed, bramble_boasts, poor_player, poor_seed, said, true_claims, waking_seed, you_call }
+import ./stories {
+  Story, belling_seed, bramble_boasts, poor_player, poor_seed, said, true_claims, waking_seed,
+  you_call,
+}
 
 with test_tabs
 

@@ -17,7 +17,7 @@ pub table greeting(mouse: Mouse) -> Str {
 // The latest thing that a mouse has said at this council. `reports` has the earlier nights.
 pub fn remark(council: Council, reports: [Report], mouse: Mouse) -> Text? {
   if council.ballot_of(mouse) is some(candidate) {
-    known = Reputation(reports, candidate).with_call(council, candidate)
+    known = Reputation.during(council, reports, candidate)
     return ballot_line(council, mouse, candidate, known)
   }
 
@@ -169,7 +169,7 @@ table volunteer_line(mouse: Mouse) -> Text {
 // What a mouse says at dawn, if the run has turned its cards over.
 pub fn excuse(report: Report, mouse: Mouse) -> Text? {
   if report.is_belled and mouse != report.runner { return none }
-  excuse_line(mouse, (try report.exaggeration(mouse)) != 0, report.is_belled)
+  excuse_line(mouse, report.is_caught(mouse), report.is_belled)
 }
 
 table excuse_line(mouse: Mouse, has_lied: Bool, is_belled: Bool) -> Text {

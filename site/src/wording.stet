@@ -54,12 +54,12 @@ pub fn forfeit_due(call: Call) -> Text {
 
 pub fn revelation(report: Report) -> Text {
   claimed = report.council.claim_of(report.runner) else panic("every runner has made a claim")
-  had = report.rolled.size
-  if claimed == had {
-    return "{report.runner.title} claimed {claimed}, and it was true."
+  opening = "{report.runner.title} claimed {claimed}"
+  if report.is_caught(report.runner) {
+    "{opening}, but had {report.rolled.size}. A lie!"
+  } else {
+    "{opening}, and it was true."
   }
-
-  "{report.runner.title} claimed {claimed}, but had {had}. A lie!"
 }
 
 // Why a mouse's cheese changed as it did, and what became of its pledge.
