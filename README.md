@@ -148,6 +148,6 @@ It's all in site/src, where a file's tests and styles are beside it.
 | Words and notes | talk, wording, cues |
 | State | session, save_slot, tabs, pacing, sound |
 | The scene | kitchen, room, cat, burrow, plate, portrait, pieces |
-| The rest of the page | app, top_bar, panel, meeting_prompts, run_prompts, dawn_button, again_button, sight, choice, podium, leaflets, rulebook, ledger |
+| The rest of the page | app, top_bar, panel, meeting_prompts, run_prompts, dawn_button, again_button, press_gate, sight, choice, podium, leaflets, rulebook, ledger |
 
 The page uses Stet's look, icons, dialogs, tooltips and data table. It leaves out toasts, since the mice announce everything themselves, and tabs, since a night's steps come in a fixed order.

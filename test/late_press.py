@@ -1,6 +1,7 @@
 #!/usr/bin/env python3
-"""A press on "Play again" is judged by when it was made, however late a busy page hears of it. A
-page test can't delay a press, so this sends ones that bear an earlier time."""
+"""A press on "Play again" is judged by when it was made, however late a busy page hears of it, and
+one at dawn by when it's heard. A page test can't delay a press, so this sends ones that bear an
+earlier time."""
 import time
 
 from driver.chromium import MAIN_BUTTON, Browser, Window, site_and_profile
@@ -49,3 +50,11 @@ with site_and_profile() as (address, profile), Browser(profile) as browser:
         window.wait_for(MAIN_BUTTON)
         press(window, time.time())
         window.wait_until("document.querySelector('.night').textContent === 'Night 1 of 7'")
+
+    for press in [click, tap, enter]:
+        window.save(fatal_dawn())
+        window.reload()
+        too_soon = time.time()
+        window.wait_for(MAIN_BUTTON)
+        press(window, too_soon)
+        window.wait_until("document.querySelector('.dawn') === null")

@@ -58,6 +58,15 @@ test "every dawn forgets a press of any kind that began too soon, and takes the 
   expect not is_dawn(tab)
 }
 
+test "an early click isn't held against a key that's pressed in time" {
+  tab = open_story(fatal_dawn())
+  press(tab, :mouse)
+  wait(3s)
+  expect is_dawn(tab)
+  press(tab, :enter)
+  expect not is_dawn(tab)
+}
+
 test "a dawn's second passes whatever is pressed or held meanwhile" {
   set_time_limit(120s)
 

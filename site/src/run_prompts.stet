@@ -10,7 +10,12 @@ import ./pieces { Cards, Cheese, Name }
 import ./podium { Podium }
 import ./portrait { Portrait }
 import ./report { Report }
+import ./sight { Passage }
 import ./wording
+
+// What the dawn's and the ending's buttons wait for the player to read. These classes are in the
+// markup of both, and a button never opens if it can't find them.
+const accounts = Passage { words: ".prompt .accounts", sheet: ".prompt" }
 
 pub view Run(game: Game, on.roll) {
   live runner = game.council.leader()
@@ -78,7 +83,7 @@ pub view Dawn(game: Game, report: Report, on.rest) {
     if not report.is_belled {
       <Inquest report={report} candles={candles_left(game.reports)}/>
     }
-    <DawnButton on.rest={on.rest()}>
+    <DawnButton receipts={accounts} on.rest={on.rest()}>
       if game.is_decided() { "See how it ends" } else { "On to night {report.council.night + 1}" }
     </DawnButton>
   </div>
@@ -123,6 +128,6 @@ pub view Ending(game: Game, on.again) {
       }
     </ol>
     <button on.click={leaflets.open(:ledger)}>"See who lied"</button>
-    <AgainButton on.again={on.again()}/>
+    <AgainButton standings={accounts} on.again={on.again()}/>
   </div>
 }
