@@ -164,84 +164,80 @@ pub fn Council.may_shout(self, mouse: Mouse) -> Bool {
   mouse == :you and @larder.unpledged(mouse) >= shout_price
 }
 
+// What a mouse may say when it has the floor.
+spec fn is_in_order(council: Council, mouse: Mouse, statement: Statement) -> Bool {
+  (round, held) = (council.round(), council.larder.held(mouse))
+  match statement {
+    :declare(_) => round == :claims
+    :pledge(pledge) => round == :pledges and pledge.to != mouse and 1 <= pledge.amount <= held
+    :call(accused) => round == :pledges and accused != mouse and council.call is none and held >= 2
+    :pass => round == :pledges
+    :vote(_) => round == :ballots
+    :shout(_) => round == :ballots
+      and mouse == :you
+      and held > (council.larder.pledge_by(mouse)?.amount else 0)
+  }
+}
+
 // Hears the mouse whose turn it is. Returns false if what it says is out of order.
 pub fn Council.hear(edit self, statement: Statement, hands: [Hand; mouse_count]) -> Bool {
-  claim result or identical(self, old self)
-  claim if old @is_closed() { not result }
-  claim if result { @turns_taken == old @turns_taken + 1 }
+  spec earlier = old self
 
-  // A statement is recorded just as it was said. In its own round, a pledge is refused if it's to
-  // the speaker itself, for nothing, or for more than the speaker holds. A call is refused if it's
-  // of the speaker itself, if it's the night's second, or if the speaker holds less than 2. A shout
-  // is refused if it's a rival's, or if the player holds nothing beyond their pledge.
-  claim if old @speaker() is some(mouse) {
-    match statement {
-      :declare(speed) =>
-        result == (old @round() == :claims) and (not result or @claim_of(mouse) == speed)
-      :pledge(pledge) => result
-          == (old @round() == :pledges
-            and pledge.to != mouse
-            and 1 <= pledge.amount <= @larder.held(mouse))
-        and (not result or @larder.pledge_by(mouse) == pledge)
-      :call(accused) => result
-          == (old @round() == :pledges
-            and accused != mouse
-            and old @call is none
-            and @larder.held(mouse) >= 2)
-        and (not result or (@call?.caller == mouse and @face_up(accused) == hands[accused.seat()]))
-      :pass =>
-        result == (old @round() == :pledges) and (not result or @larder.pledge_by(mouse) is none)
-      :vote(candidate) =>
-        result == (old @round() == :ballots) and (not result or @ballot_of(mouse) == candidate)
-      :shout(candidate) => result
-          == (old @round() == :ballots
-            and mouse == :you
-            and (old self).larder.held(mouse) > (@larder.pledge_by(mouse)?.amount else 0))
-        and (not result or (@ballot_of(mouse) == candidate and @has_shouted(mouse)))
+  // The turn. A statement that's heard uses up one, and one that's refused changes nothing.
+  claim if result { @turns_taken == earlier.turns_taken + 1 } else { identical(self, earlier) }
+  claim @night == earlier.night
+
+  // Whatever is in order is heard, and nothing else. Nothing is, once the last ballot is in.
+  claim result == (earlier.speaker() is some(mouse) and is_in_order(earlier, mouse, statement))
+
+  // Each record below is changed only by its own kind of statement, only for the mouse who spoke,
+  // and just as it was said.
+
+  // Claims.
+  claim every mouse: Mouse {
+    if result and earlier.speaker() == mouse and statement is :declare(speed) {
+      @claim_of(mouse) == speed
+    } else {
+      @claim_of(mouse) == earlier.claim_of(mouse)
     }
   }
 
-  claim @night == old @night
+  // Pledges. None can be taken back.
+  claim every mouse: Mouse {
+    if result and earlier.speaker() == mouse and statement is :pledge(pledge) {
+      @larder.pledge_by(mouse) == pledge and earlier.larder.pledge_by(mouse) is none
+    } else {
+      @larder.pledge_by(mouse) == earlier.larder.pledge_by(mouse)
+    }
+  }
 
-  // A shout costs the player 1, and nothing else that's said moves any cheese.
+  // The call. It turns over no cards but the accused's, and nothing turns them back.
+  claim if result and statement is :call(accused) {
+    @call?.caller == earlier.speaker() and @face_up(accused) == hands[accused.seat()]
+  } else {
+    @call == earlier.call
+  }
+
+  // Ballots.
+  claim every mouse: Mouse {
+    if result and earlier.speaker() == mouse and statement is :vote(choice) | :shout(choice) {
+      @ballot_of(mouse) == choice
+    } else {
+      @ballot_of(mouse) == earlier.ballot_of(mouse)
+    }
+  }
+
+  // Shouts. One costs the player 1, and nothing else that's said moves any cheese.
   claim every mouse: Mouse {
     if result and statement is :shout(_) and mouse == :you {
-      @larder.held(mouse) == (old self).larder.held(mouse) - 1
+      @has_shouted(mouse) and @larder.held(mouse) == earlier.larder.held(mouse) - 1
     } else {
-      @larder.held(mouse) == (old self).larder.held(mouse)
+      @has_shouted(mouse) == earlier.has_shouted(mouse)
+        and @larder.held(mouse) == earlier.larder.held(mouse)
     }
   }
 
-  claim every mouse: Mouse { @held_at_dusk(mouse) == (old self).held_at_dusk(mouse) }
-
-  // A pledge can't be taken back, and nobody can speak for another mouse.
-  claim every mouse: Mouse {
-    if (old self).larder.pledge_by(mouse) is some(pledge) { @larder.pledge_by(mouse) == pledge }
-  }
-
-  claim every mouse: Mouse {
-    if old @speaker() != mouse {
-      @claim_of(mouse) == (old self).claim_of(mouse)
-        and @larder.pledge_by(mouse) == (old self).larder.pledge_by(mouse)
-        and @ballot_of(mouse) == (old self).ballot_of(mouse)
-    }
-  }
-
-  // No words are put in the speaker's mouth: each kind of statement changes only its own record.
-  claim every mouse: Mouse {
-    (statement is :declare(_) or @claim_of(mouse) == (old self).claim_of(mouse))
-      and (statement is :pledge(_)
-        or @larder.pledge_by(mouse) == (old self).larder.pledge_by(mouse))
-      and (statement is :vote(_) | :shout(_) or @ballot_of(mouse) == (old self).ballot_of(mouse))
-      and (statement is :shout(_) or @has_shouted(mouse) == (old self).has_shouted(mouse))
-  }
-
-  // A call turns over no cards but the accused's, and nothing turns them back.
-  claim every mouse: Mouse {
-    statement == :call(mouse) or @face_up(mouse) == (old self).face_up(mouse)
-  }
-
-  claim if statement is not :call(_) or old @call is not none { @call == old @call }
+  claim every mouse: Mouse { @held_at_dusk(mouse) == earlier.held_at_dusk(mouse) }
 
   speaker = @speaker() else return false
   match (@round(), statement) {
