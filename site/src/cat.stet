@@ -3,27 +3,27 @@ import ./pieces { Bell }
 
 const tail_curve = "M120-58C126-18 76-16 14-22"
 
-pub type Temper = asleep | belled | pouncing
+pub type Pose = asleep | belled | pouncing
 
-pub view Cat(temper: Temper) {
-  <g class="cat cat-{temper.name}">
+pub view Cat(pose: Pose) {
+  <g class="cat cat-{pose.name}">
     <Body/>
     <g transform="translate(-72 -72)">
       <g class="head">
         <path d="M-42 34Q0 64 42 34" fill="none" stroke="#b4302a" stroke-width="10"/>
-        if temper == :belled {
+        if pose == :belled {
           <g transform="translate(0 50) scale(1.8)"><g class="ringing"><Bell/></g></g>
         }
         <Head/>
-        <Face temper={temper}/>
+        <Face pose={pose}/>
       </g>
     </g>
-    if temper == :asleep {
+    if pose == :asleep {
       for puff in 0..3 {
         <text class="snore" x="-34" y="-145" style.animation-delay="{-1200 * puff}ms">"z"</text>
       }
     }
-    if temper == :pouncing { <Swipe/> }
+    if pose == :pouncing { <Swipe/> }
   </g>
 }
 
@@ -71,10 +71,10 @@ view Head() {
   <path d="M-22 20l-60-8M-22 26l-58 8M22 20l60-8M22 26l58 8" stroke="#fffc" stroke-width="1.3"/>
 }
 
-view Face(temper: Temper) {
+view Face(pose: Pose) {
   for side in [-1, 1] {
     <g transform="scale({side} 1)">
-      match temper {
+      match pose {
         :asleep => <path class="line" d="M14-4q13 10 27-2"/>
         :belled => {
           <path d="M13-7H42Q39 6 27 6T13-7Z" fill="#e4ee6a"/>
@@ -87,7 +87,7 @@ view Face(temper: Temper) {
       }
     </g>
   }
-  match temper {
+  match pose {
     :asleep => <path class="line" d="M-13 25q8 5 13-5q5 10 13 5"/>
     :belled => <path class="line" d="M-12 31q12-12 24 0M0 20v5"/>
     :pouncing => {

@@ -3,7 +3,7 @@
 import json { Json }
 import ./cards { Hand, Speed }
 import ./honesty { judge }
-import ./larder { Forfeit, Larder, Pledge, call_stake, shout_price }
+import ./larder { Forfeit, Larder, Pledge, least_to_call, shout_price }
 import ./mice { Mouse, mouse_count }
 import ./nights { Night }
 
@@ -156,7 +156,7 @@ pub fn Council.fresh_call(self) -> Call? {
 
 // Whether a mouse could call a bluff, if this were its turn to pledge.
 pub fn Council.may_call(self, mouse: Mouse) -> Bool {
-  @call is none and @larder.held(mouse) >= call_stake
+  @call is none and @larder.held(mouse) >= least_to_call
 }
 
 // Whether a mouse could shout, if this were its turn to vote.

@@ -51,7 +51,8 @@ pub fn Game.new(seed: Int) -> Game {
   Game { seed, hands: deal(seed, 1), council: Council(1, Larder()) }
 }
 
-type Luck = deal | die | whim | nerves
+// A kind's position picks its stream, so changing this order would change every saved game.
+type Luck = deal | die | whim | sweat
 
 fn stream_number(night: Night, kind: Luck, index: Int) -> Int {
   100 * night + 10 * Int(kind) + index
@@ -129,7 +130,7 @@ pub spec fn Game.has_seed_of(self, other: Game) -> Bool { @seed == other.seed }
 // A rival who has lied usually sweats, and an honest one sometimes does. Only the player notices.
 pub fn Game.is_sweating(self, mouse: Mouse) -> Bool {
   if @council.claim_of(mouse) is none { return false }
-  var rng = luck(@seed, @council.night, :nerves, index: mouse.seat())
+  var rng = luck(@seed, @council.night, :sweat, index: mouse.seat())
   mouse != :you
     and rng.chance(if @council.has_lied(mouse, @hand(mouse).speed()) { 0.6 } else { 0.15 })
 }

@@ -1,5 +1,5 @@
 // The kitchen above the burrow, where the runner crosses the floor one die at a time.
-import ./cat { Cat, Cushion, Temper }
+import ./cat { Cat, Cushion, Pose }
 import ./game { Game }
 import ./mice { Mouse }
 import ./pieces { Bell, Die }
@@ -13,9 +13,9 @@ const paw_reach = 230
 pub view Kitchen(game: Game) {
   live distance = game.council.distance()
   live steps = min(game.rolled.sum(), @distance)
-  live temper = temper_of(game)
+  live pose = pose_of(game)
   live runner_x = step_x(@steps, @distance)
-  live cat_x = if @temper == :pouncing { @runner_x + paw_reach } else { cushion_x }
+  live cat_x = if @pose == :pouncing { @runner_x + paw_reach } else { cushion_x }
 
   <svg
     id="kitchen"
@@ -23,7 +23,7 @@ pub view Kitchen(game: Game) {
     viewBox="0 -10 1000 300"
     preserveAspectRatio="xMidYMax meet"
     role="img"
-    aria-label="The cat is {@temper.name}, {@distance} steps from the mouse hole."
+    aria-label="The cat is {@pose.name}, {@distance} steps from the mouse hole."
   >
     <Room night={game.council.night}/>
     for step in 1..=@distance {
@@ -37,18 +37,18 @@ pub view Kitchen(game: Game) {
       </g>
     }
     <g transform="translate({cushion_x} 268)"><Cushion/></g>
-    <g class="hunter" style.translate="{@cat_x}px 268px"><Cat temper={@temper}/></g>
-    <g class="dice" class.raised={@temper == :pouncing}>
+    <g class="hunter" style.translate="{@cat_x}px 268px"><Cat pose={@pose}/></g>
+    <g class="dice" class.raised={@pose == :pouncing}>
       for at, face in game.rolled key at {
         <g transform="translate({165 + 64 * at} 134)"><g class="thrown"><Die face={face}/></g></g>
       }
     </g>
     if game.runner() is some(runner) {
-      <g class="runner" class.bowled={@temper == :pouncing} style.translate="{@runner_x}px 248px">
-        <Runner mouse={runner} has_bell={@temper != :belled}/>
+      <g class="runner" class.bowled={@pose == :pouncing} style.translate="{@runner_x}px 248px">
+        <Runner mouse={runner} has_bell={@pose != :belled}/>
       </g>
     }
-    if @temper == :pouncing {
+    if @pose == :pouncing {
       <rect class="alarm" x="-2000" y="-1000" width="5000" height="1400"/>
     }
   </svg>
@@ -56,7 +56,7 @@ pub view Kitchen(game: Game) {
 
 fn step_x(step: Int, distance: Int) -> Int { hole_x + (last_step_x - hole_x) * step / distance }
 
-fn temper_of(game: Game) -> Temper {
+fn pose_of(game: Game) -> Pose {
   if game.has_reached_cat() { return :belled }
   if game.outcome() is none { :asleep } else { :pouncing }
 }

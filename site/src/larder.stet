@@ -16,8 +16,11 @@ pub const nerve_reward = 2
 pub const home_loss = 1
 pub const runner_loss = 3
 
-// A mouse must hold this much to call a bluff, and whoever loses the call forfeits as much.
-pub const call_stake = 2
+// A mouse must hold this much to call a bluff.
+pub const least_to_call = 2
+
+// Whoever loses a call pays this much, if they have it.
+pub const full_forfeit = 2
 
 // A shouted ballot costs this much, which goes to nobody.
 pub const shout_price = 1
@@ -171,7 +174,7 @@ pub fn Larder.after_forfeit(self, forfeit: Forfeit) -> Larder {
 
   claim Mouse.all.sum(mouse => result.held(mouse) - @held(mouse)) == 0
 
-  paid = min(call_stake, @held(forfeit.loser))
+  paid = min(full_forfeit, @held(forfeit.loser))
   var cheese = @cheese
   cheese[forfeit.loser.seat()] -= paid
   cheese[forfeit.winner.seat()] += paid

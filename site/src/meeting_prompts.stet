@@ -5,7 +5,9 @@ import ./council { Council, Statement, ballot_weight, shout_weight }
 import ./dice
 import ./game { Game }
 import ./honesty { judge }
-import ./larder { Pledge, backer_raid, call_stake, nerve_reward, raid, shout_price }
+import ./larder {
+  Pledge, backer_raid, full_forfeit, least_to_call, nerve_reward, raid, shout_price,
+}
 import ./mice { Mouse }
 import ./outlook { Outlook }
 import ./pieces { Cards, Cheese, Name }
@@ -71,10 +73,10 @@ fn claim_advice(chosen: Speed?, speed: Speed) -> Text {
     chosen else return "Sound swift, and they may pay you to go. Sound slow, and you may stay home."
   match judge(claimed, speed) {
     :boast => "A boast draws pledges, and {nerve_reward} more for nerve if you bell the cat. But you roll only "
-      + "{speed} dice, and they'll all see it. If you're called, you pay {call_stake} and get nothing for nerve."
-    :shirk => "Playing slow may keep you home. But you pay {call_stake} if you're called, and if the run fails, "
+      + "{speed} dice, and they'll all see it. If you're called, you pay {full_forfeit} and get nothing for nerve."
+    :shirk => "Playing slow may keep you home. But you pay {full_forfeit} if you're called, and if the run fails, "
       + "everyone's cards are turned over."
-    :truth => "The truth earns their trust, if they get to see your cards. Anyone who calls it pays you {call_stake}."
+    :truth => "The truth earns their trust, if they get to see your cards. Anyone who calls it pays you {full_forfeit}."
   }
 }
 
@@ -128,11 +130,11 @@ view CallOffer(council: Council, chosen: Mouse?, on.call: Mouse) {
       <button disabled={chosen is none} on.click={on.call(chosen else return)}>
         if chosen is some(mouse) { "Call {mouse.title}'s bluff" } else { "Call a bluff" }
       </button>
-      <p class="aside">"Win {call_stake} if it's a lie, or pay {call_stake} if not."</p>
+      <p class="aside">"Win {full_forfeit} if it's a lie, or pay {full_forfeit} if not."</p>
     } else if council.call is some(call) {
       <p class="aside">"{call.caller.title} has made tonight's only call."</p>
     } else {
-      <p class="aside">"You need {call_stake} cheese to call a bluff."</p>
+      <p class="aside">"You need {least_to_call} cheese to call a bluff."</p>
     }
   </div>
 }

@@ -12,14 +12,14 @@ import ./reputation { exposed_lie }
 // `deceit` is how often a mouse tries a lie, and `generosity` is its usual pledge. `spite` weighs
 // its grudges, and `envy` the cheese by which another mouse would lead it. `certainty` is how
 // sure of a lie it must be to call it.
-table Temper | deceit: F64 | generosity: Int | spite: F64 | envy: F64 | certainty: F64 {
-  vain       | 0.65        | 2               | 0.6        | 0.15      | 0.88
-  timid      | 0.65        | 1               | 0.4        | 0.1       | 0.94
-  stern      | 0.1         | 2               | 1.2        | 0.15      | 0.92
-  sly        | 0.55        | 2               | 0.6        | 0.3       | 0.92
+table Character | deceit: F64 | generosity: Int | spite: F64 | envy: F64 | certainty: F64 {
+  vain          | 0.65        | 2               | 0.6        | 0.15      | 0.88
+  timid         | 0.65        | 1               | 0.4        | 0.1       | 0.94
+  stern         | 0.1         | 2               | 1.2        | 0.15      | 0.92
+  sly           | 0.55        | 2               | 0.6        | 0.3       | 0.92
 }
 
-table temper_of(mouse: Mouse) -> Temper {
+table character_of(mouse: Mouse) -> Character {
   :bramble => :vain
   :pip     => :timid
   :sloe    => :sly
@@ -112,12 +112,12 @@ fn decide(outlook: Outlook, whim: F64) -> Statement {
 }
 
 fn choose_claim(outlook: Outlook, whim: F64) -> Speed {
-  temper = temper_of(outlook.me)
+  character = character_of(outlook.me)
   daring = if candles_left(outlook.reports) == 1 { 0.3 } else { 1.0 }
   times_caught = outlook.reputation(outlook.me).lies.size
-  if whim >= temper.deceit * daring * brazenness(times_caught) { return outlook.speed }
+  if whim >= character.deceit * daring * brazenness(times_caught) { return outlook.speed }
 
-  wants_to_boast = match temper {
+  wants_to_boast = match character {
     :vain => true
     :timid | :stern => false
     :sly => dice.chance(outlook.speed, outlook.council.distance()) >= 0.5
@@ -131,7 +131,7 @@ fn choose_call(outlook: Outlook) -> Mouse? {
   if not outlook.council.may_call(outlook.me) { return none }
 
   suspect = try outlook.others().max_by(mouse => outlook.chance_of_lie(mouse))
-  if outlook.chance_of_lie(suspect) >= temper_of(outlook.me).certainty { suspect } else { none }
+  if outlook.chance_of_lie(suspect) >= character_of(outlook.me).certainty { suspect } else { none }
 }
 
 // What it's worth to this mouse, in cheese, for `runner` to go.
@@ -148,9 +148,9 @@ fn worth(outlook: Outlook, runner: Mouse) -> F64 {
 fn resentment(outlook: Outlook, mouse: Mouse) -> F64 {
   if mouse == outlook.me { return 0.0 }
 
-  (temper, larder) = (temper_of(outlook.me), outlook.council.larder)
+  (character, larder) = (character_of(outlook.me), outlook.council.larder)
   lead = max(larder.held(mouse) - larder.held(outlook.me), 0)
-  temper.spite * outlook.reputation(mouse).grudge() + temper.envy * F64(lead)
+  character.spite * outlook.reputation(mouse).grudge() + character.envy * F64(lead)
 }
 
 // No grudge is worth staking the last candle on cards that everyone can see are too slow.
@@ -185,7 +185,7 @@ fn pledge_among(outlook: Outlook, candidates: [Mouse]) -> Pledge? {
   is_in_the_lead = larder.purse(me) > 0 and outlook.council.leader() == me
   if is_in_the_lead and worth(outlook, me) > worth(outlook, favorite) { return none }
 
-  var amount = temper_of(me).generosity
+  var amount = character_of(me).generosity
   if is_in_the_lead { amount += 1 }
   if larder.purse(favorite) >= ample_purse { amount -= 1 }
   if resentment(outlook, favorite) >= 1.0 { amount -= 1 }

@@ -4,7 +4,8 @@ import ./council { ballot_weight, shout_weight }
 import ./dice
 import ./game { candles }
 import ./larder {
-  backer_raid, call_stake, home_loss, nerve_reward, raid, runner_loss, shout_price, starting_cheese,
+  backer_raid, full_forfeit, home_loss, least_to_call, nerve_reward, raid, runner_loss, shout_price,
+  starting_cheese,
 }
 import ./nights { distance, last_night }
 import ./pieces { Die }
@@ -25,7 +26,7 @@ pub view Rulebook() {
       "a vote. You pay in full if it's elected and bells the cat. Otherwise your pledge is returned."
     </Rule>
     <Rule title="Or call a bluff">
-      "If you hold at least {call_stake} cheese, you may call another mouse's claim instead. There's "
+      "If you hold at least {least_to_call} cheese, you may call another mouse's claim instead. There's "
       "one call a night, and for votes and misers it counts as a pass. The accused's cards turn face "
       "up for the night, and any difference from its claim is a lie, which goes on its record at "
       "once. Pledges stand, it can still be sent, and ties go by the claims as made."
@@ -61,7 +62,7 @@ pub view Rulebook() {
       "{nerve_reward} from the pantry besides its purse. Its lie is still exposed and remembered."
     </Rule>
     <Rule title="The forfeit">
-      "A liar pays its caller {call_stake}, and a mistaken caller pays the accused {call_stake}. "
+      "A liar pays its caller {full_forfeit}, and a mistaken caller pays the accused {full_forfeit}. "
       "That's paid at dawn, even the last, however the run ends, and after every other gain and loss. "
       "A mouse who then holds less pays what it has, and owes nothing more."
     </Rule>

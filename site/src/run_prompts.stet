@@ -108,7 +108,7 @@ pub view Ending(game: Game, on.again) {
       <p>
         "On night {game.council.night} it followed the runner home. No hoard of cheese is any use now."
       </p>
-      <Podium><svg viewBox="-210 -230 370 240"><Cat temper={:pouncing}/></svg></Podium>
+      <Podium><svg viewBox="-210 -230 370 240"><Cat pose={:pouncing}/></svg></Podium>
     } else {
       <p>"The colony has lasted seven nights, and some have dined better than others."</p>
       <Podium>

@@ -2,7 +2,7 @@
 import ./cards { slowest }
 import ./council { Call, Council }
 import ./game { Game }
-import ./larder { call_stake, nerve_reward, shout_price }
+import ./larder { full_forfeit, nerve_reward, shout_price }
 import ./mice { Mouse }
 import ./outlook { Outlook }
 import ./report { Report }
@@ -48,7 +48,7 @@ pub fn nerve_at_stake(outlook: Outlook) -> Text {
 
 pub fn forfeit_due(call: Call) -> Text {
   forfeit = call.forfeit()
-  "{forfeit.loser.mention()} must then pay {forfeit.winner.mention()} a forfeit of {call_stake}, "
+  "{forfeit.loser.mention()} must then pay {forfeit.winner.mention()} a forfeit of {full_forfeit}, "
     + "or what's left if that's less."
 }
 
