@@ -55,6 +55,7 @@ test "an honest player wins, and then sees who lied" {
     == ["Said 4 true", "Said 2 true", "Said 4 true", "Said 3 had 5, unseen", "Said 6 had 5, caught"]
 }
 
+// This is the night that README.md walks through.
 test "a player who plays slow stays home, while Bramble's boast comes off" {
   tab = open_game(belling_seed)
   wait(5s)
@@ -78,6 +79,7 @@ test "a player who plays slow stays home, while Bramble's boast comes off" {
   wait(10s)
   expect tab.is_visible("The cat is belled!")
   expect tab.is_visible("Bramble claimed 6, but had 4. A lie!")
+  expect tab.has_text(css(".revelation"), "The dice made 6, and 5 were needed.")
   expect tab.count(css(".stamp")) == 1 and tab.texts(css(".mouse-bramble .stamp")) == ["Lied"]
   expect tab.texts(css(".repute")) == ["Boaster", "Untested", "Untested", "Untested", "Untested"]
   expect tab.texts(css(".held")) == ["13", "8", "8", "7", "7"]
